@@ -1,0 +1,53 @@
+// What a branch leaves on the outside of the log: a scar in the bark, or a knot in an end.
+import ./branch { Branch, Segment }
+import ./trunk { Bearing, End, Point, Trunk, log_length }
+
+// A place on the bark.
+pub data Spot { z: Along, bearing: Bearing }
+pub type Along = Int where 0 <= it <= log_length
+
+// A scar is round when it heals, and is then stretched around the trunk as that thickens. So its
+// length over its width is its `reach`: how far its branch got from the pith toward the bark.
+pub data Scar { spot: Spot, half_length: F64, reach: F64, kind: ScarKind }
+pub type ScarKind = healed | dead_stub | live_stub
+
+pub fn Scar.half_width(self) -> F64 { @half_length / @reach }
+
+// The scar over a branch's tip, unless that's beyond an end of the log.
+pub fn scar_of(trunk: Trunk, tree_age: Size, branch: Branch) -> Scar? {
+  claim if result is some(scar) {
+    scar.spot.z == branch.tip().z and scar.spot.bearing == branch.bud.bearing
+  }
+
+  tip = branch.tip()
+  is_buried = branch.end_year() < tree_age
+  Scar {
+    spot: Spot { z: try Along.of(tip.z), bearing: branch.bud.bearing },
+    half_length: 1.5 * F64(tip.radius),
+    reach: trunk.reach_at(F64(tip.z), tip.center()),
+    kind: if is_buried { :healed } else if tip.is_dead { :dead_stub } else { :live_stub },
+  }
+}
+
+// The segments of a branch that were cut through when this end was sawn.
+pub fn knots_on(end: End, branch: Branch) -> List<Segment> {
+  branch.segments.filter(segment => (segment.z - end.z).abs() < segment.radius)
+}
+
+// Every branch that has any wood in the log shows on the bark or on an end.
+pub proof fn every_branch_leaves_a_clue(trunk: Trunk, tree_age: Size, branch: Branch, at: Size) {
+  require at < branch.segments.size
+  require -branch.segments[at].radius < branch.segments[at].z
+  require branch.segments[at].z < log_length + branch.segments[at].radius
+  decreases branch.segments.size - at
+
+  claim scar_of(trunk, tree_age, branch) is not none
+    or knots_on(:butt, branch).size > 0
+    or knots_on(:top, branch).size > 0
+
+  // Follow the branch outward. It has no gaps, so it can't leave the log without crossing an end.
+  if branch.segments.get(at + 1) is some(next)
+      and -next.radius < next.z < log_length + next.radius {
+    every_branch_leaves_a_clue(trunk, tree_age, branch, at + 1)
+  }
+}
