@@ -1,0 +1,54 @@
+// The timber yard, which only sells a log that rewards careful reading.
+import random
+import ./sawmill { angles, panel_count, saw }
+import ./tree { Tree, grow }
+
+pub const doors_needed = 6
+
+// The player's guesses are rough, so this many neighboring angles have to win.
+const min_winning_run = 3
+const max_winning_angles = 8
+
+pub type LogNumber = u32
+
+// Grows trees until one is fair, which about one in five is. A number always gives the same log.
+pub fn buy(number: LogNumber) -> Tree {
+  var rng = random.new(number)
+  loop {
+    candidate = grow(edit rng)
+    if is_fair(yields(candidate)) { return candidate }
+  }
+}
+
+// How many panels a tree gives at each of the saw's angles.
+pub fn yields(tree: Tree) -> List<Int> {
+  segments = tree.segments()
+  angles.map(angle => panel_count(saw(tree.trunk, segments, angle)))
+}
+
+fn is_fair(panels: [Int]) -> Bool {
+  wins = panels.map(count => count >= doors_needed)
+  if wins.count(is_win => is_win) > max_winning_angles { return false }
+
+  // The last angle is next to the first.
+  var run = 0
+  for is_win in wins + wins {
+    run = if is_win { run + 1 } else { 0 }
+    if run == min_winning_run { return true }
+  }
+
+  false
+}
+
+expect is_fair([5, 6, 7, 6, 5])
+expect is_fair([6, 6, 5, 5, 6])
+expect not is_fair([6, 6, 5, 9, 5])
+expect not is_fair([6; 9])
+expect not is_fair([])
+
+test "every log makes six doors at three neighboring angles, and fails at most" (number: u32) {
+  tree = buy(number)
+  winning = angles.filter(angle => panel_count(saw(tree.trunk, tree.segments(), angle)) >= 6)
+  expect winning.size <= 8
+  expect winning.any(angle => winning.has((angle + 5) % 180) and winning.has((angle + 10) % 180))
+}
