@@ -25,6 +25,11 @@ pub fn direction(degrees: Int) -> Point {
   vec2(angle.cos(), angle.sin())
 }
 
+// The shorter way around, in degrees from -180 to 180.
+pub fn turn_between(from: F64, to: F64) -> F64 { (to - from + 180).floor_mod(360) - 180 }
+
+expect turn_between(350, 10) == 20 and turn_between(10, 350) == -20
+
 pub fn nearest(value: F64) -> Int { value.round().to_int() else panic("a length isn't finite") }
 
 // The radius under the bark.

@@ -1,0 +1,71 @@
+// One round: a log, the chalk on it and the one cut. The tree is private until the cut, so no
+// screen can give away what's inside.
+import ./board { Board }
+import ./chalk { Mark, Tenths }
+import ./clues { Spot }
+import ./outside { Outside }
+import ./sawmill { Angle, panel_count, saw }
+import ./tree { Tree }
+import ./yard { LogNumber }
+
+// `yields` has the panels that each angle would have given.
+pub data Sawn { tree: Tree, angle: Angle, boards: List<Board>, yields: List<Int> }
+
+pub fn Sawn.is_won(self) -> Bool { panel_count(@boards) >= yard.doors_needed }
+
+pub type Game {
+  pub readonly number: LogNumber,
+  pub readonly outside: Outside,
+  pub readonly marks: List<Mark> = [],
+  pub readonly sawn: Sawn? = none,
+  tree: Tree,
+}
+
+pub fn Game.new(number: LogNumber) -> Game {
+  tree = yard.buy(number)
+  Game { number, outside: Outside.of(tree), tree }
+}
+
+// Chalks the scar at this spot, or the bare bark if there's none, in place of any mark that's
+// there.
+pub fn Game.chalk(edit self, spot: Spot, tenths: Tenths) {
+  // A guess can't be changed once the answer is out.
+  claim if @sawn is not none { @marks == old @marks }
+
+  if @sawn is not none { return }
+  @rub_out(spot)
+  @marks.push(Mark { spot: @outside.scar_at(spot)?.spot else spot, tenths })
+}
+
+pub fn Game.rub_out(edit self, spot: Spot) {
+  claim if @sawn is not none { @marks == old @marks }
+
+  if @sawn is none and @find_mark(spot) is some(index) { _ = @marks.remove(index) }
+}
+
+pub fn Game.mark_at(self, spot: Spot) -> Mark? { @marks[try @find_mark(spot)] }
+
+fn Game.find_mark(self, spot: Spot) -> Size? {
+  spots = @marks.map(mark => mark.spot)
+  if @outside.scar_at(spot) is some(scar) { return spots.find(scar.spot) }
+  @outside.find_near(spots, spot)
+}
+
+pub fn Game.forecast(self, angle: Angle) -> List<Board> {
+  chalk.forecast(@outside.trunk, @marks, angle)
+}
+
+pub fn Game.cut(edit self, angle: Angle) {
+  // A log is sawn once, at the angle that was chosen first.
+  claim if old @sawn is none {
+    @sawn is some(sawn)
+      and sawn.angle == angle
+      and sawn.boards == saw(@tree.trunk, @tree.segments(), angle)
+  } else {
+    identical(@sawn, old @sawn)
+  }
+
+  if @sawn is not none { return }
+  boards = saw(@tree.trunk, @tree.segments(), angle)
+  @sawn = Sawn { tree: @tree, angle, boards, yields: yard.yields(@tree) }
+}

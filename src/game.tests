@@ -1,0 +1,47 @@
+fn bare_spot(game: Game) -> Spot {
+  spots = List.filled_by(36, step => Spot { z: step * 50, bearing: step * 10 })
+  spots.first_where(spot => game.outside.scar_at(spot) is none) else panic("it's all scars")
+}
+
+test "chalk near a scar goes on the scar, and replaces an earlier guess" {
+  var game = Game(1)
+  spot = game.outside.scars[3].spot
+  beside = Spot { ..spot, z: spot.z + 20 }
+  game.chalk(spot, 3)
+  game.chalk(beside, 7)
+  expect game.marks == [Mark { spot, tenths: 7 }]
+
+  game.rub_out(beside)
+  expect game.marks.is_empty()
+}
+
+test "bare bark can be chalked too" {
+  var game = Game(1)
+  spot = bare_spot(game)
+  game.chalk(spot, 3)
+  game.chalk(spot, 4)
+  expect game.marks == [Mark { spot, tenths: 4 }] and game.mark_at(spot)?.tenths == 4
+}
+
+test "each scar keeps its own mark" (number: u32) {
+  var game = Game(number)
+  spots = game.outside.scars.map(scar => scar.spot)
+  for spot in spots { game.chalk(spot, 5) }
+  expect game.marks.map(mark => mark.spot) == spots
+}
+
+test "chalk doesn't change what the saw finds" {
+  var plain = Game(1), chalked = Game(1)
+  chalked.chalk(bare_spot(chalked), 10)
+  plain.cut(40)
+  chalked.cut(40)
+  expect plain.sawn == chalked.sawn
+}
+
+test "it takes six panels to win" {
+  var game = Game(1)
+  step = each(0..36)
+  game.cut(step * 5)
+  sawn = game.sawn else panic("it wasn't sawn")
+  expect sawn.is_won() == (sawn.yields[step] >= 6)
+}

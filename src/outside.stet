@@ -1,0 +1,63 @@
+// All that can be seen of a log before it's sawn.
+import ./branch { Branch, Segment }
+import ./clues { Scar, Spot, knots_on, scar_of }
+import ./tree { Tree }
+import ./trunk { Bearing, End, Trunk, turn_between }
+
+// The rings bulge over a branch for this far along the log.
+const bulge_length = 180.0
+
+// A scar this close to a spot counts as being at that spot.
+const pointing_distance = 45.0
+
+pub data Outside { trunk: Trunk, rings: List<F64>, scars: List<Scar>, butt: EndFace, top: EndFace }
+pub data EndFace { knots: List<Segment>, bulges: List<Bulge> }
+
+// `strength` falls from 1, for a branch that's at the end, toward 0.
+pub data Bulge { bearing: Bearing, reach: F64, strength: F64 }
+
+pub fn Outside.of(tree: Tree) -> Outside {
+  Outside {
+    trunk: tree.trunk,
+    rings: tree.rings,
+    scars: tree.branches.filter_map(branch => scar_of(tree.trunk, tree.age(), branch)),
+    butt: end_face(tree, :butt),
+    top: end_face(tree, :top),
+  }
+}
+
+fn end_face(tree: Tree, end: End) -> EndFace {
+  EndFace {
+    knots: tree.branches.flat_map(branch => knots_on(end, branch)),
+    bulges: tree.branches.filter_map(branch => bulge_on(end, tree.trunk, branch)),
+  }
+}
+
+fn bulge_on(end: End, trunk: Trunk, branch: Branch) -> Bulge? {
+  tip = branch.tip()
+  strength = 1 - F64((tip.z - end.z).abs()) / bulge_length
+  if strength <= 0 { return none }
+  Bulge { bearing: branch.bud.bearing, reach: trunk.reach_at(F64(tip.z), tip.center()), strength }
+}
+
+pub fn Outside.face(self, end: End) -> read EndFace {
+  match end {
+    :butt => @butt
+    :top => @top
+  }
+}
+
+// The position of the nearest of these spots, if it's close enough to count as being at `spot`.
+pub fn Outside.find_near(self, spots: [Spot], spot: Spot) -> Size? {
+  index = try spots.find_min_by(other => @distance(other, spot))
+  if @distance(spots[index], spot) <= pointing_distance { index } else { none }
+}
+
+pub fn Outside.scar_at(self, spot: Spot) -> Scar? {
+  @scars[try @find_near(@scars.map(scar => scar.spot), spot)]
+}
+
+fn Outside.distance(self, a: Spot, b: Spot) -> F64 {
+  around = turn_between(F64(a.bearing), F64(b.bearing)).to_radians() * @trunk.radius_at(F64(a.z))
+  around.hypot(F64(a.z - b.z))
+}
