@@ -1,0 +1,97 @@
+// Draws a scene in character cells. Each cell shows four pixels, in two colors, by a block glyph.
+import colors { ColorSupport }
+import shading { Rgb, black }
+import extra/tui { Color, Frame, Style }
+import ./trunk { Point }
+import ./viewport { Viewport }
+
+// A glyph's position has a bit for each quarter that it covers, from the top left.
+const blocks = " ▘▝▀▖▌▞▛▗▚▐▜▄▙▟█".char_list()
+
+// For terminals with too few colors, from dark to light.
+const ramp = "  .:-=+*#%@".char_list()
+
+data Cell { glyph: Char, ink: Rgb, paper: Rgb, average: Rgb, is_text: Bool = false }
+
+pub type Picture { pub readonly view: Viewport, cells: List<Cell> }
+
+pub fn Picture.new(view: Viewport, color_at: fn(Point) -> Rgb) -> Picture {
+  var cells = List<Cell>()
+  for row in 0..view.rows {
+    for column in 0..view.columns {
+      var quarters = [black; 4]
+      for at in 0..4 {
+        // A quarter is tall, so it takes two samples.
+        (x, y) = (F64(column) + F64(at % 2) / 2 + 0.25, F64(row) + F64(at / 2) / 2)
+        upper = color_at(view.point_at(x, y + 0.125))
+        quarters[at] = upper.mix(color_at(view.point_at(x, y + 0.375)), 0.5)
+      }
+
+      cells.push(cell_for(quarters))
+    }
+  }
+
+  Picture { view, cells }
+}
+
+// The lighter quarters get the ink, and the darker ones the paper.
+fn cell_for(quarters: [Rgb; 4]) -> Cell {
+  average = (quarters[0] + quarters[1] + quarters[2] + quarters[3]) * 0.25
+  var mask = 0, inked = 0, ink = average, paper = average
+  for at, color in quarters {
+    if brightness(color) > brightness(average) {
+      mask += 1 << at
+      inked += 1
+      ink = ink.mix(color, 1 / F32(inked))
+    } else {
+      paper = paper.mix(color, 1 / F32(at + 1 - inked))
+    }
+  }
+
+  Cell { glyph: blocks[mask], ink, paper, average }
+}
+
+fn brightness(color: Rgb) -> F32 { 0.21 * color.r + 0.72 * color.g + 0.07 * color.b }
+
+// Writes over the scene, on `paper` if that's given. What falls outside the picture is left out.
+pub fn Picture.write(edit self, column: Int, row: Int, text: Str, ink: Rgb, paper: Rgb? = none) {
+  for offset, glyph in text.char_list() {
+    if 0 <= row < @view.rows and 0 <= column + offset < @view.columns {
+      edit cell = @cells[row * @view.columns + column + offset]
+      cell = Cell { ..cell, glyph, ink, paper: paper else cell.average, is_text: true }
+    }
+  }
+}
+
+// Writes text that's centered on a point of the scene.
+pub fn Picture.label(edit self, point: Point, text: Str, ink: Rgb, paper: Rgb? = none) {
+  (column, row) = @view.cell_of(point)
+  @write(column - text.char_count() / 2, row, text, ink, paper)
+}
+
+pub fn Picture.draw(self, edit frame: Frame, palette: ColorSupport) {
+  for row in 0..@view.rows {
+    for column in 0..@view.columns {
+      cell = @cells[row * @view.columns + column]
+      if palette is :true_color | :ansi256 {
+        style = Style {
+          color: terminal_color(cell.ink),
+          background: terminal_color(cell.paper),
+          bold: cell.is_text,
+        }
+
+        frame.put(column, row, "{cell.glyph}", style)
+      } else if cell.is_text {
+        frame.put(column, row, "{cell.glyph}", Style { reverse: true })
+      } else {
+        level = F64(brightness(cell.average.to_srgb())) * F64(ramp.size)
+        frame.put(column, row, "{ramp[level.to_int_clamped(0, ramp.size - 1)]}", Style {})
+      }
+    }
+  }
+}
+
+fn terminal_color(color: Rgb) -> Color {
+  [red, green, blue, _] = color.opaque().to_packed().le_bytes()
+  :rgb(red, green, blue)
+}
