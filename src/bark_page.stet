@@ -1,0 +1,132 @@
+// The log on its trestles. The player moves along it, rolls it and chalks its scars.
+import colors { ColorSupport }
+import shading { Rgb, srgb }
+import vectors { vec2 }
+import extra/term_ui as ui
+import extra/tui { Frame }
+import ./bark
+import ./clues { Scar, Spot }
+import ./controls { Zoom }
+import ./game { Game }
+import ./outside { Outside }
+import ./paint { backdrop, caption, chalk_blue, chalk_white, highlight, lit }
+import ./picture { Picture }
+import ./trunk { Bearing, Point, Trunk, direction, log_length, nearest }
+import ./viewport { Area, Viewport, scale_to_fit }
+
+const scene = Area { low: vec2(-140.0, -260.0), high: vec2(F64(log_length) + 70, 260.0) }
+const trestle_brown = srgb(0x4b3826)
+
+pub data BarkPage { spot: Spot = Spot { z: log_length / 2, bearing: 0 }, zoom: Zoom = 0 }
+
+// How far a key moves along the log, and by how many degrees it rolls it.
+table steps(zoom: Zoom) -> (Int, Int) {
+  0 => (50, 10)
+  1 => (40, 10)
+  2 => (20, 5)
+  3 => (10, 2)
+}
+
+pub fn BarkPage.show(edit self, edit game: Game, palette: ColorSupport) {
+  @handle_keys(edit game)
+  ui.canvas((edit frame) => {
+    var picture = @picture(game.outside, frame)
+    @add_rulers(edit picture, game.outside.trunk)
+    @add_marks(edit picture, game)
+    picture.draw(edit frame, palette)
+  })
+
+  chalk_keys = if game.sawn is none { "  1-9, 0 chalk its reach in tenths  x rub out" } else { "" }
+  controls.footer(@note(game), "←→ along  ↑↓ around  +- zoom{chalk_keys}")
+}
+
+fn BarkPage.handle_keys(edit self, edit game: Game) {
+  (stride, roll) = steps(@zoom)
+  @spot = Spot {
+    z: (@spot.z + stride * controls.sideways()).clamp(0, log_length),
+    bearing: (@spot.bearing + roll * controls.upward() + 90 * controls.pages_upward()).floor_mod(
+      360
+    ),
+  }
+
+  if ui.is_pressed(:home) { @spot.z = 0 }
+  if ui.is_pressed(:end) { @spot.z = log_length }
+  controls.handle_zoom(edit @zoom)
+
+  for index, digit in "1234567890".char_list() {
+    if ui.is_pressed(:char(digit)) { game.chalk(@spot, index + 1) }
+  }
+
+  if ui.is_pressed(:char('x')) or ui.is_pressed(:backspace) { game.rub_out(@spot) }
+}
+
+fn BarkPage.picture(self, outside: Outside, frame: Frame) -> Picture {
+  scale = scale_to_fit(scene, frame) / controls.magnification(@zoom)
+  view = Viewport(frame, scene, vec2(F64(@spot.z), 0.0), scale)
+  Picture(view, point => @color_at(outside, point, scale / 2))
+}
+
+fn BarkPage.color_at(self, outside: Outside, point: Point, blur: F64) -> Rgb {
+  if not 0 <= point.x <= F64(log_length) { return backdrop }
+  height = point.y / outside.trunk.radius_at(point.x)
+  if height.abs() >= 1 {
+    return if is_trestle(point) { trestle_brown } else { backdrop }
+  }
+
+  tilt = height.asin()
+  bearing = F64(@spot.bearing) + tilt.to_degrees()
+  color = bark.color_at(outside.trunk, outside.scars, point.x, bearing, blur)
+  lit(color, 0.22 + 0.9 * (tilt - 0.25).cos().powi(2))
+}
+
+fn is_trestle(point: Point) -> Bool {
+  from_trestle = ((point.x - F64(log_length) / 2).abs() - 560).abs()
+  -400 < point.y < 0 and (from_trestle + 0.4 * (point.y + 170)).abs() < 20
+}
+
+// Where a place on the bark is in the scene, unless it's around the back.
+fn BarkPage.project(self, trunk: Trunk, z: Int, bearing: Bearing) -> Point? {
+  facing = direction(bearing - @spot.bearing)
+  if facing.x < 0.2 { none } else { vec2(F64(z), facing.y * trunk.radius_at(F64(z))) }
+}
+
+fn BarkPage.add_rulers(self, edit picture: Picture, trunk: Trunk) {
+  for bearing in 0..360 by 30 {
+    point = @project(trunk, 0, bearing) else continue
+    picture.write(0, picture.view.cell_of(point).1, "{bearing}°".pad_start(4), caption, backdrop)
+  }
+
+  spacing = if picture.view.scale > 10 { 300 } else { 100 }
+  for z in 0..=log_length by spacing {
+    text = if z == 0 { "butt" } else if z == log_length { "top" } else { "{z / 10} cm" }
+    (column, _) = picture.view.cell_of(vec2(F64(z), 0.0))
+    picture.write(column - text.size / 2, picture.view.rows - 1, text, caption, backdrop)
+  }
+}
+
+fn BarkPage.add_marks(self, edit picture: Picture, game: Game) {
+  (column, row) = picture.view.cell_of(vec2(F64(@spot.z), 0.0))
+  gap = max(nearest(45 / picture.view.scale), 2)
+  picture.write(column - gap, row, "▶", highlight)
+  picture.write(column + gap, row, "◀", highlight)
+  for mark in game.marks {
+    point = @project(game.outside.trunk, mark.spot.z, mark.spot.bearing) else continue
+    picture.label(point, "{mark.tenths}", chalk_white, chalk_blue)
+  }
+}
+
+fn BarkPage.note(self, game: Game) -> Text {
+  place = "{@spot.z / 10} cm, {@spot.bearing}°"
+  scar = game.outside.scar_at(@spot) else return "{place}: smooth bark."
+  "{place}: {description(scar)}"
+}
+
+fn description(scar: Scar) -> Str {
+  match scar.kind {
+    :live_stub => "a live branch, lopped at the felling. It reaches the bark."
+    :dead_stub => "a dead stub that never healed. It reaches the bark."
+    :healed if scar.reach > 0.65 => "a dark, rounded scar. Its branch is close under the bark."
+    :healed if scar.reach > 0.35 => "an oval scar, stretched by many years of growth."
+    :healed => "a faint, thin scar. Its branch was buried long ago."
+  }
+}

@@ -1,0 +1,36 @@
+// The keys and the bottom lines that the pages share.
+import extra/term_ui as ui
+import extra/tui { Key }
+
+// Each level doubles the magnification.
+pub type Zoom = Int where 0 <= it <= max_zoom
+const max_zoom = 3
+
+pub fn magnification(zoom: Zoom) -> F64 { F64(1 << zoom) }
+
+pub fn handle_zoom(edit zoom: Zoom) {
+  if is_either_pressed(:char('+'), '=') { zoom = min(zoom + 1, max_zoom) }
+  if is_either_pressed(:char('-'), '_') { zoom = max(zoom - 1, 0) }
+}
+
+// Each of these is 1 for right or up, -1 for left or down, and 0 if neither was pressed.
+pub fn sideways() -> Int {
+  if is_either_pressed(:right, 'l') { 1 } else if is_either_pressed(:left, 'h') { -1 } else { 0 }
+}
+
+pub fn upward() -> Int {
+  if is_either_pressed(:up, 'k') { 1 } else if is_either_pressed(:down, 'j') { -1 } else { 0 }
+}
+
+pub fn pages_upward() -> Int {
+  if ui.is_pressed(:page_up) { 1 } else if ui.is_pressed(:page_down) { -1 } else { 0 }
+}
+
+fn is_either_pressed(key: Key, other: Char) -> Bool {
+  ui.is_pressed(key) or ui.is_pressed(:char(other))
+}
+
+pub fn footer(note: Str, keys: Str) {
+  ui.label(" {note}")
+  ui.label(" {keys}", style: ui.theme().muted)
+}
