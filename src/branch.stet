@@ -9,6 +9,11 @@ pub type Radius = Int where 1 <= it <= 100
 
 pub fn Segment.center(self) -> Point { vec2(F64(@x), F64(@y)) }
 
+// How many of its own radii a point is from this segment's center, so under 1 is inside it.
+pub fn Segment.radii_from(self, point: Point, z: F64) -> F64 {
+  ((point - @center()).length_squared() + (z - F64(@z)).powi(2)).sqrt() / F64(@radius)
+}
+
 // Whether `next` carries on from this segment, no lower in the tree and with no gap between them.
 pub fn Segment.leads_to(self, next: Segment) -> Bool {
   (dx, dy, dz) = (next.x - @x, next.y - @y, next.z - @z)

@@ -8,7 +8,7 @@ pub type Along = Int where 0 <= it <= log_length
 
 // A scar is round when it heals, and is then stretched around the trunk as that thickens. So its
 // length over its width is its `reach`: how far its branch got from the pith toward the bark.
-pub data Scar { spot: Spot, half_length: F64, reach: F64, kind: ScarKind }
+pub data Scar { branch: Size, spot: Spot, half_length: F64, reach: F64, kind: ScarKind }
 pub type ScarKind = healed | dead_stub | live_stub
 
 pub fn Scar.half_width(self) -> F64 { @half_length / @reach }
@@ -22,6 +22,7 @@ pub fn scar_of(trunk: Trunk, tree_age: Size, branch: Branch) -> Scar? {
   tip = branch.tip()
   is_buried = branch.end_year() < tree_age
   Scar {
+    branch: tip.branch,
     spot: Spot { z: try Along.of(tip.z), bearing: branch.bud.bearing },
     half_length: 1.5 * F64(tip.radius),
     reach: trunk.reach_at(F64(tip.z), tip.center()),

@@ -49,6 +49,17 @@ pub fn Trunk.reach_at(self, z: F64, point: Point) -> F64 {
   (toward_pith + (toward_pith.powi(2) + room * offset.length_squared()).sqrt()) / room
 }
 
+pub fn Trunk.bearing_at(self, z: F64, point: Point) -> F64 {
+  outward = point - @pith * (1 - @reach_at(z, point))
+  outward.y.atan2(outward.x).to_degrees()
+}
+
+test "a point's bearing is the one that it was placed at" (bearing: Bearing) {
+  trunk = Trunk { butt_radius: 210, pith: vec2(-25.0, 12.0) }
+  found = trunk.bearing_at(700, trunk.point_at(700, bearing, 0.3))
+  expect turn_between(found, F64(bearing)).abs() < 1e-9
+}
+
 test "a point's reach is the one that it was placed at" (bearing: Bearing, step: u8) {
   trunk = Trunk { butt_radius: 210, pith: vec2(-25.0, 12.0) }
   reach = F64(step) / 255

@@ -6,7 +6,28 @@ import ./app { App }
 
 // This runs again after every key or timer, so the state may only change inside a handler.
 pub fn show(edit app: App, palette: ColorSupport) {
-  ui.label(" Reading the Log no. {app.game.number}", style: Style { bold: true })
-  app.bark.show(edit app.game, palette)
+  header(app)
+  match app.page {
+    :bark => app.bark.show(edit app.game, palette)
+    :ends => app.ends.show(app.game.outside, palette)
+  }
+
+  for page in app.pages() {
+    if ui.is_pressed(:char(page.key)) { app.page = page }
+  }
+
+  if ui.is_pressed(:tab) { app.turn_page() }
   if ui.is_pressed(:char('q')) { ui.quit() }
+}
+
+fn header(app: App) {
+  ui.row(() => {
+    ui.label(" Log {app.game.number} ", style: Style { bold: true })
+    for page in app.pages() {
+      ui.label(" {page.key} {page.title} ", style: Style { reverse: page == app.page })
+    }
+
+    ui.spacer()
+    ui.label("q quit ", style: ui.theme().muted)
+  })
 }

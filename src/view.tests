@@ -42,3 +42,11 @@ test "a digit chalks the spot, 0 stands for ten, and x rubs it out" {
   _ = player.press("x")
   expect player.app.game.marks.is_empty()
 }
+
+test "Tab and the pages' letters turn the pages, which keep their places" {
+  var player = Player()
+  expect player.press("l\t").contains("The butt, ")
+  expect player.press(right.repeat(17)).contains("The top, ")
+  expect player.press("b").contains("95 cm, 0°")
+  expect player.press("e").contains("The top, ")
+}

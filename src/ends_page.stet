@@ -1,0 +1,128 @@
+// Both ends of the log, side by side. They're both drawn as if from the butt, so that a bearing
+// points the same way on each.
+import colors { ColorSupport }
+import shading { Rgb }
+import vectors { vec2 }
+import extra/term_ui as ui
+import extra/tui { Frame }
+import ./controls { Zoom }
+import ./outside { Outside }
+import ./paint { backdrop, blend, caption, chalk_blue, chalk_white, ease, noise }
+import ./picture { Picture }
+import ./trunk { End, Point, direction, nearest, turn_between }
+import ./viewport { Area, Viewport, scale_to_fit }
+import ./wood
+
+const scene = Area { low: vec2(-540.0, -262.0), high: vec2(540.0, 262.0) }
+const bark_thickness = 9.0
+
+pub data EndsPage { focus: Point = center_of(:butt), zoom: Zoom = 0 }
+
+fn center_of(end: End) -> Point {
+  vec2(if end is :butt { -270.0 } else { 270.0 }, 0.0)
+}
+
+fn end_at(point: Point) -> End {
+  if point.x < 0 { :butt } else { :top }
+}
+
+pub fn EndsPage.show(edit self, outside: Outside, palette: ColorSupport) {
+  step = vec2(F64(controls.sideways()), F64(controls.upward()))
+  @focus = scene.nearest_to(@focus + step * (36 / controls.magnification(@zoom)))
+  controls.handle_zoom(edit @zoom)
+  if ui.is_pressed(:home) { @focus = center_of(:butt) }
+  if ui.is_pressed(:end) { @focus = center_of(:top) }
+
+  ui.canvas((edit frame) => {
+    var picture = @picture(outside, frame)
+    for end in End.all {
+      picture.label(center_of(end) + vec2(-205.0, 225.0), end.name, caption)
+      for bearing in [0, 90, 270] {
+        picture.label(center_of(end) + direction(bearing) * 250, "{bearing}°", caption)
+      }
+    }
+
+    picture.label(@focus, "+", chalk_white, chalk_blue)
+    picture.draw(edit frame, palette)
+  })
+
+  controls.footer(@note(outside), "←→↑↓ move  +- zoom  Home butt  End top")
+}
+
+fn EndsPage.picture(self, outside: Outside, frame: Frame) -> Picture {
+  scale = scale_to_fit(scene, frame) / controls.magnification(@zoom)
+  Picture(Viewport(frame, scene, @focus, scale), point => {
+    end = end_at(point)
+    color_at(outside, end, point - center_of(end), 0.7 * scale)
+  })
+}
+
+// What's at a point of an end. A knot has the distance from its middle, as a share of its radius,
+// and a ring has how far a branch has pushed it outward.
+type Feature = air | bark | pith | knot(distance: F64, is_dead: Bool) | ring(ring: F64, bulge: F64)
+
+fn feature_at(outside: Outside, end: End, point: Point, blur: F64) -> Feature {
+  (trunk, z) = (outside.trunk, F64(end.z))
+  beyond = point.length() - trunk.radius_at(z)
+  if beyond > bark_thickness + 2 * noise(point.x / 14, point.y / 14) { return :air }
+  if beyond > 0 { return :bark }
+
+  if outside.face(end).knots.min_by(knot => knot.radii_from(point, z)) is some(knot) {
+    distance = knot.radii_from(point, z)
+    if distance < 1 { return :knot(distance, knot.is_dead) }
+  }
+
+  if (point - trunk.pith).length() < max(3, 0.8 * blur) { return :pith }
+  bulge = bulge_at(outside, end, point)
+  :ring(wood.ring_through(trunk, z, point) - bulge, bulge)
+}
+
+fn bulge_at(outside: Outside, end: End, point: Point) -> F64 {
+  reach = outside.trunk.reach_at(F64(end.z), point)
+  bearing = outside.trunk.bearing_at(F64(end.z), point)
+  var total = 0.0
+  for bulge in outside.face(end).bulges {
+    sideways = turn_between(F64(bulge.bearing), bearing).abs()
+    total += 11 * bulge.strength * ease(20, 0, sideways)
+      * ease(0.35, 0, (reach - bulge.reach).abs())
+  }
+
+  total
+}
+
+fn color_at(outside: Outside, end: End, point: Point, blur: F64) -> Rgb {
+  match feature_at(outside, end, point, blur) {
+    :air => backdrop
+    :bark => wood.inner_bark
+    :pith => wood.dead_knot
+    :knot(distance, is_dead) => wood.knot(distance, is_dead)
+    :ring(ring, bulge) => blend(wood.grain(outside.rings, ring, blur), wood.late_wood, bulge / 14)
+  }
+}
+
+fn EndsPage.note(self, outside: Outside) -> Text {
+  end = end_at(@focus)
+  (point, z) = (@focus - center_of(end), F64(end.z))
+  bearing = nearest(outside.trunk.bearing_at(z, point)).floor_mod(360)
+  place = "The {end.name}, {bearing}°, reach {nearest(outside.trunk.reach_at(z, point) * 10)}"
+  match feature_at(outside, end, point, 0) {
+    :air | :bark => "Rings are wider on the sunny side, where branches lived longer."
+    :pith => "The pith, where every branch begins."
+    :knot(_, _) => "{place}: a knot. A branch passes through this end."
+    :ring(_, bulge) if bulge > 2 => "{place}: the rings bulge over a branch that's close by."
+    :ring(ring, _) => "{place}: {ring_story(outside.rings, wood.year_of(outside.rings, ring))}"
+  }
+}
+
+fn ring_story(rings: [F64], year: Size) -> Text {
+  width = wood.ring_width(rings, year)
+  story = if year == rings.size - 1 {
+    ", and then the axe"
+  } else if width < 3 {
+    ". Shade was killing branches"
+  } else {
+    ""
+  }
+
+  "year {year + 1}, {width.to_fixed(1)} mm{story}."
+}
