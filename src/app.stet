@@ -2,11 +2,13 @@
 import ./bark_page { BarkPage }
 import ./ends_page { EndsPage }
 import ./game { Game }
+import ./saw_page { SawPage }
 import ./yard { LogNumber }
 
 pub table Page | key: Char | title: Str {
   bark         | 'b'       | "bark"
   ends         | 'e'       | "ends"
+  saw          | 's'       | "saw"
 }
 
 pub data App {
@@ -14,11 +16,14 @@ pub data App {
   page: Page = :bark,
   bark: BarkPage = BarkPage {},
   ends: EndsPage = EndsPage {},
+  saw: SawPage = SawPage {},
 }
 
 pub fn App.new(number: LogNumber) -> App { App { game: Game(number) } }
 
-pub fn App.pages(self) -> List<Page> { [:bark, :ends] }
+pub fn App.pages(self) -> List<Page> { [:bark, :ends, :saw] }
+
+pub fn App.cut(edit self) { @game.cut(@saw.angle) }
 
 pub fn App.turn_page(edit self) {
   pages = @pages()

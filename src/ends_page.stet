@@ -14,7 +14,6 @@ import ./viewport { Area, Viewport, scale_to_fit }
 import ./wood
 
 const scene = Area { low: vec2(-540.0, -262.0), high: vec2(540.0, 262.0) }
-const bark_thickness = 9.0
 
 pub data EndsPage { focus: Point = center_of(:butt), zoom: Zoom = 0 }
 
@@ -64,7 +63,7 @@ type Feature = air | bark | pith | knot(distance: F64, is_dead: Bool) | ring(rin
 fn feature_at(outside: Outside, end: End, point: Point, blur: F64) -> Feature {
   (trunk, z) = (outside.trunk, F64(end.z))
   beyond = point.length() - trunk.radius_at(z)
-  if beyond > bark_thickness + 2 * noise(point.x / 14, point.y / 14) { return :air }
+  if beyond > wood.bark_thickness + 2 * noise(point.x / 14, point.y / 14) { return :air }
   if beyond > 0 { return :bark }
 
   if outside.face(end).knots.min_by(knot => knot.radii_from(point, z)) is some(knot) {

@@ -5,6 +5,7 @@ pub const backdrop = srgb(0x161514)
 pub const chalk_white = srgb(0xf6f6f0)
 pub const chalk_blue = srgb(0x1f5fd0)
 pub const caption = srgb(0x9a948a)
+pub const panel_green = srgb(0x0c6b3d)
 pub const highlight = srgb(0xffd24a)
 
 pub fn blend(from: Rgb, to: Rgb, amount: F64) -> Rgb { from.mix(to, F32(amount.clamp(0, 1))) }

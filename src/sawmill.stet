@@ -6,6 +6,7 @@ import ./trunk { Point, Trunk, direction, nearest }
 pub const board_count = 8
 const board_thickness = 28
 const kerf = 4
+pub const board_pitch = board_thickness + kerf
 
 // The bearing that the cuts run along. Half a turn more would give the same boards.
 pub type Angle = Int where 0 <= it < 180
@@ -14,7 +15,7 @@ pub const angles: List<Angle> = List.filled_by(180 / angle_step, step => step * 
 
 // Where the two faces of this board are. One cut goes through the middle of the log.
 pub fn faces(index: Size) -> Span {
-  from = (index - board_count / 2) * (board_thickness + kerf) + kerf / 2
+  from = (index - board_count / 2) * board_pitch + kerf / 2
   Span { from, to: from + board_thickness }
 }
 

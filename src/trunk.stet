@@ -30,6 +30,12 @@ pub fn turn_between(from: F64, to: F64) -> F64 { (to - from + 180).floor_mod(360
 
 expect turn_between(350, 10) == 20 and turn_between(10, 350) == -20
 
+// How far a point is from the straight line between two others.
+pub fn distance_to_line(point: Point, from: Point, to: Point) -> F64 {
+  along = (to - from).normalize_or_zero()
+  (point - from - along * (point - from).dot(along).clamp(0, (to - from).length())).length()
+}
+
 pub fn nearest(value: F64) -> Int { value.round().to_int() else panic("a length isn't finite") }
 
 // The radius under the bark.

@@ -10,6 +10,7 @@ pub fn show(edit app: App, palette: ColorSupport) {
   match app.page {
     :bark => app.bark.show(edit app.game, palette)
     :ends => app.ends.show(app.game.outside, palette)
+    :saw => if app.saw.show(app.game, palette) { app.cut() }
   }
 
   for page in app.pages() {

@@ -50,3 +50,21 @@ test "Tab and the pages' letters turn the pages, which keep their places" {
   expect player.press("b").contains("95 cm, 0°")
   expect player.press("e").contains("The top, ")
 }
+
+test "the saw's sketch follows the chalk as the log turns" {
+  var player = Player()
+  blank = player.press("s")
+  expect not blank.contains("●") and not blank.contains("panel")
+
+  along_cuts = player.press("b0s").lines().count(line => line.contains("●"))
+  across_cuts = player.press(right.repeat(18)).lines().count(line => line.contains("●"))
+  expect 1 <= along_cuts <= 3 and across_cuts >= 4
+}
+
+test "Enter saws the log only at the saw, and only once" {
+  var player = Player()
+  _ = player.press("\re\r")
+  expect player.app.game.sawn is none
+  _ = player.press("s{left}\r")
+  expect player.press("s{left}\rs").contains("You sawed it at 175°")
+}

@@ -10,6 +10,8 @@ pub const dead_knot = srgb(0x2e1a0e)
 pub const inner_bark = srgb(0x5f5243)
 const heart_wood = srgb(0xcf8f5e)
 
+pub const bark_thickness = 9.0
+
 // The ring through a point, given as that ring's radius at the butt.
 pub fn ring_through(trunk: Trunk, z: F64, point: Point) -> F64 {
   reach = trunk.reach_at(z, point)

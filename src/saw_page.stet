@@ -1,0 +1,157 @@
+// The log on the saw's carriage, seen from its butt. It turns under level blades, and each board is
+// sketched beside it. Before the cut the sketches come from the chalk, and after it from the tree.
+import colors { ColorSupport }
+import shading { Rgb }
+import vectors { vec2 }
+import extra/term_ui as ui
+import extra/tui { Frame, Style }
+import ./board { Board, Rect }
+import ./branch { Segment }
+import ./controls
+import ./game { Game, Sawn }
+import ./outside { Outside }
+import ./paint { backdrop, blend, caption, chalk_blue, chalk_white, ease, lit, panel_green }
+import ./picture { Picture }
+import ./sawmill { Angle, angle_step, board_count, board_pitch, faces, panel_count, saw, to_log }
+import ./trunk { Point, distance_to_line, log_length }
+import ./viewport { Viewport }
+import ./wood
+import ./yard { doors_needed }
+
+pub data SawPage { angle: Angle = 0 }
+
+// Returns true if the player starts the saw.
+pub fn SawPage.show(edit self, game: Game, palette: ColorSupport) -> Bool {
+  steps = controls.sideways() + controls.upward() + 9 * controls.pages_upward()
+  @angle = (@angle + angle_step * steps).floor_mod(180)
+
+  boards = if game.sawn is some(sawn) {
+    saw(sawn.tree.trunk, sawn.tree.segments(), @angle)
+  } else {
+    game.forecast(@angle)
+  }
+
+  ui.canvas((edit frame) => @picture(game, boards, frame).draw(edit frame, palette))
+
+  panels = panel_count(boards).with_noun("panel", "panels")
+  if game.sawn is some(sawn) {
+    @yield_chart(sawn)
+    note = "At {@angle}° this log gives {panels}. You sawed it at {sawn.angle}°."
+    controls.footer(note, "←→ try another angle")
+    return false
+  }
+
+  note = if game.marks.is_empty() {
+    "Saw at {@angle}°. Chalk the scars on the bark, and their knots will show here."
+  } else {
+    "Saw at {@angle}°: {panels}, if your chalk tells the whole story. You need six."
+  }
+
+  controls.footer(note, "←→ turn the log  Enter saw it, once and for all")
+  ui.is_pressed(:enter)
+}
+
+fn SawPage.picture(self, game: Game, boards: [Board], frame: Frame) -> Picture {
+  // Each board takes a whole number of rows, so that its sketch lines up with it.
+  rows_each = max(min(frame.rows / 15, frame.columns / 64), 1)
+  scale = F64(board_pitch) / F64(2 * rows_each)
+  center = vec2(F64(frame.columns) / 2 - F64(16 * rows_each), F64(frame.rows % 2)) * scale
+  view = Viewport { columns: frame.columns, rows: frame.rows, center, scale }
+
+  tips = branch_tips(game)
+  ink = if game.sawn is none { chalk_blue } else { wood.dead_knot }
+  var picture = Picture(view, point => @color_at(game.outside, tips, ink, point, scale))
+
+  left = 32 * rows_each + 2
+  sketch = Sketch { left, width: max(frame.columns - left - 2, 1), ink }
+  shows_panels = game.sawn is not none or game.marks.size > 0
+  (_, middle) = view.cell_of(vec2(0.0, scale))
+  for index, board in boards {
+    row = middle - (index - board_count / 2) * rows_each - rows_each / 2
+    picture.write(left - 2, row, "{board_count - index}", caption)
+    sketch.draw(edit picture, row, board.knots, if shows_panels { board.panels } else { [] })
+  }
+
+  below = middle + board_count / 2 * rows_each + 1
+  picture.write(left, below, "butt", caption)
+  picture.write(left + sketch.width - 3, below, "top", caption)
+  picture
+}
+
+fn branch_tips(game: Game) -> List<Point> {
+  if game.sawn is some(sawn) {
+    return sawn.tree.branches.map(branch => branch.tip().center())
+  }
+
+  game.marks.map(mark => {
+    game.outside.trunk.point_at(F64(mark.spot.z), mark.spot.bearing, F64(mark.tenths) / 10)
+  })
+}
+
+fn SawPage.color_at(
+  self,
+  outside: Outside,
+  tips: [Point],
+  ink: Rgb,
+  point: Point,
+  blur: F64,
+) -> Rgb {
+  beyond = point.length() - outside.trunk.radius_at(0)
+  if beyond > 0 {
+    return if beyond > wood.bark_thickness { backdrop } else { wood.inner_bark }
+  }
+
+  in_log = to_log(point, @angle)
+  grain = wood.grain(outside.rings, wood.ring_through(outside.trunk, 0, in_log), blur)
+  is_slab = point.y.abs() > F64(faces(board_count - 1).to)
+  is_even = point.y.floor_mod(F64(2 * board_pitch)) < F64(board_pitch)
+  var color = lit(grain, if is_slab { 0.22 } else if is_even { 1.1 } else { 0.7 })
+  for tip in tips {
+    distance = distance_to_line(in_log, outside.trunk.pith, tip)
+    color = blend(color, ink, ease(0.8 * blur, 0.4 * blur, distance))
+  }
+
+  color
+}
+
+// A board drawn in one row of these columns.
+data Sketch { left: Int, width: Int, ink: Rgb }
+
+fn Sketch.column_of(self, z: Int) -> Int { @left + z * @width / log_length }
+
+fn Sketch.draw(self, edit picture: Picture, row: Int, knots: [Segment], panels: [Rect]) {
+  picture.write(@left, row, "▁".repeat(@width), wood.late_wood, wood.early_wood)
+  for panel in panels {
+    (from, to) = (@column_of(panel.along.from), @column_of(panel.along.to))
+    room = max(to - from - 2, 0)
+    inside = "panel".pad_start((room + 5) / 2).pad_end(room)
+    picture.write(from, row, "[{inside.first_bytes(room)}]", chalk_white, panel_green)
+  }
+
+  // Knots go on last, since one may share a column with the end of a panel. Those that a panel
+  // passes beside are left out.
+  for knot in knots {
+    if 0 <= knot.z < log_length and panels.all(panel => panel.along.distance_to(knot.z) > 0) {
+      picture.write(@column_of(knot.z), row, "●", @ink, wood.early_wood)
+    }
+  }
+}
+
+// The number of panels at every angle.
+fn SawPage.yield_chart(self, sawn: Sawn) {
+  ui.canvas(height: :fixed(3), (edit frame) => {
+    spacing = max((frame.columns - 2) / sawn.yields.size, 1)
+    for step, count in sawn.yields {
+      (column, angle) = (1 + step * spacing, step * angle_step)
+      is_win = count >= doors_needed
+      style = Style {
+        color: if is_win { :green } else { :usual },
+        bold: is_win,
+        reverse: angle == @angle,
+      }
+
+      frame.put(column, 0, if count > 9 { "+" } else { "{count}" }, style)
+      if angle % 30 == 0 { frame.put(column, 1, "{angle}°", Style { dim: true }) }
+    }
+  })
+}
