@@ -1,5 +1,6 @@
 // The round that's being played, and where the player is looking.
 import ./bark_page { BarkPage }
+import ./boards_page { BoardsPage }
 import ./ends_page { EndsPage }
 import ./game { Game }
 import ./saw_page { SawPage }
@@ -9,6 +10,7 @@ pub table Page | key: Char | title: Str {
   bark         | 'b'       | "bark"
   ends         | 'e'       | "ends"
   saw          | 's'       | "saw"
+  boards       | 'o'       | "boards"
 }
 
 pub data App {
@@ -17,13 +19,21 @@ pub data App {
   bark: BarkPage = BarkPage {},
   ends: EndsPage = EndsPage {},
   saw: SawPage = SawPage {},
+  boards: BoardsPage = BoardsPage {},
 }
 
 pub fn App.new(number: LogNumber) -> App { App { game: Game(number) } }
 
-pub fn App.pages(self) -> List<Page> { [:bark, :ends, :saw] }
+pub fn App.pages(self) -> List<Page> {
+  if @game.sawn is none { [:bark, :ends, :saw] } else { copy Page.all }
+}
 
-pub fn App.cut(edit self) { @game.cut(@saw.angle) }
+pub fn App.cut(edit self) {
+  @game.cut(@saw.angle)
+  @page = :boards
+}
+
+pub fn App.next_log(edit self) { self = App(@game.number +% 1) }
 
 pub fn App.turn_page(edit self) {
   pages = @pages()

@@ -45,6 +45,11 @@ pub type Branch {
   claim @segments.size > 0
   claim every i in 1..@segments.size { @segments[i - 1].leads_to(@segments[i]) }
 
+// Branches are lettered from the butt up.
+pub fn letter(index: Size) -> Text { "{Char('A' + u8(index % 26))}".repeat(1 + index / 26) }
+
+expect letter(0) == "A" and letter(25) == "Z" and letter(27) == "BB"
+
 pub fn Branch.new(bud: Bud, first_year: Size, first: Segment) -> Branch {
   Branch { bud, first_year, segments: [first] }
 }

@@ -54,7 +54,7 @@ pub fn Plank.color_at(self, sawn: Sawn, z: F64, across: F64, blur: F64) -> Rgb? 
   streaked = lit(grain, 1 + 0.06 * noise(z / 160, across / 7) - 0.15 * swirl)
 
   // A knot under the surface shows as a shadow, or nothing would explain the panel that it cost.
-  blend(streaked, wood.live_knot, 0.5 * ease(1.1, 0.9, near.in_board))
+  blend(streaked, wood.dead_knot, 0.62 * ease(1.1, 0.9, near.in_board))
 }
 
 // Distances to the nearest branch, in its radii.

@@ -11,6 +11,7 @@ pub fn show(edit app: App, palette: ColorSupport) {
     :bark => app.bark.show(edit app.game, palette)
     :ends => app.ends.show(app.game.outside, palette)
     :saw => if app.saw.show(app.game, palette) { app.cut() }
+    :boards => app.boards.show(app.game.sawn else panic("there are no boards yet"), palette)
   }
 
   for page in app.pages() {
@@ -18,6 +19,7 @@ pub fn show(edit app: App, palette: ColorSupport) {
   }
 
   if ui.is_pressed(:tab) { app.turn_page() }
+  if app.game.sawn is not none and ui.is_pressed(:char('n')) { app.next_log() }
   if ui.is_pressed(:char('q')) { ui.quit() }
 }
 

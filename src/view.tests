@@ -68,3 +68,40 @@ test "Enter saws the log only at the saw, and only once" {
   _ = player.press("s{left}\r")
   expect player.press("s{left}\rs").contains("You sawed it at 175°")
 }
+
+// Lets this much time pass, and returns the text on the screen.
+fn Player.wait(edit self, time: Duration) -> Text {
+  for _ in 0..time.ms() / 50 {
+    @session.advance(50ms)
+    _ = @press("")
+  }
+
+  @press("")
+}
+
+test "the boards unroll to the last one, and then the verdict comes" {
+  var player = Player()
+  first = player.press("s\r")
+  expect first.contains("Board 1") and not first.contains("kitchen")
+  last = player.wait(7s)
+  expect last.contains("Board 8") and last.contains("5 of 6 doors")
+  expect last.contains("curtains. A cut at 10° would have given 6.")
+  expect player.press(up) != last
+}
+
+test "a good cut outlines six doors" {
+  var player = Player((80, 100))
+  screen = player.press("s{right.repeat(9)}\r ")
+  expect screen.contains("6 of 6 doors") and screen.contains("no sawyer could have done better")
+  expect screen.count("┏") == 6
+  for door in 1..=6 { expect screen.count(" door {door} ") == 1 }
+  expect player.press("f").contains("Board 1, underside")
+}
+
+test "the boards and the next log have to wait for the cut" {
+  var player = Player()
+  before = player.press("5")
+  expect player.press("on") == before
+  expect player.press("s\rn").contains("Log 2")
+  expect player.app == App(2)
+}

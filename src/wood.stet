@@ -15,8 +15,9 @@ pub const bark_thickness = 9.0
 // The ring through a point, given as that ring's radius at the butt.
 pub fn ring_through(trunk: Trunk, z: F64, point: Point) -> F64 {
   reach = trunk.reach_at(z, point)
-  wobble = 3 * noise(point.x / 70 + trunk.pith.x, point.y / 70 + z / 520)
-  reach * trunk.radius_at(z) + z / F64(taper) + wobble * ease(0, 0.2, reach) * ease(1, 0.85, reach)
+  wobble = 2.5 * noise(point.x / 70 + trunk.pith.x, point.y / 70 + z / 260)
+    + 7 * noise(point.x / 240 + z / 420, point.y / 240 + trunk.pith.y)
+  reach * trunk.radius_at(z) + z / F64(taper) + wobble * ease(0, 0.2, reach) * ease(1, 0.8, reach)
 }
 
 // The year in which a ring grew, counting from 0. What's under the bark counts as the last.
@@ -35,7 +36,10 @@ pub fn grain(rings: [F64], ring: F64, blur: F64) -> Rgb {
   width = ring_width(rings, year)
   season = 1 - (rings[year] - ring) / width
   sharpness = ease(0.9, 0.35, blur / width)
-  banding = 0.1 + 1.1 / max(width, 2) + 0.42 * noise(ring / max(6, 1.1 * blur), rings[0])
+  banding = 0.15
+    + 1.1 / max(width, 2)
+    + 0.4 * noise(ring / 5, rings[0]) * ease(13, 4, blur)
+    + 0.3 * noise(ring / 13, rings[1])
   lateness =
     sharpness * (0.75 * ease(0.45, 0.95, season) + 0.4 * banding) + (1 - sharpness) * banding
   blend(blend(early_wood, heart_wood, 0.7 * ease(95, 40, ring)), late_wood, lateness)

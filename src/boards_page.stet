@@ -1,0 +1,162 @@
+// The sawn boards, laid out one below another in a long scroll, with their panels outlined.
+import colors { ColorSupport }
+import vectors { vec2 }
+import extra/term_ui as ui
+import extra/tui { Frame, Style }
+import ./board { Rect }
+import ./branch
+import ./controls { Zoom }
+import ./game { Sawn }
+import ./paint { backdrop, caption, chalk_white, panel_green }
+import ./picture { Picture }
+import ./plank { Plank }
+import ./sawmill { angles, board_count, panel_count }
+import ./trunk { Point, log_length, nearest }
+import ./viewport { Area, Viewport }
+import ./wood
+import ./yard { doors_needed }
+
+// The first board's center line is at 0, and each of the others is this much lower.
+const spacing = 560.0
+const last_line = -spacing * F64(board_count - 1)
+const scene = Area { low: vec2(-40.0, last_line - 280), high: vec2(F64(log_length) + 40, 300.0) }
+
+const unroll_period = 50ms
+const unroll_step = 36.0
+
+// The scroll unrolls by itself, counting doors as it goes, until it ends or the player takes over.
+pub data BoardsPage {
+  focus: Point = vec2(F64(log_length) / 2, scene.high.y),
+  zoom: Zoom = 0,
+  is_flipped: Bool = false,
+  is_unrolling: Bool = true,
+}
+
+pub fn BoardsPage.show(edit self, sawn: Sawn, palette: ColorSupport) {
+  if @is_unrolling and ui.every("unroll", unroll_period) {
+    @focus.y -= unroll_step
+    @is_unrolling = @focus.y > last_line
+  }
+
+  if ui.is_pressed(:char(' ')) { @is_unrolling = false }
+  if ui.is_pressed(:char('f')) { @is_flipped = not @is_flipped }
+  controls.handle_zoom(edit @zoom)
+  ui.with_size((columns, rows) => {
+    step = vec2(F64(controls.sideways()), F64(controls.upward() + 4 * controls.pages_upward()))
+    if step.length() > 0 { @scroll(step, Frame((columns, rows))) }
+    ui.canvas((edit frame) => @picture(sawn, frame).draw(edit frame, palette))
+  })
+
+  if @is_unrolling {
+    tally(panel_count(sawn.boards.last_items(1 + nearest(-@focus.y / spacing))))
+    controls.footer("The boards come off the saw…", "Space skip")
+  } else {
+    tally(panel_count(sawn.boards))
+    controls.footer(verdict(sawn), "←→↑↓ scroll  +- zoom  f other faces  n next log")
+  }
+}
+
+// This starts from the middle of the view, so that a key works at once at either end of the scroll.
+fn BoardsPage.scroll(edit self, step: Point, frame: Frame) {
+  view = @viewport(frame)
+  @focus = view.center + step * (6 * view.scale)
+  @is_unrolling = false
+}
+
+fn BoardsPage.viewport(self, frame: Frame) -> Viewport {
+  width = (scene.high.x - scene.low.x) / controls.magnification(@zoom)
+  scale = width / F64(max(frame.columns, 1))
+
+  // Moving by whole rows keeps the grain from shimmering.
+  Viewport(frame, scene, vec2(@focus.x, (@focus.y / (2 * scale)).round() * 2 * scale), scale)
+}
+
+fn BoardsPage.picture(self, sawn: Sawn, frame: Frame) -> Picture {
+  boards = sawn.boards.reversed()  // The top one comes off first.
+  planks = boards.map(board => Plank(board, @is_flipped))
+  view = @viewport(frame)
+  var picture = Picture(view, point => {
+    index = nearest(-point.y / spacing)
+    plank = planks.get(index) else return backdrop
+    plank.color_at(sawn, point.x, point.y + F64(index) * spacing, 0.6 * view.scale) else backdrop
+  })
+
+  var panels = 0
+  for index, board in boards {
+    line = -spacing * F64(index)
+    title = "Board {index + 1}{if @is_flipped { ", underside" } else { "" }}"
+    picture.write(1, view.cell_of(vec2(0.0, line + 270)).1, title, caption)
+    for panel in board.panels {
+      panels += 1
+      outline(
+        edit picture,
+        panel,
+        line,
+        if panels <= doors_needed { " door {panels} " } else { " spare " },
+      )
+    }
+
+    name_knots(edit picture, planks[index], board.panels, line)
+  }
+
+  picture
+}
+
+// The outline is drawn in the outermost cells whose middles are inside the panel.
+fn outline(edit picture: Picture, panel: Rect, line: F64, title: Str) {
+  top_left = vec2(F64(panel.along.from), line + F64(panel.across.to))
+  bottom_right = vec2(F64(panel.along.to), line + F64(panel.across.from))
+  inset = vec2(0.5, -1.0) * picture.view.scale
+  (left, top) = picture.view.cell_of(top_left + inset)
+  (right, bottom) = picture.view.cell_of(bottom_right - inset)
+  for row in top + 1..bottom {
+    picture.write(left, row, "┃", panel_green)
+    picture.write(right, row, "┃", panel_green)
+  }
+
+  rail = "━".repeat(max(right - left - 1, 0))
+  picture.write(left, top, "┏{rail}┓", panel_green)
+  picture.write(left, bottom, "┗{rail}┛", panel_green)
+  picture.label(top_left.mix(bottom_right, 0.5), title, chalk_white, panel_green)
+}
+
+// A branch has the same letter in every board, so that it can be followed through them.
+fn name_knots(edit picture: Picture, plank: Plank, panels: [Rect], line: F64) {
+  for knot in plank.knots {
+    in_log = knot.segments.filter(segment => 0 <= segment.z <= log_length)
+    middle = in_log.get(in_log.size / 2) else continue
+
+    // The letter goes beside the knot, or on it if there's a panel on each side.
+    gap = middle.radius + nearest(1.5 * picture.view.scale)
+    sides = [middle.z + gap, middle.z - gap]
+    beside = sides.first_where(z => {
+      0 < z < log_length and panels.all(panel => panel.along.distance_to(z) > 0)
+    })
+
+    place = vec2(F64(beside else middle.z), line + F64(middle.x))
+    ink = if beside is none { chalk_white } else { wood.dead_knot }
+    picture.label(place, branch.letter(knot.branch), ink)
+  }
+}
+
+fn tally(panels: Int) {
+  doors = min(panels, doors_needed)
+  spares = if panels > doors { ", and {panels - doors} to spare" } else { "" }
+  style = Style { bold: true, color: if doors == doors_needed { :green } else { :yellow } }
+  ui.label(
+    " {"■ ".repeat(doors)}{"□ ".repeat(doors_needed - doors)} {doors} of {doors_needed} doors{spares}",
+    style: style,
+  )
+}
+
+fn verdict(sawn: Sawn) -> Text {
+  best = sawn.yields.find_max_by(count => count) else panic("the saw has no angles")
+  better = "A cut at {angles[best]}° would have given {sawn.yields[best]}."
+  if not sawn.is_won() {
+    "The kitchen makes do with curtains. {better}"
+  } else if panel_count(sawn.boards) < sawn.yields[best] {
+    "The kitchen gets its doors. {better}"
+  } else {
+    "The kitchen gets its doors, and no sawyer could have done better."
+  }
+}
