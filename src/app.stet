@@ -2,7 +2,8 @@
 import ./bark_page { BarkPage }
 import ./boards_page { BoardsPage }
 import ./ends_page { EndsPage }
-import ./game { Game }
+import ./game { Game, Sawn }
+import ./growth_page { GrowthPage }
 import ./saw_page { SawPage }
 import ./yard { LogNumber }
 
@@ -11,6 +12,7 @@ pub table Page | key: Char | title: Str {
   ends         | 'e'       | "ends"
   saw          | 's'       | "saw"
   boards       | 'o'       | "boards"
+  growth       | 'g'       | "growth"
 }
 
 pub data App {
@@ -20,6 +22,7 @@ pub data App {
   ends: EndsPage = EndsPage {},
   saw: SawPage = SawPage {},
   boards: BoardsPage = BoardsPage {},
+  growth: GrowthPage = GrowthPage {},
 }
 
 pub fn App.new(number: LogNumber) -> App { App { game: Game(number) } }
@@ -34,6 +37,8 @@ pub fn App.cut(edit self) {
 }
 
 pub fn App.next_log(edit self) { self = App(@game.number +% 1) }
+
+pub fn App.sawn(self) -> read Sawn { @game.sawn else panic("this page opened before the cut") }
 
 pub fn App.turn_page(edit self) {
   pages = @pages()

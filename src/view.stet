@@ -11,7 +11,8 @@ pub fn show(edit app: App, palette: ColorSupport) {
     :bark => app.bark.show(edit app.game, palette)
     :ends => app.ends.show(app.game.outside, palette)
     :saw => if app.saw.show(app.game, palette) { app.cut() }
-    :boards => app.boards.show(app.game.sawn else panic("there are no boards yet"), palette)
+    :boards => app.boards.show(app.sawn(), palette)
+    :growth => app.growth.show(app.sawn().tree, palette)
   }
 
   for page in app.pages() {

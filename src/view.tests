@@ -98,10 +98,23 @@ test "a good cut outlines six doors" {
   expect player.press("f").contains("Board 1, underside")
 }
 
-test "the boards and the next log have to wait for the cut" {
+test "the boards, the replay and the next log have to wait for the cut" {
   var player = Player()
   before = player.press("5")
-  expect player.press("on") == before
+  expect player.press("ogn") == before
   expect player.press("s\rn").contains("Log 2")
   expect player.app == App(2)
+}
+
+test "the replay runs through the years, and an arrow stops it" {
+  var player = Player()
+  expect player.press("s\rg").contains("Year 1 of")
+    and player.press("").contains("0 dead, 0 buried")
+  expect player.wait(400ms).contains("Year 3 of")
+  expect player.press(left).contains("Year 2 of") and player.wait(400ms).contains("Year 2 of")
+
+  age = player.app.game.outside.rings.size
+  last = player.press(right.repeat(age))
+  expect last.contains("Year {age} of {age}") and not last.contains(" 0 buried")
+  expect player.press(" ").contains("Year 1 of")
 }
