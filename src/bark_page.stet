@@ -5,6 +5,7 @@ import vectors { vec2 }
 import extra/term_ui as ui
 import extra/tui { Frame }
 import ./bark
+import ./branch { letter }
 import ./clues { Scar, Spot }
 import ./controls { Zoom }
 import ./game { Game }
@@ -15,6 +16,7 @@ import ./trunk { Bearing, Point, Trunk, direction, log_length, nearest }
 import ./viewport { Area, Viewport, scale_to_fit }
 
 const scene = Area { low: vec2(-140.0, -260.0), high: vec2(F64(log_length) + 70, 260.0) }
+const missed_red = srgb(0xb3261e)
 const trestle_brown = srgb(0x4b3826)
 
 pub data BarkPage { spot: Spot = Spot { z: log_length / 2, bearing: 0 }, zoom: Zoom = 0 }
@@ -113,12 +115,27 @@ fn BarkPage.add_marks(self, edit picture: Picture, game: Game) {
     point = @project(game.outside.trunk, mark.spot.z, mark.spot.bearing) else continue
     picture.label(point, "{mark.tenths}", chalk_white, chalk_blue)
   }
+
+  // After the cut, each scar gets the letter of its knots, in red if the player missed it.
+  if game.sawn is none { return }
+  for scar in game.outside.scars {
+    point = @project(game.outside.trunk, scar.spot.z, scar.spot.bearing) else continue
+    paper = if game.mark_at(scar.spot) is none { missed_red } else { chalk_blue }
+    picture.label(point, " {letter(scar.branch)} ", chalk_white, paper)
+  }
 }
 
 fn BarkPage.note(self, game: Game) -> Text {
   place = "{@spot.z / 10} cm, {@spot.bearing}°"
   scar = game.outside.scar_at(@spot) else return "{place}: smooth bark."
-  "{place}: {description(scar)}"
+  if game.sawn is none { return "{place}: {description(scar)}" }
+  guess = if game.mark_at(@spot) is some(mark) {
+    "chalked {mark.tenths}"
+  } else {
+    "didn't chalk it"
+  }
+
+  "{place}: branch {letter(scar.branch)} had a reach of {nearest(scar.reach * 10)}. You {guess}."
 }
 
 fn description(scar: Scar) -> Str {

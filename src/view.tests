@@ -118,3 +118,11 @@ test "the replay runs through the years, and an arrow stops it" {
   expect last.contains("Year {age} of {age}") and not last.contains(" 0 buried")
   expect player.press(" ").contains("Year 1 of")
 }
+
+test "a scar tells its true reach only after the cut" {
+  var player = Player()
+  before = player.press(right.repeat(4) + up.repeat(4) + "7")
+  expect before.contains("a live branch") and not before.contains("had a reach")
+  expect player.press("s\rb3").contains("branch L had a reach of 10. You chalked 7.")
+  expect player.press(left.repeat(5)).contains("You didn't chalk it.")
+}
