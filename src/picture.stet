@@ -75,8 +75,8 @@ pub fn Picture.draw(self, edit frame: Frame, palette: ColorSupport) {
       cell = @cells[row * @view.columns + column]
       if palette is :true_color | :ansi256 {
         style = Style {
-          color: terminal_color(cell.ink),
-          background: terminal_color(cell.paper),
+          color: terminal_color(cell.ink, palette),
+          background: terminal_color(cell.paper, palette),
           bold: cell.is_text,
         }
 
@@ -91,7 +91,20 @@ pub fn Picture.draw(self, edit frame: Frame, palette: ColorSupport) {
   }
 }
 
-fn terminal_color(color: Rgb) -> Color {
+// Of the 256 colors, the nearest to a shade of wood is often a pink or a green.
+table nearest_brown(green: u8) -> u8 {
+  0..=112   => 94
+  113..=163 => 137
+  164..=188 => 180
+  else      => 223
+}
+
+fn terminal_color(color: Rgb, palette: ColorSupport) -> Color {
   [red, green, blue, _] = color.opaque().to_packed().le_bytes()
-  :rgb(red, green, blue)
+  is_brown = red > green > blue and 40 < Int(red) - blue < 130
+  if palette is :ansi256 and is_brown {
+    :numbered(nearest_brown(green))
+  } else {
+    :rgb(red, green, blue)
+  }
 }

@@ -30,3 +30,9 @@ test "text is clipped at the picture's edges" {
   picture.write(0, 2, "ef", white)
   expect drawn(picture, :true_color).text().lines() == ["b▄▄c", "▝▀▀▘"]
 }
+
+test "with 256 colors, wood stays brown and other colors are left alone" {
+  expect terminal_color(shading.srgb(0xe0c590), :ansi256) == :numbered(223)
+  expect terminal_color(shading.srgb(0xe0c590), :true_color) == :rgb(0xe0, 0xc5, 0x90)
+  expect terminal_color(shading.srgb(0x9c9485), :ansi256) == :rgb(0x9c, 0x94, 0x85)
+}
