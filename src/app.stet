@@ -18,6 +18,7 @@ pub table Page | key: Char | title: Str {
 pub data App {
   game: Game,
   page: Page = :bark,
+  is_help_open: Bool = false,
   bark: BarkPage = BarkPage {},
   ends: EndsPage = EndsPage {},
   saw: SawPage = SawPage {},

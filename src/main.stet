@@ -39,6 +39,7 @@ fn run_on_screen(edit app: App) -> ui.Ending {
 fn main() -> u8 {
   options = cli.read<Options>("reading-the-log") catch e { return cli.report(e) }
   var app = App(options.log else u32(Random.below(random_logs)))
+  app.is_help_open = true
   ending = run_on_screen(edit app) catch e {
     return io.report(1, "reading-the-log: can't use the terminal: {e}")
   }

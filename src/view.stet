@@ -3,6 +3,7 @@ import colors { ColorSupport }
 import extra/term_ui as ui
 import extra/tui { Style }
 import ./app { App }
+import ./help
 
 // This runs again after every key or timer, so the state may only change inside a handler.
 pub fn show(edit app: App, palette: ColorSupport) {
@@ -22,6 +23,8 @@ pub fn show(edit app: App, palette: ColorSupport) {
   if ui.is_pressed(:tab) { app.turn_page() }
   if app.game.sawn is not none and ui.is_pressed(:char('n')) { app.next_log() }
   if ui.is_pressed(:char('q')) { ui.quit() }
+  if ui.is_pressed(:char('?')) { app.is_help_open = true }
+  if app.is_help_open and help.show() { app.is_help_open = false }
 }
 
 fn header(app: App) {
@@ -32,6 +35,6 @@ fn header(app: App) {
     }
 
     ui.spacer()
-    ui.label("q quit ", style: ui.theme().muted)
+    ui.label("? help  q quit ", style: ui.theme().muted)
   })
 }

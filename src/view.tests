@@ -126,3 +126,52 @@ test "a scar tells its true reach only after the cut" {
   expect player.press("s\rb3").contains("branch L had a reach of 10. You chalked 7.")
   expect player.press(left.repeat(5)).contains("You didn't chalk it.")
 }
+
+test "the help fits a standard terminal, and takes every key until it's closed" {
+  var player = Player()
+  help_screen = player.press("s?")
+  expect help_screen.contains("six door panels") and help_screen.contains("Press Enter")
+  expect not player.press("l\r").contains("six door panels")
+  expect player.app == App { ..App(1), page: :saw }
+}
+
+test "q quits, even from the help" {
+  var player = Player()
+  _ = player.press(each("q", "?q"))
+  expect player.session.has_quit()
+}
+
+test "whatever keys are pressed, only Enter saws and only n undoes it" (
+  choices: List<u8>,
+  starts_sawn: Bool,
+) {
+  var player = Player((24, 8))
+  _ = player.press(if starts_sawn { "s\r" } else { "" })
+  for choice in choices {
+    events = player.session.active_events()
+    event = events[choice % events.size]
+    before = player.app.game.sawn?.angle
+    player.session.send_event(event)
+    _ = player.wait(50ms)
+    after = player.app.game.sawn?.angle
+    if after != before {
+      expect event == :key(if before is none { :enter } else { :char('n') }, :plain)
+    }
+
+    if after is none { expect player.app.page is :bark | :ends | :saw }
+  }
+}
+
+test "every page can be drawn at any size" {
+  var player = Player(each((0, 0), (1, 1), (1, 40), (200, 4), (3, 7), (35, 12), (130, 36)))
+  for key in "5+++e+++s\r +++fsg?\rb".chars { _ = player.press("{key}") }
+}
+
+test "any log can be played to the end" (number: u32) {
+  var player = Player { app: App(number), session: ui.Session((24, 8)) }
+  for keys in ["1", "e", "s", "\r", " ", "s", "b", "g", "l".repeat(3), "n"] {
+    _ = player.press(keys)
+  }
+
+  expect player.app.game.number == number +% 1
+}

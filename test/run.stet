@@ -1,6 +1,4 @@
-// Types into the built program, PROGRAM, on a terminal of its own, and checks what it draws.
-//
-// Keep this to starting, a key or two and quitting. Test whole screens with a ui.Session.
+// Plays a round in the built program, PROGRAM, on a terminal of its own.
 import exec
 import net
 import settings
@@ -25,13 +23,14 @@ fn main() {
     input_permit: exec.any_input(),
   }
 
-  // To pass arguments, write "{program} ARG" in place of `program`.
   :started(child) = exec.start(program, options) else panic("it didn't start")
   terminal = Exec.stream(child, :input) else panic("it has no terminal")
   var screen = tui.Pane.new(80, 24, 0)
-  wait_for(terminal, edit screen, "90 cm, 0°")
-  terminal.add("l".bytes)
+  wait_for(terminal, edit screen, "six door panels")
+  terminal.add("\rl".bytes)
   wait_for(terminal, edit screen, "95 cm, 0°")
+  terminal.add("sll\r ".bytes)
+  wait_for(terminal, edit screen, "The kitchen")
   terminal.add("q".bytes)
 
   // Read to the end, since it can't end while the terminal's buffer is full.
