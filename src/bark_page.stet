@@ -11,7 +11,7 @@ import ./controls { Zoom }
 import ./game { Game }
 import ./outside { Outside }
 import ./paint { backdrop, caption, chalk_blue, chalk_white, highlight, lit }
-import ./picture { Picture }
+import ./picture { Picture, has_shades }
 import ./trunk { Bearing, Point, Trunk, direction, log_length, nearest }
 import ./viewport { Area, Viewport, scale_to_fit }
 
@@ -32,7 +32,7 @@ table steps(zoom: Zoom) -> (Int, Int) {
 pub fn BarkPage.show(edit self, edit game: Game, palette: ColorSupport) {
   @handle_keys(edit game)
   ui.canvas((edit frame) => {
-    var picture = @picture(game.outside, frame)
+    var picture = @picture(game.outside, frame, palette)
     @add_rulers(edit picture, game.outside.trunk)
     @add_marks(edit picture, game)
     picture.draw(edit frame, palette)
@@ -62,13 +62,19 @@ fn BarkPage.handle_keys(edit self, edit game: Game) {
   if ui.is_pressed(:char('x')) or ui.is_pressed(:backspace) { game.rub_out(@spot) }
 }
 
-fn BarkPage.picture(self, outside: Outside, frame: Frame) -> Picture {
+fn BarkPage.picture(self, outside: Outside, frame: Frame, palette: ColorSupport) -> Picture {
   scale = scale_to_fit(scene, frame) / controls.magnification(@zoom)
   view = Viewport(frame, scene, vec2(F64(@spot.z), 0.0), scale)
-  Picture(view, point => @color_at(outside, point, scale / 2))
+  Picture(view, point => @color_at(outside, point, scale / 2, palette))
 }
 
-fn BarkPage.color_at(self, outside: Outside, point: Point, blur: F64) -> Rgb {
+fn BarkPage.color_at(
+  self,
+  outside: Outside,
+  point: Point,
+  blur: F64,
+  palette: ColorSupport,
+) -> Rgb {
   if not 0 <= point.x <= F64(log_length) { return backdrop }
   height = point.y / outside.trunk.radius_at(point.x)
   if height.abs() >= 1 {
@@ -77,6 +83,13 @@ fn BarkPage.color_at(self, outside: Outside, point: Point, blur: F64) -> Rgb {
 
   tilt = height.asin()
   bearing = F64(@spot.bearing) + tilt.to_degrees()
+
+  // A handful of characters can't tell a faint scar from lichen, so they only show the scars.
+  if not has_shades(palette) {
+    is_scar = outside.scars.any(scar => scar.covers(outside.trunk, point.x, bearing, blur / 2))
+    return if is_scar { chalk_white } else { trestle_brown }
+  }
+
   color = bark.color_at(outside.trunk, outside.scars, point.x, bearing, blur)
   lit(color, 0.22 + 0.9 * (tilt - 0.25).cos().powi(2))
 }

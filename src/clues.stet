@@ -1,6 +1,6 @@
 // What a branch leaves on the outside of the log: a scar in the bark, or a knot in an end.
 import ./branch { Branch, Segment }
-import ./trunk { Bearing, End, Point, Trunk, log_length }
+import ./trunk { Bearing, End, Point, Trunk, log_length, turn_between }
 
 // A place on the bark.
 pub data Spot { z: Along, bearing: Bearing }
@@ -12,6 +12,13 @@ pub data Scar { branch: Size, spot: Spot, half_length: F64, reach: F64, kind: Sc
 pub type ScarKind = healed | dead_stub | live_stub
 
 pub fn Scar.half_width(self) -> F64 { @half_length / @reach }
+
+// Whether a place on the bark is inside the scar's oval, once that's been padded by `margin`.
+pub fn Scar.covers(self, trunk: Trunk, z: F64, bearing: F64, margin: F64) -> Bool {
+  along = z - F64(@spot.z)
+  around = turn_between(F64(@spot.bearing), bearing).to_radians() * trunk.radius_at(z)
+  (along / (@half_length + margin)).hypot(around / (@half_width() + margin)) <= 1
+}
 
 // The scar over a branch's tip, unless that's beyond an end of the log.
 pub fn scar_of(trunk: Trunk, tree_age: Size, branch: Branch) -> Scar? {

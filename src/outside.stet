@@ -54,7 +54,10 @@ pub fn Outside.find_near(self, spots: [Spot], spot: Spot) -> Size? {
 }
 
 pub fn Outside.scar_at(self, spot: Spot) -> Scar? {
-  @scars[try @find_near(@scars.map(scar => scar.spot), spot)]
+  if @find_near(@scars.map(scar => scar.spot), spot) is some(index) { return @scars[index] }
+
+  // An old scar stretches a long way from its middle.
+  @scars.first_where(scar => scar.covers(@trunk, F64(spot.z), F64(spot.bearing), margin: 10))
 }
 
 fn Outside.distance(self, a: Spot, b: Spot) -> F64 {

@@ -69,11 +69,13 @@ pub fn Picture.label(edit self, point: Point, text: Str, ink: Rgb, paper: Rgb? =
   @write(column - text.char_count() / 2, row, text, ink, paper)
 }
 
+pub fn has_shades(palette: ColorSupport) -> Bool { palette is :true_color | :ansi256 }
+
 pub fn Picture.draw(self, edit frame: Frame, palette: ColorSupport) {
   for row in 0..@view.rows {
     for column in 0..@view.columns {
       cell = @cells[row * @view.columns + column]
-      if palette is :true_color | :ansi256 {
+      if has_shades(palette) {
         style = Style {
           color: terminal_color(cell.ink, palette),
           background: terminal_color(cell.paper, palette),
