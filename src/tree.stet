@@ -67,10 +67,11 @@ fn new_bud(z: F64, bearing: Bearing, edit rng: Rng) -> Bud {
   Bud { z, bearing, rise, vigor: usual_vigor * between(edit rng, 0.75, 1.25) }
 }
 
-// Buds follow a rough spiral up the leader.
+// Buds follow a rough spiral up the leader. Any two that head the same way are then at least three
+// apart, which is more than a branch can climb, so one's scar never hides another's.
 fn bud_above(below: Bud, edit rng: Rng) -> Bud {
-  z = below.z + between(edit rng, 45, 170)
-  new_bud(z, (below.bearing + rng.between(85, 200)) % 360, edit rng)
+  z = below.z + between(edit rng, 60, 155)
+  new_bud(z, (below.bearing + rng.between(100, 160)) % 360, edit rng)
 }
 
 fn radius_at(bud: Bud, radius_at_butt: F64) -> F64 { radius_at_butt - bud.z / F64(taper) }

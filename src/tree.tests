@@ -1,3 +1,5 @@
+import ./trunk { turn_between }
+
 fn grown(seed: u32) -> Tree {
   var rng = random.new(seed)
   grow(edit rng)
@@ -44,4 +46,16 @@ test "most branches are buried by the time a tree is felled, but not all" {
   }
 
   expect all * 2 / 3 < buried < all
+}
+
+test "no branch ends so near another that their scars would merge" {
+  for seed in 0..10_000 {
+    branches = grown(u32(seed)).branches
+    for index, upper in branches {
+      for lower in branches[..index] {
+        turn = turn_between(F64(lower.bud.bearing), F64(upper.bud.bearing))
+        expect turn.abs() >= 40 or upper.tip().z - lower.tip().z >= 65
+      }
+    }
+  }
 }
