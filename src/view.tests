@@ -85,13 +85,13 @@ test "the boards unroll to the last one, and then the verdict comes" {
   expect first.contains("Board 1") and not first.contains("kitchen")
   last = player.wait(7s)
   expect last.contains("Board 8") and last.contains("5 of 6 doors")
-  expect last.contains("curtains. A cut at 155° would have given 7.")
+  expect last.contains("curtains. A cut at 40° would have given 7.")
   expect player.press(up) != last
 }
 
 test "a good cut outlines six doors" {
   var player = Player((80, 100))
-  screen = player.press("s{left.repeat(5)}\r ")
+  screen = player.press("s{right.repeat(8)}\r ")
   expect screen.contains("6 of 6 doors") and screen.contains("no sawyer could have done better")
   expect screen.count("┏") == 7 and screen.contains("and 1 to spare")
   for door in 1..=6 { expect screen.count(" door {door} ") == 1 }
@@ -121,10 +121,10 @@ test "the replay runs through the years, and an arrow stops it" {
 
 test "a scar tells its true reach only after the cut" {
   var player = Player()
-  before = player.press(right.repeat(3) + up.repeat(17) + "7")
+  before = player.press(right.repeat(2) + up.repeat(7) + "7")
   expect before.contains("a live branch") and not before.contains("had a reach")
   expect player.press("s\rb3").contains("branch J had a reach of 10. You chalked 7.")
-  expect player.press(right.repeat(7)).contains("You didn't chalk it.")
+  expect player.press(right.repeat(3) + up.repeat(4)).contains("You didn't chalk it.")
 }
 
 test "the help fits a standard terminal, and takes every key until it's closed" {

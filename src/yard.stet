@@ -1,7 +1,10 @@
 // The timber yard, which only sells a log that rewards careful reading.
 import random
+import ./branch { Segment }
+import ./clues { every_branch_leaves_a_clue, knots_on, scar_of }
 import ./sawmill { angles, panel_count, saw }
 import ./tree { Tree, grow }
+import ./trunk { log_length }
 
 pub const doors_needed = 6
 
@@ -11,14 +14,33 @@ const max_winning_angles = 8
 
 pub type LogNumber = u32
 
-// Grows trees until one is fair, which about one in five is. A number always gives the same log.
+// Grows trees until one is fair, which takes a handful. A number always gives the same log.
 pub fn buy(number: LogNumber) -> Tree {
+  // Every branch of a log that's sold shows on its bark or on an end.
+  claim every branch in result.branches {
+    scar_of(result.trunk, result.age(), branch) is not none
+      or knots_on(:butt, branch).size > 0
+      or knots_on(:top, branch).size > 0
+  } by {
+    every_branch_leaves_a_clue(
+      result.trunk,
+      result.age(),
+      branch,
+      branch.segments.find_where(is_in_log) else 0,
+    )
+  }
+
   var rng = random.new(number)
   loop {
     candidate = grow(edit rng)
+
+    // A branch that was buried in the stump would leave nothing to read.
+    if not candidate.branches.all(branch => branch.segments.any(is_in_log)) { continue }
     if is_fair(yields(candidate)) { return candidate }
   }
 }
+
+fn is_in_log(segment: Segment) -> Bool { 0 <= segment.z <= log_length }
 
 // How many panels a tree gives at each of the saw's angles.
 pub fn yields(tree: Tree) -> List<Int> {
