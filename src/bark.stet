@@ -18,7 +18,7 @@ pub fn color_at(trunk: Trunk, scars: [Scar], z: F64, bearing: F64, blur: F64) ->
     along = z - F64(scar.spot.z)
     if along.abs() > 3 * scar.half_length + 2 * blur { continue }
     around = turn_between(F64(scar.spot.bearing), bearing).to_radians() * trunk.radius_at(z)
-    color = scarred(color, scar, along, around, blur)
+    if around.abs() < 2.5 * scar.half_width() { color = scarred(color, scar, along, around, blur) }
   }
 
   color

@@ -8,6 +8,7 @@ import ./bark
 import ./branch { letter }
 import ./clues { Scar, Spot }
 import ./controls { Zoom }
+import ./easel { Easel }
 import ./game { Game }
 import ./outside { Outside }
 import ./paint { backdrop, caption, chalk_blue, chalk_white, highlight, lit }
@@ -29,13 +30,14 @@ table steps(zoom: Zoom) -> (Int, Int) {
   3 => (10, 2)
 }
 
-pub fn BarkPage.show(edit self, edit game: Game, palette: ColorSupport) {
+pub fn BarkPage.show(edit self, edit game: Game, edit easel: Easel) {
   @handle_keys(edit game)
-  ui.canvas((edit frame) => {
+  palette = easel.palette
+  easel.show(frame => {
     var picture = @picture(game.outside, frame, palette)
     @add_rulers(edit picture, game.outside.trunk)
     @add_marks(edit picture, game)
-    picture.draw(edit frame, palette)
+    picture
   })
 
   chalk_keys = if game.sawn is none { "  1-9, 0 chalk its reach in tenths  x rub out" } else { "" }

@@ -1,11 +1,11 @@
 // The sawn boards, laid out one below another in a long scroll, with their panels outlined.
-import colors { ColorSupport }
 import vectors { vec2 }
 import extra/term_ui as ui
 import extra/tui { Frame, Style }
 import ./board { Rect }
 import ./branch
 import ./controls { Zoom }
+import ./easel { Easel }
 import ./game { Sawn }
 import ./paint { backdrop, caption, chalk_white, panel_green }
 import ./picture { Picture }
@@ -32,7 +32,7 @@ pub data BoardsPage {
   is_unrolling: Bool = true,
 }
 
-pub fn BoardsPage.show(edit self, sawn: Sawn, palette: ColorSupport) {
+pub fn BoardsPage.show(edit self, sawn: Sawn, edit easel: Easel) {
   if @is_unrolling and ui.every("unroll", unroll_period) {
     @focus.y -= unroll_step
     @is_unrolling = @focus.y > last_line
@@ -44,7 +44,7 @@ pub fn BoardsPage.show(edit self, sawn: Sawn, palette: ColorSupport) {
   ui.with_size((columns, rows) => {
     step = vec2(F64(controls.sideways()), F64(controls.upward() + 4 * controls.pages_upward()))
     if step.length() > 0 { @scroll(step, Frame((columns, rows))) }
-    ui.canvas((edit frame) => @picture(sawn, frame).draw(edit frame, palette))
+    easel.show(frame => @picture(sawn, frame))
   })
 
   if @is_unrolling {

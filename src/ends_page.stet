@@ -1,11 +1,11 @@
 // Both ends of the log, side by side. They're both drawn as if from the butt, so that a bearing
 // points the same way on each.
-import colors { ColorSupport }
 import shading { Rgb }
 import vectors { vec2 }
 import extra/term_ui as ui
 import extra/tui { Frame }
 import ./controls { Zoom }
+import ./easel { Easel }
 import ./outside { Outside }
 import ./paint { backdrop, blend, caption, chalk_blue, chalk_white, ease, noise }
 import ./picture { Picture }
@@ -25,14 +25,14 @@ fn end_at(point: Point) -> End {
   if point.x < 0 { :butt } else { :top }
 }
 
-pub fn EndsPage.show(edit self, outside: Outside, palette: ColorSupport) {
+pub fn EndsPage.show(edit self, outside: Outside, edit easel: Easel) {
   step = vec2(F64(controls.sideways()), F64(controls.upward()))
   @focus = scene.nearest_to(@focus + step * (36 / controls.magnification(@zoom)))
   controls.handle_zoom(edit @zoom)
   if ui.is_pressed(:home) { @focus = center_of(:butt) }
   if ui.is_pressed(:end) { @focus = center_of(:top) }
 
-  ui.canvas((edit frame) => {
+  easel.show(frame => {
     var picture = @picture(outside, frame)
     for end in End.all {
       picture.label(center_of(end) + vec2(-205.0, 225.0), end.name, caption)
@@ -42,7 +42,7 @@ pub fn EndsPage.show(edit self, outside: Outside, palette: ColorSupport) {
     }
 
     picture.label(@focus, "+", chalk_white, chalk_blue)
-    picture.draw(edit frame, palette)
+    picture
   })
 
   controls.footer(@note(outside), "←→↑↓ move  +- zoom  Home butt  End top")

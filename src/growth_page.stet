@@ -1,11 +1,11 @@
 // A replay of the tree's life, with the trunk drawn as if it were glass.
-import colors { ColorSupport }
 import shading { Rgb, srgb }
 import vectors { vec2 }
 import extra/term_ui as ui
 import extra/tui { Frame }
 import ./branch { Branch, Segment, letter }
 import ./controls
+import ./easel { Easel }
 import ./paint { backdrop, blend, chalk_white, ease, lit, noise }
 import ./picture { Picture }
 import ./tree { Tree }
@@ -35,7 +35,7 @@ fn stage_in(year: Size, branch: Branch) -> Stage? {
   if segment.is_dead { :dead } else { :alive }
 }
 
-pub fn GrowthPage.show(edit self, tree: Tree, palette: ColorSupport) {
+pub fn GrowthPage.show(edit self, tree: Tree, edit easel: Easel) {
   last_year = tree.age() - 1
   if @is_playing and @year < last_year and ui.every("year", year_period) { @year += 1 }
   if ui.is_pressed(:char(' ')) { (@year, @is_playing) = (0, true) }
@@ -46,7 +46,7 @@ pub fn GrowthPage.show(edit self, tree: Tree, palette: ColorSupport) {
 
   @bearing = (@bearing + 10 * controls.upward()).floor_mod(360)
 
-  ui.canvas((edit frame) => @picture(tree, frame).draw(edit frame, palette))
+  easel.show(frame => @picture(tree, frame))
   counts = Stage.all.map(stage => {
     "{tree.branches.count(branch => stage_in(@year, branch) == stage)} {stage.name}"
   })

@@ -5,6 +5,7 @@ import screen_io { ScreenIo }
 import terminal
 import extra/term_ui as ui
 import ./app { App }
+import ./easel { Easel }
 import ./view
 import ./yard { LogNumber }
 
@@ -22,12 +23,12 @@ const random_logs = 100_000
 const time_to_stop = 5s
 
 // Takes over the terminal, runs the view until it ends, and then puts the terminal back.
-fn run_on_screen(edit app: App) -> ui.Ending {
+fn run_on_screen(app: App) -> ui.Ending {
   (ending, received) = terminal.full_screen(time_to_stop, screen => with ScreenIo = screen.io() {
-    palette = ScreenIo.palette()
+    var state = (app, Easel(ScreenIo.palette()))
     options = ui.Options { uses_mouse: false, uses_alt: false }
-    ui.run(edit app, options, (edit draft, edit provider) => with ui.View = edit provider {
-      view.show(edit draft, palette)
+    ui.run(edit state, options, (edit draft, edit provider) => with ui.View = edit provider {
+      view.show(edit draft.0, edit draft.1)
     })
   })
 
@@ -40,7 +41,7 @@ fn main() -> u8 {
   options = cli.read<Options>("reading-the-log") catch e { return cli.report(e) }
   var app = App(options.log else u32(Random.below(random_logs)))
   app.is_help_open = true
-  ending = run_on_screen(edit app) catch e {
+  ending = run_on_screen(app) catch e {
     return io.report(1, "reading-the-log: can't use the terminal: {e}")
   }
 

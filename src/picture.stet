@@ -16,20 +16,22 @@ data Cell { glyph: Char, ink: Rgb, paper: Rgb, average: Rgb, is_text: Bool = fal
 pub type Picture { pub readonly view: Viewport, cells: List<Cell> }
 
 pub fn Picture.new(view: Viewport, color_at: fn(Point) -> Rgb) -> Picture {
-  var cells = List<Cell>()
-  for row in 0..view.rows {
-    for column in 0..view.columns {
-      var quarters = [black; 4]
-      for at in 0..4 {
-        // A quarter is tall, so it takes two samples.
-        (x, y) = (F64(column) + F64(at % 2) / 2 + 0.25, F64(row) + F64(at / 2) / 2)
-        upper = color_at(view.point_at(x, y + 0.125))
-        quarters[at] = upper.mix(color_at(view.point_at(x, y + 0.375)), 0.5)
+  // A quarter is tall, so it takes two samples, unless the screen is fine enough not to need them.
+  is_fine = view.columns > 120 and view.rows > 30
+  cells = List.filled_by(view.columns * view.rows, index => {
+    (column, row) = (index % view.columns, index / view.columns)
+    var quarters = [black; 4]
+    for at in 0..4 {
+      (x, y) = (F64(column) + F64(at % 2) / 2 + 0.25, F64(row) + F64(at / 2) / 2 + 0.25)
+      quarters[at] = if is_fine {
+        color_at(view.point_at(x, y))
+      } else {
+        color_at(view.point_at(x, y - 0.125)).mix(color_at(view.point_at(x, y + 0.125)), 0.5)
       }
-
-      cells.push(cell_for(quarters))
     }
-  }
+
+    cell_for(quarters)
+  })
 
   Picture { view, cells }
 }

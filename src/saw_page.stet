@@ -1,6 +1,5 @@
 // The log on the saw's carriage, seen from its butt. It turns under level blades, and each board is
 // sketched beside it. Before the cut the sketches come from the chalk, and after it from the tree.
-import colors { ColorSupport }
 import shading { Rgb }
 import vectors { vec2 }
 import extra/term_ui as ui
@@ -8,6 +7,7 @@ import extra/tui { Frame, Style }
 import ./board { Board, Rect }
 import ./branch { Segment }
 import ./controls
+import ./easel { Easel }
 import ./game { Game, Sawn }
 import ./outside { Outside }
 import ./paint { backdrop, blend, caption, chalk_blue, chalk_white, ease, lit, panel_green }
@@ -21,7 +21,7 @@ import ./yard { doors_needed }
 pub data SawPage { angle: Angle = 0 }
 
 // Returns true if the player starts the saw.
-pub fn SawPage.show(edit self, game: Game, palette: ColorSupport) -> Bool {
+pub fn SawPage.show(edit self, game: Game, edit easel: Easel) -> Bool {
   steps = controls.sideways() + controls.upward() + 9 * controls.pages_upward()
   @angle = (@angle + angle_step * steps).floor_mod(180)
 
@@ -31,7 +31,7 @@ pub fn SawPage.show(edit self, game: Game, palette: ColorSupport) -> Bool {
     game.forecast(@angle)
   }
 
-  ui.canvas((edit frame) => @picture(game, boards, frame).draw(edit frame, palette))
+  easel.show(frame => @picture(game, boards, frame))
 
   panels = panel_count(boards).with_noun("panel", "panels")
   if game.sawn is some(sawn) {

@@ -1,19 +1,20 @@
 // The frame around the pages, and the keys that work on all of them.
-import colors { ColorSupport }
 import extra/term_ui as ui
 import extra/tui { Style }
 import ./app { App }
+import ./easel { Easel }
 import ./help
 
 // This runs again after every key or timer, so the state may only change inside a handler.
-pub fn show(edit app: App, palette: ColorSupport) {
+pub fn show(edit app: App, edit easel: Easel) {
+  easel.watch_keys()
   header(app)
   match app.page {
-    :bark => app.bark.show(edit app.game, palette)
-    :ends => app.ends.show(app.game.outside, palette)
-    :saw => if app.saw.show(app.game, palette) { app.cut() }
-    :boards => app.boards.show(app.sawn(), palette)
-    :growth => app.growth.show(app.sawn().tree, palette)
+    :bark => app.bark.show(edit app.game, edit easel)
+    :ends => app.ends.show(app.game.outside, edit easel)
+    :saw => if app.saw.show(app.game, edit easel) { app.cut() }
+    :boards => app.boards.show(app.sawn(), edit easel)
+    :growth => app.growth.show(app.sawn().tree, edit easel)
   }
 
   for page in app.pages() {

@@ -1,30 +1,37 @@
 import ./chalk { Mark }
 import ./clues { Spot }
+import ./easel { paint_delay }
 
 const up = "\x1b[A"
 const down = "\x1b[B"
 const right = "\x1b[C"
 const left = "\x1b[D"
 
-type Player { app: App, session: ui.Session }
+type Player { app: App, session: ui.Session, easel: Easel }
 
-fn Player.new(size: (Int, Int) = (80, 24)) -> Player {
-  Player { app: App(1), session: ui.Session(size) }
+fn Player.new(size: (Int, Int) = (80, 24), log: u32 = 1) -> Player {
+  Player { app: App(log), session: ui.Session(size), easel: Easel(:true_color) }
 }
 
-// Types these keys, and returns the text on the screen.
-fn Player.press(edit self, keys: Str) -> Text {
-  @session.send_keys(keys)
+fn Player.screen(edit self) -> Text {
   frame = @session.render((edit provider) => with ui.View = edit provider {
-    show(edit @app, :true_color)
+    show(edit @app, edit @easel)
   })
 
   frame.text()
 }
 
+// Types these keys, and returns the text on the screen once it's been painted.
+fn Player.press(edit self, keys: Str) -> Text {
+  @session.send_keys(keys)
+  _ = @screen()
+  @session.advance(paint_delay)
+  @screen()
+}
+
 test "the arrows go around the log for ever, and along it as far as its ends" {
   var player = Player()
-  expect player.press("").contains("90 cm, 0°")
+  expect player.screen().contains("90 cm, 0°")
   expect player.press(right + down).contains("95 cm, 350°")
   expect player.press(left.repeat(30) + up + up).contains(" 0 cm, 10°")
 }
@@ -73,10 +80,10 @@ test "Enter saws the log only at the saw, and only once" {
 fn Player.wait(edit self, time: Duration) -> Text {
   for _ in 0..time.ms() / 50 {
     @session.advance(50ms)
-    _ = @press("")
+    _ = @screen()
   }
 
-  @press("")
+  @screen()
 }
 
 test "the boards unroll to the last one, and then the verdict comes" {
@@ -108,8 +115,7 @@ test "the boards, the replay and the next log have to wait for the cut" {
 
 test "the replay runs through the years, and an arrow stops it" {
   var player = Player()
-  expect player.press("s\rg").contains("Year 1 of")
-    and player.press("").contains("0 dead, 0 buried")
+  expect player.press("s\rg").contains("Year 1 of") and player.screen().contains("0 dead, 0 buried")
   expect player.wait(400ms).contains("Year 3 of")
   expect player.press(left).contains("Year 2 of") and player.wait(400ms).contains("Year 2 of")
 
@@ -145,6 +151,7 @@ test "whatever keys are pressed, only Enter saws and only n undoes it" (
   choices: List<u8>,
   starts_sawn: Bool,
 ) {
+  set_time_limit(120s)
   var player = Player((24, 8))
   _ = player.press(if starts_sawn { "s\r" } else { "" })
   for choice in choices {
@@ -169,10 +176,22 @@ test "every page can be drawn at any size" {
 }
 
 test "any log can be played to the end" (number: u32) {
-  var player = Player { app: App(number), session: ui.Session((24, 8)) }
+  var player = Player((24, 8), log: number)
   for keys in ["1", "e", "s", "\r", " ", "s", "b", "g", "l".repeat(3), "n"] {
     _ = player.press(keys)
   }
 
   expect player.app.game.number == number +% 1
+}
+
+test "the picture catches up with a burst of keys in one step" {
+  var hurried = Player(), patient = Player()
+  before = hurried.screen().lines()
+  hurried.session.send_keys("kkk")
+  during = hurried.screen().lines()
+  expect during[..22] == before[..22] and during[22].contains("30°")
+
+  hurried.session.advance(paint_delay)
+  for _ in 0..3 { _ = patient.press("k") }
+  expect hurried.screen() == patient.screen() and hurried.screen().lines() != during
 }
