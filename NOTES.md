@@ -14,3 +14,18 @@
 4. I'm never denied a panel that a board had room for.
 5. Every log that I'm given can make six doors, but only at a few angles.
 6. I get one cut, and nothing shows me the inside of the log before it.
+
+## Other rules
+- A log is 180 cm long, and gives eight boards 28 mm thick, with 4 mm lost to each cut. The slabs on
+  each side are waste. The log turns in steps of 5°.
+- A panel runs along the grain. It may touch a knot, which is squared off a year's growth at a time.
+- A knot that's inside a board, or only on its other face, spoils a panel too. It's drawn as a shadow.
+- A branch has one letter, on the boards, on the bark and in the replay.
+- Chalk on or within 45 mm of a scar goes on that scar. Bare bark can be chalked too, as for a branch
+  that only shows on an end.
+- The saw's sketch assumes a branch of average slope and thickness under each mark, so even true
+  marks can be a little out.
+- Both ends are drawn as if from the butt, and both faces of a board the same way up.
+- With fewer than 256 colors, or NO_COLOR, pictures are drawn in plain characters, and the bark shows
+  only its scars.
+- The next log has the next number. Nothing is saved.

@@ -4,7 +4,7 @@ import ./clues { Scar }
 import ./paint { blend, ease, lit, noise }
 import ./trunk { Trunk, turn_between }
 
-pub const bark_gray = srgb(0x9c9485)
+const bark_gray = srgb(0x9c9485)
 const lichen_green = srgb(0x939f74)
 const scar_dark = srgb(0x2a2622)
 const cut_wood = srgb(0xdcb584)

@@ -56,7 +56,7 @@ pub spec fn is_clear_of(panel: Rect, through: Span, segment: Segment) -> Bool {
   dx * dx + dy * dy + dz * dz >= segment.radius * segment.radius
 }
 
-spec fn gap(span: Span, at: Int) -> Int {
+pub spec fn gap(span: Span, at: Int) -> Int {
   if at < span.from { span.from - at } else if at > span.to { at - span.to } else { 0 }
 }
 

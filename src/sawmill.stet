@@ -1,5 +1,5 @@
 // Saws a log through and through, into parallel boards.
-import ./board { Board, Span, is_clear_of }
+import ./board { Board, Span, gap, is_clear_of }
 import ./branch { Segment }
 import ./trunk { Point, Trunk, direction, nearest }
 
@@ -48,6 +48,14 @@ pub fn saw(trunk: Trunk, segments: [Segment], angle: Angle) -> List<Board> {
   claim every board in result {
     every panel in board.panels {
       every segment in segments { is_clear_of(panel, board.through, turned(segment, angle)) }
+    }
+  }
+
+  // A branch is in every board that it reaches into.
+  claim every board in result {
+    every segment in segments {
+      gap(board.through, turned(segment, angle).y) >= segment.radius
+        or board.knots.has(turned(segment, angle))
     }
   }
 
