@@ -39,6 +39,10 @@ pub fn scar_of(trunk: Trunk, tree_age: Size, branch: Branch) -> Scar? {
 
 // The segments of a branch that were cut through when this end was sawn.
 pub fn knots_on(end: End, branch: Branch) -> List<Segment> {
+  claim every knot in result {
+    branch.segments.has(knot) and knot.z - knot.radius < end.z < knot.z + knot.radius
+  }
+
   branch.segments.filter(segment => (segment.z - end.z).abs() < segment.radius)
 }
 

@@ -13,7 +13,17 @@ pub data Tree { trunk: Trunk, rings: List<F64> = [], branches: List<Branch> = []
 pub fn Tree.age(self) -> Size { @rings.size }
 
 // All the branch wood in the trunk.
-pub fn Tree.segments(self) -> List<Segment> { @branches.flat_map(branch => branch.segments) }
+pub fn Tree.segments(self) -> List<Segment> {
+  claim every branch in @branches {
+    every segment in branch.segments { result.has(segment) }
+  }
+
+  claim every segment in result {
+    any branch in @branches { branch.segments.has(segment) }
+  }
+
+  @branches.flat_map(branch => branch.segments)
+}
 
 // Where the tree stands. Its neighbors close over it in one year, and are thinned in a later one.
 data Site { sunny_side: Bearing, crowded_from: Int, crowded_until: Int }
