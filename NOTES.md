@@ -18,7 +18,8 @@
 ## Other rules
 - A log is 180 cm long, and gives eight boards 28 mm thick, with 4 mm lost to each cut. The slabs on
   each side are waste. The log turns in steps of 5°.
-- A panel runs along the grain. It may touch a knot, which is squared off a year's growth at a time.
+- A panel runs along the grain, and is placed to the millimeter. It may touch a knot. Knots are round,
+  a ball for each year's growth, so a panel's corner can go where one curves away.
 - A knot that's inside a board, or only on its other face, spoils a panel too. It's drawn as a shadow.
 - A branch has one letter, on the boards, on the bark and in the replay.
 - Chalk on or within 45 mm of a scar goes on that scar. Bare bark can be chalked too, as for a branch

@@ -42,7 +42,6 @@ brings the next log.
 
 ## What's only tested
 - A knot carries on into the next board in the same place.
-- No layout of a board fits more panels between its squared-off knots, even if every millimeter is
-  tried.
+- No layout of a board fits more panels between its knots, even if every millimeter is tried.
 - Reading every scar wins at least 36 of the first 40 logs.
 - How trees grow, the pictures, the keys, and that no page shows the inside before the cut.

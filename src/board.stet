@@ -50,6 +50,7 @@ pub spec fn is_full_size(panel: Rect, through: Span, butt_radius: Int) -> Bool {
 
 // Even the nearest point of the panel, at any depth in the board, is outside the segment's ball.
 pub spec fn is_clear_of(panel: Rect, through: Span, segment: Segment) -> Bool {
+  opaque
   dx = gap(panel.across, segment.x)
   dy = gap(through, segment.y)
   dz = gap(panel.along, segment.z)
@@ -75,29 +76,16 @@ pub fn Board.new(butt_radius: ButtRadius, through: Span, segments: [Segment]) ->
   }
 
   knots = segments.filter(segment => through.distance_to(segment.y) < segment.radius)
-  flaws = knots.map(knot => square_around(knot, through))
 
   // No board is wide enough for two panels side by side, so taking the first that fits each time
   // gives the most.
   var panels = List<Rect>(), from = 0
-  while first_panel(butt_radius, through, flaws, from) is some(panel) {
+  while first_panel(butt_radius, through, knots, from) is some(panel) {
     panels.push(panel)
     from = panel.along.to
   }
 
   Board { butt_radius, through, knots, panels }
-}
-
-// The square that holds all of a segment that's in the board.
-fn square_around(knot: Segment, through: Span) -> Rect {
-  claim every panel: Rect { result.overlaps(panel) or is_clear_of(panel, through, knot) }
-
-  depth = through.distance_to(knot.y)
-  half = (knot.radius * knot.radius - depth * depth - 1).isqrt() + 1  // The root, rounded up.
-  Rect {
-    along: Span { from: knot.z - half, to: knot.z + half },
-    across: Span { from: knot.x - half, to: knot.x + half },
-  }
 }
 
 // How far the board has its full thickness on each side of its center line, if it has anywhere.
@@ -108,29 +96,35 @@ fn half_width(butt_radius: ButtRadius, through: Span, z: Int) -> Int? {
 }
 
 // The clear panel that's nearest to the butt, of those that start at `from` or later.
-fn first_panel(butt_radius: ButtRadius, through: Span, flaws: [Rect], from: Size) -> Rect? {
+fn first_panel(butt_radius: ButtRadius, through: Span, knots: [Segment], from: Size) -> Rect? {
   claim if result is some(found) {
     from <= found.along.from
       and is_full_size(found, through, butt_radius)
-      and every flaw in flaws { not flaw.overlaps(found) }
+      and every knot in knots { is_clear_of(found, through, knot) }
   }
 
   var start: Int = from
   while start + panel_length <= log_length {
+    invariant from <= start
+
     edge = try half_width(butt_radius, through, start + panel_length)
 
-    // Slide the panel across the board, past each flaw that it meets. If it falls off the far edge,
-    // those flaws block every panel until the first of them ends.
+    // Slide the panel across the board, past each knot that it meets. If it falls off the far edge,
+    // those knots block every panel until one of them has curved away from a place that it blocked.
     var side = -edge, next_start = log_length
     while side + panel_width <= edge {
+      invariant -edge <= side and start < next_start
+
       panel = Rect {
         along: Span { from: start, to: start + panel_length },
-        across: Span { from: side, to: side + panel_width },
+        across: width_from(side),
       }
 
-      flaw = flaws.first_where(each => each.overlaps(panel)) else return panel
-      side = flaw.across.to
-      next_start = min(next_start, flaw.along.to)
+      // Knots are listed roughly from the butt up, so the last one allows the longest skip.
+      knot = knots.last_where(each => cuts_into(panel, through, each)) else return panel
+      past = ways_past(knot, through, panel, edge)
+      side = past.side
+      next_start = min(next_start, past.start)
     }
 
     start = next_start
@@ -138,3 +132,53 @@ fn first_panel(butt_radius: ButtRadius, through: Span, flaws: [Rect], from: Size
 
   none
 }
+
+fn cuts_into(panel: Rect, through: Span, knot: Segment) -> Bool {
+  claim result == not is_clear_of(panel, through, knot)
+
+  // Most knots are far along the board, and this rules them out quickly.
+  if knot.z <= panel.along.from - knot.radius or knot.z >= panel.along.to + knot.radius {
+    return false
+  }
+
+  dx = panel.across.distance_to(knot.x)
+  dy = through.distance_to(knot.y)
+  dz = panel.along.distance_to(knot.z)
+  dx * dx + dy * dy + dz * dz < knot.radius * knot.radius
+}
+
+// A panel still cuts into its knot until its side gets to `side`, or its start to `start`.
+data WaysPast { side: Int, start: Int }
+
+fn ways_past(knot: Segment, through: Span, panel: Rect, edge: Int) -> WaysPast {
+  proved require not is_clear_of(panel, through, knot)
+  proved require panel.across.from + panel_width == panel.across.to and panel.across.to <= edge
+  claim panel.across.from < result.side and panel.along.from < result.start
+
+  dy = through.distance_to(knot.y)
+  dz = panel.along.distance_to(knot.z)
+  prove is_in_ball(knot, gap(panel.across, knot.x), dy, dz)
+  side = knot.x + clearance(knot, dy, dz)
+
+  // A knot is round, so it curves away soonest from one of the outermost places that it blocks.
+  last_blocked = width_from(min(side - 1, edge - panel_width))
+  dx = max(panel.across.distance_to(knot.x), last_blocked.distance_to(knot.x))
+  prove is_in_ball(knot, dx, dy, dz)
+  prove is_in_ball(knot, dz, dy, dx)
+  WaysPast { side, start: knot.z + clearance(knot, dy, dx) }
+}
+
+// How far from a knot's center a point has to be in one direction to be outside it, if it's `a` and
+// `b` from the center in the other two.
+fn clearance(knot: Segment, a: Int, b: Int) -> Int {
+  proved require is_in_ball(knot, 0, a, b)
+  claim every c: Int { is_in_ball(knot, c, a, b) == (c.abs() < result) }
+
+  (knot.radius * knot.radius - a * a - b * b - 1).isqrt() + 1  // The root, rounded up.
+}
+
+spec fn is_in_ball(knot: Segment, a: Int, b: Int, c: Int) -> Bool {
+  a * a + b * b + c * c < knot.radius * knot.radius
+}
+
+fn width_from(side: Int) -> Span { Span { from: side, to: side + panel_width } }

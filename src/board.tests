@@ -1,4 +1,7 @@
 import random
+import ./sawmill { Angle, panel_count, saw }
+import ./tree
+import ./yard
 
 const middle = Span { from: 2, to: 32 }
 
@@ -31,6 +34,11 @@ test "a panel slides sideways past a knot near the edge" {
   expect panels.size == 3 and panels[0].across == Span { from: -140, to: 160 }
 }
 
+test "a panel's corner fits where a round knot curves away from it" {
+  // Squares around these two would leave a gap of only 276 mm, and reach 6 mm into the first panel.
+  expect starts([knot_at(-168, 17, 624, radius: 30), knot_at(168, 17, 624, radius: 30)]) == [0, 648]
+}
+
 test "an outer board tapers until it's too narrow" {
   expect starts([], Span { from: 104, to: 134 }) == [0]
   expect starts([], Span { from: -168, to: -138 }).is_empty()
@@ -39,27 +47,24 @@ test "an outer board tapers until it's too narrow" {
 
 // Tries a panel at every millimeter, and works back from the top to count the most that fit.
 fn most_panels(butt_radius: Int, through: Span, segments: [Segment]) -> Int {
-  var squares = List<(Int, Int, Int)>()
-  for knot in segments {
-    var half = 0
-    for y in through.from..=through.to {
-      while half.pow(2) + (y - knot.y).pow(2) < knot.radius.pow(2) { half += 1 }
-    }
-
-    if half > 0 { squares.push((knot.z, knot.x, half)) }
-  }
-
   var most_from = List.filled(1802, 0)
   for start in reverse 0..1201 {
     radius = butt_radius - (start + 600 + 99) / 100
-    near = squares.filter(((z, _, half)) => (z - start - 300).abs() < 300 + half)
+    near = segments.filter(knot => (knot.z - start - 300).abs() < 300 + knot.radius)
     most_from[start] = most_from[start + 1]
     for side in -radius..=radius - 300 {
       is_inside = [side, side + 300].all(x => {
         [through.from, through.to].all(y => x * x + y * y <= radius * radius)
       })
 
-      if is_inside and near.all(((_, x, half)) => (x - side - 150).abs() >= 150 + half) {
+      is_usable = is_inside and near.all(knot => {
+        dx = knot.x - knot.x.clamp(side, side + 300)
+        dy = knot.y - knot.y.clamp(through.from, through.to)
+        dz = knot.z - knot.z.clamp(start, start + 600)
+        dx * dx + dy * dy + dz * dz >= knot.radius * knot.radius
+      })
+
+      if is_usable {
         most_from[start] = max(most_from[start], 1 + most_from[start + 600])
         break
       }
@@ -84,4 +89,18 @@ test "no way of laying out a board gives more panels" (seed: u32, butt_radius: B
   )
   expect Board(butt_radius, through, segments).panels.size
     == most_panels(butt_radius, through, segments)
+}
+
+test "no way of laying out a real log's boards gives more panels" (number: u32, angle: Angle) {
+  log = yard.buy(number)
+  for sawn in saw(log.trunk, log.segments(), angle) {
+    expect sawn.panels.size == most_panels(sawn.butt_radius, sawn.through, sawn.knots)
+  }
+}
+
+test "a tree makes six doors where squared-off knots would allow only five" {
+  var rng = random.new(81)
+  for _ in 0..20 { _ = tree.grow(edit rng) }
+  log = tree.grow(edit rng)
+  expect panel_count(saw(log.trunk, log.segments(), 20)) == 6
 }
