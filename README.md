@@ -28,6 +28,8 @@ brings the next log.
 
 ## What's proved
 - Every panel that's counted is 60 by 30 cm, lies wholly inside the log and overlaps no other.
+- No layout fits more panels on a board, if they run along the grain and sit on whole millimeters.
+  The log's radius is rounded down to a millimeter too.
 - No branch passes through a panel, at any depth in its board. Every knot in a board is a piece of
   one of the tree's branches, and every piece that reaches into a board is one of its knots. These
   hold for the branches once they've been turned to face the saw. The turning, which rounds to the
@@ -42,6 +44,5 @@ brings the next log.
 
 ## What's only tested
 - A knot carries on into the next board in the same place.
-- No layout of a board fits more panels between its knots, even if every millimeter is tried.
 - Reading every scar wins at least 36 of the first 40 logs.
 - How trees grow, the pictures, the keys, and that no page shows the inside before the cut.

@@ -9,12 +9,12 @@ pub const panel_width = 300
 // Two spans that only share an edge don't overlap.
 pub data Span { from: Int, to: Int } where from <= to
 
-pub fn Span.overlaps(self, other: Span) -> Bool { @from < other.to and other.from < @to }
+pub spec fn Span.overlaps(self, other: Span) -> Bool { @from < other.to and other.from < @to }
 pub fn Span.distance_to(self, at: Int) -> Int { max(max(@from - at, at - @to), 0) }
 
 pub data Rect { along: Span, across: Span }
 
-pub fn Rect.overlaps(self, other: Rect) -> Bool {
+pub spec fn Rect.overlaps(self, other: Rect) -> Bool {
   @along.overlaps(other.along) and @across.overlaps(other.across)
 }
 
@@ -34,6 +34,52 @@ pub type Board {
   claim every i in 0..@panels.size {
     every j in 0..i { @panels[j].along.to <= @panels[i].along.from }
   }
+
+  // No room is wasted: wherever a panel could go, one of these ends alongside it.
+  claim every other: Rect {
+    if is_usable(other, @butt_radius, @through, @knots) {
+      any panel in @panels { ends_alongside(panel, other) }
+    }
+  }
+
+pub spec fn is_usable(panel: Rect, butt_radius: Int, through: Span, knots: [Segment]) -> Bool {
+  is_full_size(panel, through, butt_radius)
+    and every knot in knots { is_clear_of(panel, through, knot) }
+}
+
+pub spec fn ends_alongside(panel: Rect, other: Rect) -> Bool {
+  other.along.from < panel.along.to <= other.along.to
+}
+
+// The player is never denied a panel that a board had room for.
+pub proof fn no_layout_has_more_panels(board: Board, layout: [Rect]) {
+  require every panel in layout {
+    is_usable(panel, board.butt_radius, board.through, board.knots)
+  }
+
+  require every i in 0..layout.size {
+    every j in 0..i { not layout[j].overlaps(layout[i]) }
+  }
+
+  claim layout.size <= board.panels.size
+
+  // Every panel covers the center line, so no two of the layout's are alongside the same end.
+  prove every panel in layout { panel.across.from < 0 < panel.across.to } by {
+    covers_center_line(panel, board.through, board.butt_radius)
+  }
+
+  pigeonhole_in_range(
+    layout,
+    other => board.panels.find_where(panel => ends_alongside(panel, other)) else -1,
+    0,
+    board.panels.size,
+  )
+}
+
+proof fn covers_center_line(panel: Rect, through: Span, butt_radius: ButtRadius) {
+  require is_full_size(panel, through, butt_radius)
+  claim panel.across.from < 0 < panel.across.to
+}
 
 // It has a door's measurements, and none of its corners sticks out of the log, even at the panel's
 // upper end, where the log is thinnest.
@@ -81,6 +127,12 @@ pub fn Board.new(butt_radius: ButtRadius, through: Span, segments: [Segment]) ->
   // gives the most.
   var panels = List<Rect>(), from = 0
   while first_panel(butt_radius, through, knots, from) is some(panel) {
+    invariant every other: Rect {
+      if is_usable(other, butt_radius, through, knots) and other.along.from < from {
+        any taken in panels { ends_alongside(taken, other) }
+      }
+    }
+
     panels.push(panel)
     from = panel.along.to
   }
@@ -90,6 +142,13 @@ pub fn Board.new(butt_radius: ButtRadius, through: Span, segments: [Segment]) ->
 
 // How far the board has its full thickness on each side of its center line, if it has anywhere.
 fn half_width(butt_radius: ButtRadius, through: Span, z: Int) -> Int? {
+  // The log only gets thinner above z, so no panel that ends there or later lies outside this.
+  claim every panel: Rect {
+    if is_full_size(panel, through, butt_radius) and z <= panel.along.to {
+      result is some(edge) and -edge <= panel.across.from and panel.across.to <= edge
+    }
+  }
+
   radius = butt_radius - z.ceil_div(taper)
   outer_face = max(through.from.abs(), through.to.abs())
   if outer_face > radius { none } else { (radius * radius - outer_face * outer_face).isqrt() }
@@ -98,14 +157,21 @@ fn half_width(butt_radius: ButtRadius, through: Span, z: Int) -> Int? {
 // The clear panel that's nearest to the butt, of those that start at `from` or later.
 fn first_panel(butt_radius: ButtRadius, through: Span, knots: [Segment], from: Size) -> Rect? {
   claim if result is some(found) {
-    from <= found.along.from
-      and is_full_size(found, through, butt_radius)
-      and every knot in knots { is_clear_of(found, through, knot) }
+    from <= found.along.from and is_usable(found, butt_radius, through, knots)
+  }
+
+  claim every other: Rect {
+    if is_usable(other, butt_radius, through, knots) and from <= other.along.from {
+      result is some(found) and found.along.from <= other.along.from
+    }
   }
 
   var start: Int = from
   while start + panel_length <= log_length {
     invariant from <= start
+    invariant every other: Rect {
+      if is_usable(other, butt_radius, through, knots) { not from <= other.along.from < start }
+    }
 
     edge = try half_width(butt_radius, through, start + panel_length)
 
@@ -114,6 +180,12 @@ fn first_panel(butt_radius: ButtRadius, through: Span, knots: [Segment], from: S
     var side = -edge, next_start = log_length
     while side + panel_width <= edge {
       invariant -edge <= side and start < next_start
+      invariant every other: Rect {
+        if is_usable(other, butt_radius, through, knots)
+            and start <= other.along.from < next_start {
+          side <= other.across.from
+        }
+      }
 
       panel = Rect {
         along: Span { from: start, to: start + panel_length },
@@ -150,10 +222,22 @@ fn cuts_into(panel: Rect, through: Span, knot: Segment) -> Bool {
 // A panel still cuts into its knot until its side gets to `side`, or its start to `start`.
 data WaysPast { side: Int, start: Int }
 
+// Whether `other` is the panel moved across and along, but not over the edge, and not far enough.
+spec fn is_short_of(past: WaysPast, panel: Rect, edge: Int, other: Rect) -> Bool {
+  panel.across.from <= other.across.from < past.side
+    and other.across.to == other.across.from + panel_width
+    and other.across.to <= edge
+    and other.along.from < past.start
+    and panel.along.to <= other.along.to
+}
+
 fn ways_past(knot: Segment, through: Span, panel: Rect, edge: Int) -> WaysPast {
   proved require not is_clear_of(panel, through, knot)
   proved require panel.across.from + panel_width == panel.across.to and panel.across.to <= edge
   claim panel.across.from < result.side and panel.along.from < result.start
+  claim every other: Rect {
+    if is_short_of(result, panel, edge, other) { not is_clear_of(other, through, knot) }
+  }
 
   dy = through.distance_to(knot.y)
   dz = panel.along.distance_to(knot.z)
@@ -165,7 +249,20 @@ fn ways_past(knot: Segment, through: Span, panel: Rect, edge: Int) -> WaysPast {
   dx = max(panel.across.distance_to(knot.x), last_blocked.distance_to(knot.x))
   prove is_in_ball(knot, dx, dy, dz)
   prove is_in_ball(knot, dz, dy, dx)
-  WaysPast { side, start: knot.z + clearance(knot, dy, dx) }
+  past = WaysPast { side, start: knot.z + clearance(knot, dy, dx) }
+  prove every other: Rect {
+    if is_short_of(past, panel, edge, other) { not is_clear_of(other, through, knot) }
+  } by {
+    nearer_still_cuts(other, through, knot, dx)
+  }
+
+  past
+}
+
+proof fn nearer_still_cuts(panel: Rect, through: Span, knot: Segment, dx: Int) {
+  require is_in_ball(knot, gap(panel.along, knot.z), gap(through, knot.y), dx)
+  require gap(panel.across, knot.x) <= dx
+  claim not is_clear_of(panel, through, knot)
 }
 
 // How far from a knot's center a point has to be in one direction to be outside it, if it's `a` and
