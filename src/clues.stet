@@ -20,11 +20,19 @@ pub fn Scar.covers(self, trunk: Trunk, z: F64, bearing: F64, margin: F64) -> Boo
   (along / (@half_length + margin)).hypot(around / (@half_width() + margin)) <= 1
 }
 
+pub spec fn Scar.is_over(self, branch: Branch) -> Bool {
+  tip = branch.segments[branch.segments.size - 1]
+  @branch == tip.branch and @spot.z == tip.z and @spot.bearing == branch.bud.bearing
+}
+
+pub spec fn is_cut_by(end: End, segment: Segment) -> Bool {
+  segment.z - segment.radius < end.z < segment.z + segment.radius
+}
+
 // The scar over a branch's tip, unless that's beyond an end of the log.
 pub fn scar_of(trunk: Trunk, tree_age: Size, branch: Branch) -> Scar? {
-  claim if result is some(scar) {
-    scar.spot.z == branch.tip().z and scar.spot.bearing == branch.bud.bearing
-  }
+  claim (result is not none) == (0 <= branch.tip().z <= log_length)
+  claim if result is some(scar) { scar.is_over(branch) }
 
   tip = branch.tip()
   is_buried = branch.end_year() < tree_age
@@ -39,8 +47,9 @@ pub fn scar_of(trunk: Trunk, tree_age: Size, branch: Branch) -> Scar? {
 
 // The segments of a branch that were cut through when this end was sawn.
 pub fn knots_on(end: End, branch: Branch) -> List<Segment> {
-  claim every knot in result {
-    branch.segments.has(knot) and knot.z - knot.radius < end.z < knot.z + knot.radius
+  claim every knot in result { branch.segments.has(knot) and is_cut_by(end, knot) }
+  claim every segment in branch.segments {
+    if is_cut_by(end, segment) { result.has(segment) }
   }
 
   branch.segments.filter(segment => (segment.z - end.z).abs() < segment.radius)

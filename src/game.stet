@@ -20,6 +20,9 @@ pub type Game {
   pub readonly sawn: Sawn? = none,
   tree: Tree,
 }
+  // The pages are given the outside of this tree, and it has a clue to every branch.
+  claim identical(@outside, Outside.of(@tree))
+  claim every branch in @tree.branches { @outside.shows(branch) }
 
 pub fn Game.new(number: LogNumber) -> Game {
   tree = yard.buy(number)

@@ -1,8 +1,8 @@
 // All that can be seen of a log before it's sawn.
 import ./branch { Branch, Segment }
-import ./clues { Scar, Spot, knots_on, scar_of }
+import ./clues { Scar, Spot, is_cut_by, knots_on, scar_of }
 import ./tree { Tree }
-import ./trunk { Bearing, End, Trunk, turn_between }
+import ./trunk { Bearing, End, Trunk, log_length, turn_between }
 
 // The rings bulge over a branch for this far along the log.
 const bulge_length = 180.0
@@ -16,7 +16,44 @@ pub data EndFace { knots: List<Segment>, bulges: List<Bulge> }
 // `strength` falls from 1, for a branch that's at the end, toward 0.
 pub data Bulge { bearing: Bearing, reach: F64, strength: F64 }
 
+// There's a scar over this branch's tip, or a piece of it is a knot in an end.
+pub spec fn Outside.shows(self, branch: Branch) -> Bool {
+  (any scar in @scars { scar.is_over(branch) })
+    or @shows_on(:butt, branch)
+    or @shows_on(:top, branch)
+}
+
+pub spec fn Outside.shows_on(self, end: End, branch: Branch) -> Bool {
+  any segment in branch.segments { is_cut_by(end, segment) and @face(end).knots.has(segment) }
+}
+
 pub fn Outside.of(tree: Tree) -> Outside {
+  claim identical(result.trunk, tree.trunk) and identical(result.rings, tree.rings)
+
+  // No clue is left out.
+  claim every branch in tree.branches {
+    if 0 <= branch.tip().z <= log_length {
+      any scar in result.scars { scar.is_over(branch) }
+    }
+  }
+
+  claim every branch in tree.branches {
+    every end: End {
+      if knots_on(end, branch).size > 0 { result.shows_on(end, branch) }
+    }
+  }
+
+  // None is made up, and no wood shows that an end didn't cut through.
+  claim every scar in result.scars {
+    any branch in tree.branches { scar.is_over(branch) }
+  }
+
+  claim every end: End {
+    every knot in result.face(end).knots {
+      is_cut_by(end, knot) and any branch in tree.branches { branch.segments.has(knot) }
+    }
+  }
+
   Outside {
     trunk: tree.trunk,
     rings: tree.rings,
@@ -27,6 +64,10 @@ pub fn Outside.of(tree: Tree) -> Outside {
 }
 
 fn end_face(tree: Tree, end: End) -> EndFace {
+  claim every branch in tree.branches {
+    every knot in knots_on(end, branch) { result.knots.has(knot) }
+  }
+
   EndFace {
     knots: tree.branches.flat_map(branch => knots_on(end, branch)),
     bulges: tree.branches.filter_map(branch => bulge_on(end, tree.trunk, branch)),
