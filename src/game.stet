@@ -23,6 +23,14 @@ pub type Game {
   // The pages are given the outside of this tree, and it has a clue to every branch.
   claim identical(@outside, Outside.of(@tree))
   claim every branch in @tree.branches { @outside.shows(branch) }
+  claim yard.wins_at_a_few_angles(yard.yields(@tree))
+
+  // What's shown after the cut comes from the same tree.
+  claim if @sawn is some(sawn) {
+    identical(sawn.tree, @tree)
+      and sawn.boards == saw(@tree.trunk, @tree.segments(), sawn.angle)
+      and sawn.yields == yard.yields(@tree)
+  }
 
 pub fn Game.new(number: LogNumber) -> Game {
   tree = yard.buy(number)

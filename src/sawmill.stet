@@ -29,11 +29,16 @@ pub fn turned(segment: Segment, angle: Angle) -> Segment {
 }
 
 pub fn saw(trunk: Trunk, segments: [Segment], angle: Angle) -> List<Board> {
-  claim result.size == board_count
+  claim result.size == 8
 
   // No wood is counted twice, and none is added.
   claim every i in 0..result.size {
     every j in 0..i { result[j].through.to < result[i].through.from }
+  }
+
+  // Boards are 28 mm thick and 4 mm apart, with one cut through the middle of the log.
+  claim every i, board in result {
+    board.through.from == 32 * i - 126 and board.through.to == 32 * i - 98
   }
 
   claim every board in result { board.butt_radius == trunk.butt_radius }

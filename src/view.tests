@@ -195,3 +195,14 @@ test "the picture catches up with a burst of keys in one step" {
   for _ in 0..3 { _ = patient.press("k") }
   expect hurried.screen() == patient.screen() and hurried.screen().lines() != during
 }
+
+test "the keys reach every angle that the yard tried, and the saw cuts at the one that's shown" {
+  var player = Player((24, 8))
+  _ = player.press("s")
+  for step in 1..=36 {
+    expect player.press(right).contains("Saw at {5 * step % 180}°")
+  }
+
+  _ = player.press("{right.repeat(7)}\r")
+  expect player.app.sawn().angle == 35
+}

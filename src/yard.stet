@@ -14,8 +14,17 @@ const max_winning_angles = 8
 
 pub type LogNumber = u32
 
+// Three neighboring angles make six doors, and at most eight angles do.
+pub spec fn wins_at_a_few_angles(panels: [Int]) -> Bool {
+  panels.count(count => count >= 6) <= 8 and any at in 0..panels.size {
+    panels[at] >= 6 and panels[(at + 1) % panels.size] >= 6 and panels[(at + 2) % panels.size] >= 6
+  }
+}
+
 // Grows trees until one is fair, which takes a handful. A number always gives the same log.
 pub fn buy(number: LogNumber) -> Tree {
+  claim wins_at_a_few_angles(yields(result))
+
   // Every branch of a log that's sold shows on its bark or on an end.
   claim every branch in result.branches {
     scar_of(result.trunk, result.age(), branch) is not none
@@ -44,22 +53,24 @@ fn is_in_log(segment: Segment) -> Bool { 0 <= segment.z <= log_length }
 
 // How many panels a tree gives at each of the saw's angles.
 pub fn yields(tree: Tree) -> List<Int> {
+  claim result.size == 36
+  claim every step in 0..36 {
+    result[step] == panel_count(saw(tree.trunk, tree.segments(), 5 * step))
+  }
+
   segments = tree.segments()
   angles.map(angle => panel_count(saw(tree.trunk, segments, angle)))
 }
 
 fn is_fair(panels: [Int]) -> Bool {
-  wins = panels.map(count => count >= doors_needed)
-  if wins.count(is_win => is_win) > max_winning_angles { return false }
+  claim result == wins_at_a_few_angles(panels)
+
+  if panels.count(count => count >= doors_needed) > max_winning_angles { return false }
 
   // The last angle is next to the first.
-  var run = 0
-  for is_win in wins + wins {
-    run = if is_win { run + 1 } else { 0 }
-    if run == min_winning_run { return true }
+  any first in 0..panels.size {
+    every step in 0..min_winning_run { panels[(first + step) % panels.size] >= doors_needed }
   }
-
-  false
 }
 
 expect is_fair([5, 6, 7, 6, 5])
