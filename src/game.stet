@@ -32,7 +32,17 @@ pub type Game {
       and sawn.yields == yard.yields(@tree)
   }
 
+  // Only `cut` opens the log, and after that nothing changes.
+  claim every method except [cut] { identical(@sawn, old @sawn) }
+  claim every method {
+    if old @sawn is not none { identical(self, old self) }
+  }
+  claim every method { identical(@tree, old @tree) }
+
 pub fn Game.new(number: LogNumber) -> Game {
+  claim result.sawn is none and result.marks.is_empty()
+  claim result.number == number and identical(result.tree, yard.buy(number))
+
   tree = yard.buy(number)
   Game { number, outside: Outside.of(tree), tree }
 }
@@ -64,6 +74,12 @@ fn Game.find_mark(self, spot: Spot) -> Size? {
 
 pub fn Game.forecast(self, angle: Angle) -> List<Board> {
   chalk.forecast(@outside.trunk, @marks, angle)
+}
+
+// The sketch at the saw gives nothing away.
+pub proof fn forecast_ignores_branches(one: Game, other: Game, angle: Angle) {
+  require identical(one.outside.trunk, other.outside.trunk), one.marks == other.marks
+  claim one.forecast(angle) == other.forecast(angle)
 }
 
 pub fn Game.cut(edit self, angle: Angle) {

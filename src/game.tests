@@ -1,3 +1,5 @@
+import ./player { Player }
+
 fn bare_spot(game: Game) -> Spot {
   spots = List.filled_by(36, step => Spot { z: step * 50, bearing: step * 10 })
   spots.first_where(spot => game.outside.scar_at(spot) is none) else panic("it's all scars")
@@ -44,4 +46,16 @@ test "it takes six panels to win" {
   game.cut(step * 5)
   sawn = game.sawn else panic("it wasn't sawn")
   expect sawn.is_won() == (sawn.yields[step] >= 6)
+}
+
+test "until the cut, a log looks the same as one with no branches under its bark" (number: u32) {
+  var real = Player((80, 20), log: number), hollow = Player((80, 20), log: number)
+  hollow.app.game.tree.branches.clear()
+  for keys in ["", "5kkk+", "e", "+l", "s", "lllll", "ogn", "\t", "\t", "\t"] {
+    _ = real.press(keys)
+    _ = hollow.press(keys)
+    expect real.frame().runs() == hollow.frame().runs()
+  }
+
+  expect real.press("\r ") != hollow.press("\r ")
 }

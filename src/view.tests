@@ -1,33 +1,12 @@
 import ./chalk { Mark }
 import ./clues { Spot }
 import ./easel { paint_delay }
+import ./player { Player }
 
 const up = "\x1b[A"
 const down = "\x1b[B"
 const right = "\x1b[C"
 const left = "\x1b[D"
-
-type Player { app: App, session: ui.Session, easel: Easel }
-
-fn Player.new(size: (Int, Int) = (80, 24), log: u32 = 1) -> Player {
-  Player { app: App(log), session: ui.Session(size), easel: Easel(:true_color) }
-}
-
-fn Player.screen(edit self) -> Text {
-  frame = @session.render((edit provider) => with ui.View = edit provider {
-    show(edit @app, edit @easel)
-  })
-
-  frame.text()
-}
-
-// Types these keys, and returns the text on the screen once it's been painted.
-fn Player.press(edit self, keys: Str) -> Text {
-  @session.send_keys(keys)
-  _ = @screen()
-  @session.advance(paint_delay)
-  @screen()
-}
 
 test "the arrows go around the log for ever, and along it as far as its ends" {
   var player = Player()
@@ -74,16 +53,6 @@ test "Enter saws the log only at the saw, and only once" {
   expect player.app.game.sawn is none
   _ = player.press("s{left}\r")
   expect player.press("s{left}\rs").contains("You sawed it at 175°")
-}
-
-// Lets this much time pass, and returns the text on the screen.
-fn Player.wait(edit self, time: Duration) -> Text {
-  for _ in 0..time.ms() / 50 {
-    @session.advance(50ms)
-    _ = @screen()
-  }
-
-  @screen()
 }
 
 test "the boards unroll to the last one, and then the verdict comes" {
