@@ -5,7 +5,7 @@ import ./chalk { Mark, Tenths }
 import ./clues { Spot }
 import ./outside { Outside }
 import ./sawmill { Angle, panel_count, saw }
-import ./tree { Tree }
+import ./tree { Tree, is_numbered }
 import ./yard { LogNumber }
 
 // `yields` has the panels that each angle would have given.
@@ -23,6 +23,7 @@ pub type Game {
   // The pages are given the outside of this tree, and it has a clue to every branch.
   claim identical(@outside, Outside.of(@tree))
   claim every branch in @tree.branches { @outside.shows(branch) }
+  claim is_numbered(@tree.branches)
   claim yard.wins_at_a_few_angles(yard.yields(@tree))
 
   // What's shown after the cut comes from the same tree.

@@ -24,6 +24,9 @@ pub fn to_boards(point: Point, angle: Angle) -> Point { point.rotate(direction(-
 pub fn to_log(point: Point, angle: Angle) -> Point { point.rotate(direction(angle)) }
 
 pub fn turned(segment: Segment, angle: Angle) -> Segment {
+  // It's the same piece of the same branch, as far along the log.
+  claim result == Segment { ..segment, x: result.x, y: result.y }
+
   center = to_boards(segment.center(), angle)
   Segment { ..segment, x: nearest(center.x), y: nearest(center.y) }
 }

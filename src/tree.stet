@@ -25,6 +25,13 @@ pub fn Tree.segments(self) -> List<Segment> {
   @branches.flat_map(branch => branch.segments)
 }
 
+// A knot or a scar gets its letter from a segment, so each has to name the branch that holds it.
+pub spec fn is_numbered(branches: [Branch]) -> Bool {
+  every index, branch in branches {
+    every segment in branch.segments { segment.branch == index }
+  }
+}
+
 // Where the tree stands. Its neighbors close over it in one year, and are thinned in a later one.
 data Site { sunny_side: Bearing, crowded_from: Int, crowded_until: Int }
 
@@ -43,6 +50,8 @@ fn between(edit rng: Rng, low: F64, high: F64) -> F64 { low + (high - low) * rng
 
 // Grows a tree until it's thick enough to fell.
 pub fn grow(edit rng: Rng) -> Tree {
+  claim is_numbered(result.branches)
+
   crowded_from = rng.between(12, 24)
   site = Site {
     sunny_side: rng.below(360),
@@ -87,11 +96,15 @@ fn bud_above(below: Bud, edit rng: Rng) -> Bud {
 fn radius_at(bud: Bud, radius_at_butt: F64) -> F64 { radius_at_butt - bud.z / F64(taper) }
 
 fn Tree.sprout(edit self, bud: Bud, radius: F64) {
+  claim if is_numbered(old @branches) { is_numbered(@branches) }
+
   @branches.push(Branch(bud, @age(), bud.segment(@trunk, @branches.size, radius_at(bud, radius))))
 }
 
 // Wraps this year's ring, of this radius at the butt, around each branch that still sticks out.
 fn Tree.grow_branches(edit self, site: Site, radius: F64, edit rng: Rng) {
+  claim if is_numbered(old @branches) { is_numbered(@branches) }
+
   year = @age()
   for edit branch in @branches {
     if has_fallen(branch) { continue }

@@ -3,7 +3,7 @@ import random
 import ./branch { Segment }
 import ./clues { every_branch_leaves_a_clue, knots_on, scar_of }
 import ./sawmill { angles, panel_count, saw }
-import ./tree { Tree, grow }
+import ./tree { Tree, grow, is_numbered }
 import ./trunk { log_length }
 
 pub const doors_needed = 6
@@ -24,6 +24,7 @@ pub spec fn wins_at_a_few_angles(panels: [Int]) -> Bool {
 // Grows trees until one is fair, which takes a handful. A number always gives the same log.
 pub fn buy(number: LogNumber) -> Tree {
   claim wins_at_a_few_angles(yields(result))
+  claim is_numbered(result.branches)
 
   // Every branch of a log that's sold shows on its bark or on an end.
   claim every branch in result.branches {
