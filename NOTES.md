@@ -27,6 +27,7 @@
 - The saw's sketch assumes a branch of average slope and thickness under each mark, so even true
   marks can be a little out.
 - Both ends are drawn as if from the butt, and both faces of a board the same way up.
+- A knot in an end gets a dot if it's under four cells across on the screen.
 - With fewer than 256 colors, or NO_COLOR, pictures are drawn in plain characters, and the bark shows
   only its scars.
 - The next log has the next number. Nothing is saved.

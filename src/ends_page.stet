@@ -4,6 +4,7 @@ import shading { Rgb }
 import vectors { vec2 }
 import extra/term_ui as ui
 import extra/tui { Frame }
+import ./branch { Segment }
 import ./controls { Zoom }
 import ./easel { Easel }
 import ./outside { Outside }
@@ -50,10 +51,27 @@ pub fn EndsPage.show(edit self, outside: Outside, edit easel: Easel) {
 
 fn EndsPage.picture(self, outside: Outside, frame: Frame) -> Picture {
   scale = scale_to_fit(scene, frame) / controls.magnification(@zoom)
-  Picture(Viewport(frame, scene, @focus, scale), point => {
+  var picture = Picture(Viewport(frame, scene, @focus, scale), point => {
     end = end_at(point)
     color_at(outside, end, point - center_of(end), 0.7 * scale)
   })
+
+  for end in End.all { dot_small_knots(edit picture, outside, end) }
+  picture
+}
+
+// A knot that may not fill a cell can fade into the rings, or pass for the pith.
+fn dot_small_knots(edit picture: Picture, outside: Outside, end: End) {
+  for segments in outside.face(end).knots.chunks_by(segment => segment.branch) {
+    widest = segments.max_by(segment => radius_on(end, segment)) else panic("a chunk is empty")
+    if radius_on(end, widest) < 2 * picture.view.scale {
+      picture.label(center_of(end) + widest.center(), "●", wood.dead_knot)
+    }
+  }
+}
+
+fn radius_on(end: End, knot: Segment) -> F64 {
+  F64(knot.radius.pow(2) - (knot.z - end.z).pow(2)).sqrt()
 }
 
 // What's at a point of an end. A knot has the distance from its middle, as a share of its radius,

@@ -1,26 +1,66 @@
-import extra/tui
 import ./clues
 import ./game { Game }
+import ./player { Player }
+import ./screen { Screen, palettes }
+import ./tree { Tree }
 import ./yard
 
-fn drawn(page: EndsPage, outside: Outside) -> List<List<tui.Run>> {
-  var frame = Frame((80, 21))
-  page.picture(outside, frame).draw(edit frame, :true_color)
-  frame.runs()
+// For each branch that has no scar, the piece of it that's nearest to the top.
+fn only_clues(grown: Tree) -> List<Segment> {
+  scars = Outside.of(grown).scars
+  unscarred = grown.branches.filter(branch => scars.all(scar => scar.branch != branch.tip().branch))
+  unscarred.map(branch => {
+    knots = clues.knots_on(:top, branch)
+    knots.min_by(knot => (knot.z - 1800).abs()) else panic("it left no clue")
+  })
 }
 
-test "a branch with no scar can be seen on the top" (number: u32) {
+// Each has a dark dot, or else makes at least a cell's worth of the picture much darker.
+fn expect_only_clues_to_show(number: u32, zoom: Zoom) {
   grown = yard.buy(number)
   outside = Outside.of(grown)
-  for index, branch in grown.branches {
-    if outside.scars.any(scar => scar.branch == index) { continue }
-    knots = clues.knots_on(:top, branch)
-    knot = knots.min_by(each => (each.z - End.top.z).abs()) else panic("it left no clue")
+  for knot in only_clues(grown) {
+    pieces = outside.top.knots.filter(other => other.branch == knot.branch)
+    var without = copy outside
+    without.top.knots.retain(other => other.branch != knot.branch)
+    page = EndsPage { focus: center_of(:top) + knot.center(), zoom }
+    knotty = page.picture(outside, Frame((80, 21)))
+    clear = page.picture(without, Frame((80, 21)))
+    for palette in palettes {
+      seen = Screen(knotty, palette)
+      cells = pieces.filter_map(piece => seen.cell_at(center_of(:top) + piece.center()))
+      darkened = seen.darker_than(Screen(clear, palette), by_at_least: 40)
+      on_knot = darkened.count(point => (point - page.focus).length() < F64(knot.radius))
+      expect cells.any(cell => cell.glyph == '●' and cell.ink < 50) or on_knot >= 4
+    }
+  }
+}
 
-    var without = copy grown
-    _ = without.branches.remove(index)
-    page = EndsPage { focus: center_of(:top) + knot.center(), zoom: 3 }
-    expect drawn(page, outside) != drawn(page, Outside.of(without))
+test "a branch with no scar shows on the top, at any zoom and in any colors" (
+  number: u32,
+  zoom: Zoom,
+) {
+  expect_only_clues_to_show(number, zoom)
+}
+
+// Log 58's once vanished in plain characters, and log 85's is 11 mm across and touches the pith.
+test "so do the faintest of them" { expect_only_clues_to_show(each(58, 69, 81, 85), each(0..4)) }
+
+test "the page dots a small knot before the player has moved or zoomed" {
+  var player = Player(log: 85, palette: each(palettes))
+  expect player.press("e").lines()[11].char_list()[55..65].has('●')  // The middle of the top.
+}
+
+test "pointing at a knot says so, and tells where to chalk it" (number: u32) {
+  grown = yard.buy(number)
+  for knot in only_clues(grown) {
+    note = EndsPage { focus: center_of(:top) + knot.center() }.note(Outside.of(grown))
+    [end, bearing, rest] = note.split_text(", ").list() else panic("the note is {note}")
+    expect end == "The top" and rest.ends_with(": a knot. A branch passes through this end.")
+
+    degrees = bearing.trim_suffix("°").to_int() else panic("the note has no bearing")
+    tenths = rest.cut(':').0.trim_prefix("reach ").to_int() else panic("the note has no reach")
+    expect (grown.trunk.point_at(1800, degrees, F64(tenths) / 10) - knot.center()).length() < 13
   }
 }
 

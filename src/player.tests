@@ -1,4 +1,5 @@
 // Plays the game on a screen in memory, for the tests of other modules.
+import colors { ColorSupport }
 import extra/term_ui as ui
 import extra/tui { Frame }
 import ./app { App }
@@ -7,8 +8,12 @@ import ./view
 
 pub data Player { app: App, session: ui.Session, easel: Easel }
 
-pub fn Player.new(size: (Int, Int) = (80, 24), log: u32 = 1) -> Player {
-  Player { app: App(log), session: ui.Session(size), easel: Easel(:true_color) }
+pub fn Player.new(
+  size: (Int, Int) = (80, 24),
+  log: u32 = 1,
+  palette: ColorSupport = :true_color,
+) -> Player {
+  Player { app: App(log), session: ui.Session(size), easel: Easel(palette) }
 }
 
 pub fn Player.frame(edit self) -> Frame {

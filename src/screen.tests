@@ -1,0 +1,79 @@
+// What a player sees of a picture, once a terminal has reduced it to the colors that it has.
+import colors { ColorSupport }
+import extra/tui { Color, Frame, Pane }
+import ./picture { Picture }
+import ./trunk { Point }
+import ./viewport { Viewport }
+
+pub const palettes: List<ColorSupport> = [:true_color, :ansi256, :ansi16, :no_color]
+
+// `ink` and `quarters`, which start at the top left, are lightnesses from 0 to 255.
+pub data Cell { glyph: Char, ink: Int, quarters: [Int; 4], is_text: Bool }
+
+pub data Screen { view: Viewport, rows: List<List<Cell>> }
+
+pub fn Screen.new(picture: Picture, palette: ColorSupport) -> Screen {
+  var frame = Frame((picture.view.columns, picture.view.rows))
+  picture.draw(edit frame, palette)
+  var terminal = Pane.new(frame.columns, frame.rows, 0)
+  _ = terminal.push(frame.runs().map(runs => tui.format_runs(runs, palette)).join("\r\n"))
+  rows = terminal.frame(0).runs().map(runs => {
+    runs.flat_map(run => run.text.char_list().map(glyph => cell_for(glyph, run.style)))
+  })
+
+  Screen { view: picture.view, rows }
+}
+
+pub fn Screen.cell_at(self, point: Point) -> Cell? {
+  (column, row) = @view.cell_of(point)
+  (try @rows.get(row)).get(column)
+}
+
+const blocks = " ▘▝▀▖▌▞▛▗▚▐▜▄▙▟█".char_list()
+const by_density = " .:-=+*#%@".char_list()
+
+fn cell_for(glyph: Char, style: tui.Style) -> Cell {
+  is_text = style.bold or style.reverse
+  if style.background is :usual {
+    shade = (by_density.find(glyph) else 0) * 255 / 9
+    return Cell { glyph, ink: if style.reverse { 0 } else { 255 }, quarters: [shade; 4], is_text }
+  }
+
+  mask = blocks.find(glyph) else 0
+  (ink, paper) = (lightness(style.color), lightness(style.background))
+  var quarters = [paper; 4]
+  for at in 0..4 {
+    if ((mask >> at) & 1) == 1 { quarters[at] = ink }
+  }
+
+  Cell { glyph, ink, quarters, is_text }
+}
+
+fn lightness(color: Color) -> Int {
+  levels: [u8; 6] = [0, 95, 135, 175, 215, 255]
+  match color {
+    :rgb(red, green, blue) => (21 * Int(red) + 72 * Int(green) + 7 * Int(blue)) / 100
+    :numbered(gray) if gray >= 232 => 8 + 10 * (Int(gray) - 232)
+    :numbered(number) if number >= 16 => {
+      cube = number - 16
+      lightness(:rgb(levels[cube / 36], levels[cube / 6 % 6], levels[cube % 6]))
+    }
+    else => panic("a picture used a color that depends on the terminal's theme")
+  }
+}
+
+// The point of the scene that's in the middle of each quarter that's darker here than in `other`.
+pub fn Screen.darker_than(self, other: Screen, by_at_least: Int) -> List<Point> {
+  var points = List<Point>()
+  for row, cells in @rows {
+    for column, cell in cells {
+      for at, quarter in cell.quarters {
+        if other.rows[row][column].quarters[at] - quarter < by_at_least { continue }
+        (x, y) = (F64(column) + F64(at % 2) / 2 + 0.25, F64(row) + F64(at / 2) / 2 + 0.25)
+        points.push(@view.point_at(x, y))
+      }
+    }
+  }
+
+  points
+}
