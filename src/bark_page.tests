@@ -1,3 +1,7 @@
+import ./branch { Branch }
+import ./screen { Screen, palettes }
+import ./yard
+
 // The green of each cell's darker half, on a standard terminal.
 fn shades(page: BarkPage, outside: Outside) -> List<Int> {
   var frame = Frame((80, 21))
@@ -52,4 +56,101 @@ test "the far end of a wide scar isn't called smooth bark" {
   turn = nearest((0.95 * scar.half_width() / 210).to_degrees())
   page = BarkPage { spot: Spot { ..scar.spot, bearing: (scar.spot.bearing + turn) % 360 } }
   expect scar.half_width() > 55 and page.note(game).contains("scar")
+}
+
+fn screen_of(
+  page: BarkPage,
+  outside: Outside,
+  scars: [Scar],
+  palette: ColorSupport,
+  rows: Size = 21,
+) -> Screen {
+  Screen(page.picture(Outside { ..outside, scars }, Frame((80, rows)), palette), palette)
+}
+
+fn expect_faintest_scar_to_show(number: u32, zoom: Zoom) {
+  outside = Game(number).outside
+  scar = outside.scars.min_by(each => each.reach) else panic("there are no scars")
+  page = BarkPage { spot: scar.spot, zoom }
+  for palette in palettes {
+    scarred = screen_of(page, outside, outside.scars, palette)
+    smooth = screen_of(page, outside, outside.scars.filter(other => other != scar), palette)
+
+    // In plain characters a scar is lighter than the bark.
+    (dark, light) = if has_shades(palette) { (scarred, smooth) } else { (smooth, scarred) }
+    expect dark.darker_than(light, by_at_least: 12).size >= 2
+  }
+}
+
+test "the faintest scar shows at any zoom and in any colors" (number: u32, zoom: Zoom) {
+  expect_faintest_scar_to_show(number, zoom)
+}
+
+// How far a branch got from the pith to the bark, by a ruler.
+fn measured_reach(trunk: Trunk, grown: Branch) -> F64 {
+  tip = grown.tip()
+  on_bark = direction(grown.bud.bearing) * (F64(trunk.butt_radius) - F64(tip.z) / 100)
+  (tip.center() - trunk.pith).length() / (on_bark - trunk.pith).length()
+}
+
+fn middle_of(points: [Point]) -> Point {
+  vec2(points.sum(point => point.x), points.sum(point => point.y)) * (1 / F64(points.size))
+}
+
+// An oval's width over its height, from how its points spread.
+fn proportions(points: [Point]) -> F64 {
+  middle = middle_of(points)
+  offsets = points.map(point => point - middle)
+  (offsets.sum(offset => offset.x.powi(2)) / offsets.sum(offset => offset.y.powi(2))).sqrt()
+}
+
+// The points of a scar's oval on the screen. In color it runs into its ridge, so this finds just
+// its middle, which is all that differs between a dead stub and a live one.
+fn oval_of(page: BarkPage, outside: Outside, scar: Scar, palette: ColorSupport) -> List<Point> {
+  unlit: List<Scar> = if has_shades(palette) { [Scar { ..scar, kind: :dead_stub }] } else { [] }
+  light = screen_of(page, outside, [Scar { ..scar, kind: :live_stub }], palette, rows: 45)
+  screen_of(page, outside, unlit, palette, rows: 45)
+    .darker_than(light, by_at_least: if has_shades(palette) { 40 } else { 110 })
+}
+
+// One that hasn't lost a part to an end of the log.
+fn whole_scar(outside: Outside, pick: u8) -> Scar {
+  whole =
+    outside.scars.filter(scar => scar.half_length < F64(scar.spot.z) < 1800 - scar.half_length)
+  whole[pick % whole.size]
+}
+
+test "a scar's shape on the screen gives its branch's reach, to within a tenth" (
+  number: u32,
+  pick: u8,
+  palette: ColorSupport,
+) {
+  grown = yard.buy(number)
+  outside = Outside.of(grown)
+  scar = whole_scar(outside, pick)
+  oval = oval_of(BarkPage { spot: scar.spot, zoom: 3 }, outside, scar, palette)
+  expect (proportions(oval) - measured_reach(grown.trunk, grown.branches[scar.branch])).abs() < 0.1
+}
+
+test "a scar rolls with the log, and its chalk and its branch's letter stay on it" (
+  number: u32,
+  pick: u8,
+  palette: ColorSupport,
+) {
+  var game = Game(number)
+  scar = whole_scar(game.outside, pick)
+  page = BarkPage { spot: Spot { ..scar.spot, bearing: (scar.spot.bearing + 20) % 360 }, zoom: 2 }
+  place = vec2(F64(scar.spot.z), game.outside.trunk.radius_at(F64(scar.spot.z)) * direction(-20).y)
+
+  // A cell is 6 by 13 mm here.
+  expect (middle_of(oval_of(page, game.outside, scar, palette)) - place).length() < 13
+
+  var picture = page.picture(game.outside, Frame((80, 21)), palette)
+  game.chalk(scar.spot, 7)
+  page.add_marks(edit picture, game)
+  expect Screen(picture, palette).cell_at(place)?.glyph == '7'
+
+  game.cut(0)
+  page.add_marks(edit picture, game)
+  expect Screen(picture, palette).cell_at(place)?.glyph == Char('A' + u8(scar.branch))
 }
