@@ -77,3 +77,17 @@ pub fn Screen.darker_than(self, other: Screen, by_at_least: Int) -> List<Point> 
 
   points
 }
+
+// The middle of each cell that has this glyph.
+pub fn Screen.places_of(self, glyph: Char) -> List<Point> {
+  var places = List<Point>()
+  for row, cells in @rows {
+    for column, cell in cells {
+      if cell.glyph == glyph {
+        places.push(@view.point_at(F64(column) + 0.5, F64(row) + 0.5))
+      }
+    }
+  }
+
+  places
+}
