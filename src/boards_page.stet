@@ -135,7 +135,7 @@ fn name_knots(edit picture: Picture, plank: Plank, panels: [Rect], line: F64) {
 
     place = vec2(F64(beside else middle.z), line + F64(middle.x))
     ink = if beside is none { chalk_white } else { wood.dead_knot }
-    picture.label(place, branch.letter(knot.branch), ink)
+    picture.label_nearby(place, branch.letter(knot.branch), ink)
   }
 }
 

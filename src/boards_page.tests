@@ -1,3 +1,4 @@
+import ./branch { Segment }
 import ./game { Game }
 import ./sawmill { Angle }
 import ./screen { Screen }
@@ -46,4 +47,42 @@ test "each panel is outlined where it was counted, and nothing else is" (
   }
 
   expect seen.places_of('┏').size == panel_count(sawn.boards)
+}
+
+// Whether a letter is in the same row as a piece of branch wood in this board, and within a few
+// columns of it.
+fn Screen.is_beside(self, letter: Point, board: Int, knot: Segment) -> Bool {
+  offset = letter - place_of(board, knot.z, knot.x)
+  offset.x.abs() <= F64(knot.radius) + 4 * @view.scale and offset.y.abs() <= @view.scale
+}
+
+fn expect_letters(number: u32, angle: Angle) {
+  sawn = sawn_log(number, angle)
+  seen = Screen(BoardsPage {}.picture(sawn, Frame((80, 98))), :true_color)
+  for index in 0..26 {
+    // This leaves out the B of "Board".
+    letters = seen.places_of(Char('A' + u8(index)))
+      .filter(place => seen.cell_at(place + vec2(seen.view.scale, 0.0))?.glyph != 'o')
+    var boards_with_knot = 0
+    for at, board in sawn.boards {
+      knots = board.knots.filter(knot => knot.branch == index and 0 <= knot.z <= 1800)
+      if knots.is_empty() { continue }
+      boards_with_knot += 1
+      expect letters.any(letter => knots.any(knot => seen.is_beside(letter, at, knot)))
+    }
+
+    expect letters.size == boards_with_knot
+  }
+}
+
+test "a branch's letter is beside its knot in every board, and nowhere else" (
+  number: u32,
+  angle: Angle,
+) {
+  expect_letters(number, angle)
+}
+
+test "one knot's letter doesn't hide another's" {
+  (number, angle) = each((58, 110), (76, 20), (102, 150), (184, 20))
+  expect_letters(u32(number), angle)
 }

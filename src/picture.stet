@@ -71,6 +71,24 @@ pub fn Picture.label(edit self, point: Point, text: Str, ink: Rgb, paper: Rgb? =
   @write(column - text.char_count() / 2, row, text, ink, paper)
 }
 
+// Like `label`, but moves up to two columns aside, if that keeps it off other writing.
+pub fn Picture.label_nearby(edit self, point: Point, text: Str, ink: Rgb) {
+  (column, row) = @view.cell_of(point)
+  left = column - text.char_count() / 2
+  shifts = [0, -1, 1, -2, 2]
+  shift = shifts.first_where(each => {
+    every offset in 0..text.char_count() { not @has_text(left + each + offset, row) }
+  })
+
+  @write(left + (shift else 0), row, text, ink)
+}
+
+fn Picture.has_text(self, column: Int, row: Int) -> Bool {
+  0 <= row < @view.rows
+    and 0 <= column < @view.columns
+    and @cells[row * @view.columns + column].is_text
+}
+
 pub fn has_shades(palette: ColorSupport) -> Bool { palette is :true_color | :ansi256 }
 
 pub fn Picture.draw(self, edit frame: Frame, palette: ColorSupport) {
