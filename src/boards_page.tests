@@ -1,16 +1,11 @@
+import ./board { Board }
 import ./branch { Segment }
-import ./game { Game }
+import ./player { sawn_log }
 import ./sawmill { Angle }
-import ./screen { Screen }
+import ./screen { Screen, palettes }
 
 // The whole scroll fits in this, in cells that are 16 by 31 mm.
 const whole_scroll = (120, 146)
-
-fn sawn_log(number: u32, angle: Angle) -> Sawn {
-  var game = Game(number)
-  game.cut(angle)
-  game.sawn else panic("it wasn't sawn")
-}
 
 // Where a point of a board is in the scene. The last board is at the top.
 fn place_of(board: Int, along: Int, across: Int) -> Point {
@@ -85,4 +80,39 @@ test "a branch's letter is beside its knot in every board, and nowhere else" (
 test "one knot's letter doesn't hide another's" {
   (number, angle) = each((58, 110), (76, 20), (102, 150), (184, 20))
   expect_letters(u32(number), angle)
+}
+
+test "a board's largest knot shows in its place on the screen, in any colors" (
+  number: u32,
+  angle: Angle,
+  is_flipped: Bool,
+  pick: u8,
+) {
+  sawn = sawn_log(number, angle)
+  index = Int(pick % 8)
+  board = sawn.boards[index]
+
+  // These are well within the board, away from its ends and its bark.
+  knots = board.knots.filter(knot => {
+    30 <= knot.z <= 1770 and knot.x.abs() <= 120 and board.through.distance_to(knot.y) == 0
+  })
+
+  knot = knots.max_by(each => each.radius) else return
+  clear = Sawn {
+    ..sawn,
+    boards: sawn.boards.map(
+      each => Board(
+        each.butt_radius,
+        each.through,
+        each.knots.filter(other => other.branch != knot.branch),
+      )
+    ),
+  }
+
+  page = BoardsPage { focus: place_of(index, knot.z, knot.x), zoom: 3, is_flipped }
+  (knotty, plain) = (page.picture(sawn, Frame((80, 20))), page.picture(clear, Frame((80, 20))))
+  for palette in palettes {
+    darkened = Screen(knotty, palette).darker_than(Screen(plain, palette), by_at_least: 25)
+    expect darkened.count(point => (point - page.focus).length() < F64(knot.radius)) >= 4
+  }
 }

@@ -4,6 +4,8 @@ import extra/term_ui as ui
 import extra/tui { Frame }
 import ./app { App }
 import ./easel { Easel, paint_delay }
+import ./game { Game, Sawn }
+import ./sawmill { Angle }
 import ./view
 
 pub data Player { app: App, session: ui.Session, easel: Easel }
@@ -40,4 +42,10 @@ pub fn Player.wait(edit self, time: Duration) -> Text {
   }
 
   @screen()
+}
+
+pub fn sawn_log(number: u32, angle: Angle) -> Sawn {
+  var game = Game(number)
+  game.cut(angle)
+  game.sawn else panic("it wasn't sawn")
 }

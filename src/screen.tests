@@ -18,7 +18,9 @@ pub fn Screen.new(picture: Picture, palette: ColorSupport) -> Screen {
   var terminal = Pane.new(frame.columns, frame.rows, 0)
   _ = terminal.push(frame.runs().map(runs => tui.format_runs(runs, palette)).join("\r\n"))
   rows = terminal.frame(0).runs().map(runs => {
-    runs.flat_map(run => run.text.char_list().map(glyph => cell_for(glyph, run.style)))
+    var cells = runs.flat_map(run => run.text.char_list().map(glyph => cell_for(glyph, run.style)))
+    cells.grow_to(frame.columns, cell_for(' ', tui.Style {}))  // A row's last blanks have no run.
+    cells
   })
 
   Screen { view: picture.view, rows }
