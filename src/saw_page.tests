@@ -1,0 +1,58 @@
+import ./clues { Spot }
+import ./player { Player }
+import ./screen { Screen }
+import ./trunk { Bearing, direction }
+
+// On a standard terminal, a board's number is in column 32, and its sketch in the 44 from
+// column 34.
+fn sketch_column(z: Int) -> Int { 34 + z * 44 / 1800 }
+
+test "each sketch is level with its board, and has that board's panels and knots" (
+  number: u32,
+  angle: Angle,
+) {
+  var game = Game(number)
+  game.cut(angle)
+  boards = game.sawn?.boards else panic("it wasn't sawn")
+  seen = Screen(SawPage { angle }.picture(game, boards, Frame((80, 21))), :true_color)
+  for index, board in boards {
+    (_, row) = seen.view.cell_of(vec2(0.0, F64(board.through.from + 14)))
+    glyphs = seen.rows[row].map(cell => cell.glyph)
+    expect "{glyphs[32]}" == "{8 - index}"
+    expect glyphs.count(glyph => glyph == 'p') == board.panels.size
+
+    // A knot may share a column with the end of a panel.
+    for panel in board.panels {
+      expect glyphs[sketch_column(panel.along.from)] is '[' | '●'
+      expect glyphs[sketch_column(panel.along.to) - 1] == ']'
+    }
+
+    between_panels = board.knots.filter(knot => {
+      0 <= knot.z < 1800
+        and not board.panels.any(panel => panel.along.from <= knot.z <= panel.along.to)
+    })
+
+    for column, glyph in glyphs {
+      expect (glyph == '●') == between_panels.any(knot => sketch_column(knot.z) == column)
+    }
+  }
+}
+
+test "a chalked branch turns with the log" (bearing: Bearing, angle: Angle) {
+  var game = Game(1)
+  bare = Screen(SawPage { angle }.picture(game, [], Frame((80, 21))), :true_color)
+  game.chalk(Spot { z: 900, bearing }, 10)
+  chalked = Screen(SawPage { angle }.picture(game, [], Frame((80, 21))), :true_color)
+
+  in_log = game.outside.trunk.point_at(900, game.marks[0].spot.bearing, 0.4)
+  place = vec2(in_log.dot(direction(angle)), in_log.dot(direction(angle + 90)))
+  expect chalked.darker_than(bare, by_at_least: 25).any(point => (point - place).length() < 16)
+}
+
+test "after the cut, the chart and the note tell what each angle would have given" {
+  var player = Player()
+  chart = player.press("s\rs").lines()[19]
+  yields = copy player.app.sawn().yields
+  expect chart.words().filter_map(word => word.to_int()) == yields
+  expect player.press("llllllll").contains("At 40° this log gives 7 panels. You sawed it at 0°.")
+}
