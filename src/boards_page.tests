@@ -116,3 +116,17 @@ test "a board's largest knot shows in its place on the screen, in any colors" (
     expect darkened.count(point => (point - page.focus).length() < F64(knot.radius)) >= 4
   }
 }
+
+test "a knot that breaks only the top of a board is darker there than on the underside" {
+  var sawn = sawn_log(1, 0)
+  through = sawn.boards[4].through
+  knot = Segment { branch: 0, x: 40, y: through.to, z: 900, radius: 20, is_dead: true }
+  sawn.boards[4] = Board(210, through, [knot])
+  [top, underside] = [false, true].map(is_flipped => {
+    page = BoardsPage { focus: place_of(4, 900, 40), zoom: 3, is_flipped }
+    Screen(page.picture(sawn, Frame((80, 20))), :true_color).cell_at(page.focus)
+      else panic("it's off the screen")
+  }) else panic("a board has two faces")
+
+  expect top.quarters[0] + 40 < underside.quarters[0]
+}

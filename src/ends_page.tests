@@ -1,8 +1,10 @@
+import ./branch { Branch, Bud }
 import ./clues
 import ./game { Game }
 import ./player { Player }
 import ./screen { Screen, palettes }
 import ./tree { Tree }
+import ./trunk { Bearing }
 import ./yard
 
 // For each branch that has no scar, the piece of it that's nearest to the top.
@@ -54,7 +56,8 @@ test "the page dots a small knot before the player has moved or zoomed" {
 test "pointing at a knot says so, and tells where to chalk it" (number: u32) {
   grown = yard.buy(number)
   for knot in only_clues(grown) {
-    note = EndsPage { focus: center_of(:top) + knot.center() }.note(Outside.of(grown))
+    // The last year's piece has its middle on the bark, so this points a little inside that.
+    note = EndsPage { focus: center_of(:top) + knot.center() * 0.995 }.note(Outside.of(grown))
     [end, bearing, rest] = note.split_text(", ").list() else panic("the note is {note}")
     expect end == "The top" and rest.ends_with(": a knot. A branch passes through this end.")
 
@@ -73,4 +76,17 @@ test "the rings count the years from the pith to the bark" {
 
   expect note_at[0] == "The pith, where every branch begins."
   expect note_at[1].starts_with("The top, 200°, reach 10: year {outside.rings.size},")
+}
+
+test "the rings bulge over a branch that ends just under the top, and not opposite it" (
+  bearing: Bearing,
+) {
+  var grown = yard.buy(1)
+  bud = Bud { z: 1720, bearing, rise: 0.4, vigor: 0.1 }
+  grown.branches = [Branch(bud, 0, bud.segment(grown.trunk, 0, 100))]
+  for (turn, is_over) in [(0, true), (180, false)] {
+    point = grown.trunk.point_at(1800, (bearing + turn) % 360, 0.5)
+    note = EndsPage { focus: center_of(:top) + point }.note(Outside.of(grown))
+    expect note.contains("the rings bulge") == is_over
+  }
 }

@@ -59,3 +59,13 @@ test "until the cut, a log looks the same as one with no branches under its bark
 
   expect real.press("\r ") != hollow.press("\r ")
 }
+
+test "chalk goes on a scar from 45 mm away, and no farther" {
+  var game = Game(1)
+  scar = game.outside.scars.min_by(each => each.half_length) else panic("there are no scars")
+  (near, far) =
+    (Spot { ..scar.spot, z: scar.spot.z + 45 }, Spot { ..scar.spot, z: scar.spot.z + 46 })
+  game.chalk(near, 3)
+  game.chalk(far, 4)
+  expect game.marks == [Mark { spot: scar.spot, tenths: 3 }, Mark { spot: far, tenths: 4 }]
+}

@@ -175,3 +175,15 @@ test "the keys reach every angle that the yard tried, and the saw cuts at the on
   _ = player.press("{right.repeat(7)}\r")
   expect player.app.sawn().angle == 35
 }
+
+test "a cut that just makes six doors wins, and is told of a better one" {
+  var player = Player()
+  screen = player.press("s{right.repeat(7)}\r ")
+  expect screen.contains("6 of 6 doors") and not screen.contains("to spare")
+  expect screen.contains("The kitchen gets its doors. A cut at 40° would have given 7.")
+}
+
+test "with no colors, the bark is drawn flat, so that its scars stand out" {
+  var player = Player(palette: :no_color)
+  expect player.screen().count(".") > 400
+}
