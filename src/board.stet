@@ -64,9 +64,7 @@ pub proof fn no_layout_has_more_panels(board: Board, layout: [Rect]) {
   claim layout.size <= board.panels.size
 
   // Every panel covers the center line, so no two of the layout's are alongside the same end.
-  prove every panel in layout { panel.across.from < 0 < panel.across.to } by {
-    covers_center_line(panel, board.through, board.butt_radius)
-  }
+  prove every panel in layout { panel.across.from < 0 < panel.across.to }
 
   pigeonhole_in_range(
     layout,
@@ -74,11 +72,6 @@ pub proof fn no_layout_has_more_panels(board: Board, layout: [Rect]) {
     0,
     board.panels.size,
   )
-}
-
-proof fn covers_center_line(panel: Rect, through: Span, butt_radius: ButtRadius) {
-  require is_full_size(panel, through, butt_radius)
-  claim panel.across.from < 0 < panel.across.to
 }
 
 // It has a door's measurements, and none of its corners sticks out of the log, even at the panel's
