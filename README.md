@@ -27,22 +27,42 @@ bark tells you what each scar hid, the saw shows what every other angle would ha
 brings the next log.
 
 ## What's proved
-- Every panel that's counted is 60 by 30 cm, lies wholly inside the log and overlaps no other.
-- No layout fits more panels on a board, if they run along the grain and sit on whole millimeters.
-  The log's radius is rounded down to a millimeter too.
+- Every panel that's counted is 60 by 30 cm, lies wholly inside the log and overlaps no other. The
+  eight boards are 28 mm thick and 4 mm apart.
 - No branch passes through a panel, at any depth in its board. Every knot in a board is a piece of
-  one of the tree's branches, and every piece that reaches into a board is one of its knots. These
-  hold for the branches once they've been turned to face the saw. The turning, which rounds to the
-  millimeter, is only tested.
-- Every branch of a log that you're given has a scar in the bark or a knot in an end. That these are
-  drawn so that you can see them is only tested.
-- A second cut doesn't change the boards, and chalking after the cut doesn't change your marks.
+  one of the tree's branches, and every piece that reaches into a board is one of its knots.
+- No layout fits more panels between a board's round knots, if they run along the grain and sit on
+  whole millimeters. The log's radius is rounded down to a millimeter too.
+- The outside that the pages are given has a scar or an end knot for every branch, and none that no
+  branch made. Each scar and knot carries its own branch's number.
+- The boards, and the yield at each angle, come from the same tree as that outside.
+- A round starts uncut, and only the cut opens the log. After that, neither the boards nor your
+  marks can change. The forecast depends only on your chalk and the trunk's shape.
+
+The proofs stop in three places:
+- **Floating point.** What's proved of a board holds for the branches once they've been turned to
+  face the saw. Where the turning puts them, rounded to the millimeter, is only tested, and so are a
+  scar's size and reach.
+- **The screen.** Nothing is proved about what's drawn, or about the keys.
+- **Finishing.** They cover the calls that return, and don't rule out a panic or an endless search.
 
 ## What's checked as it runs
 - Each year's piece of a branch has to join the one before.
-- A log is only handed over if three neighboring angles make six doors, and at most 8 of the 36 do.
+- The yard grows trees until one has every branch reaching into the log, and makes six doors at three
+  neighboring angles and at most 8 of the 36. It's proved that the log in play passed that check.
+  That the yard finds such a tree is only tested.
 
 ## What's only tested
+The tests of pictures use generated logs. "In any colors" means 24-bit, 256, 16 or none.
 - A knot carries on into the next board in the same place.
+- A log's faintest scar, and each end knot that's a branch's only clue, show on an 80 by 24 terminal
+  at every zoom, in any colors.
+- At the closest zoom, a scar's shape gives its branch's reach to within a tenth, in any colors.
+- Branch wood is painted dark on a board's face, or as a shadow under it, and a panel's wood isn't.
+  A board's largest knot shows in its place at the closest zoom, in any colors. From farther out, a
+  small one may show only by its letter.
+- Each panel is outlined where it was counted, and the saw's sketches and chart match the boards.
+- A branch has the same letter on the boards, on the bark and in the replay.
+- Before the cut, the pages look the same if the branches under the bark are taken away.
 - Reading every scar wins at least 36 of the first 40 logs.
-- How trees grow, the pictures, the keys, and that no page shows the inside before the cut.
+- How trees grow, and the keys.
