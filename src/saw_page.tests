@@ -46,7 +46,9 @@ test "a chalked branch turns with the log" (bearing: Bearing, angle: Angle) {
 
   in_log = game.outside.trunk.point_at(900, game.marks[0].spot.bearing, 0.4)
   place = vec2(in_log.dot(direction(angle)), in_log.dot(direction(angle + 90)))
-  expect chalked.darker_than(bare, by_at_least: 25).any(point => (point - place).length() < 16)
+  color = SawPage { angle }.color_at(game.outside, branch_tips(game), chalk_blue, place, 1)
+  expect color.b.is_near(chalk_blue.b, 1e-4) and color.r.is_near(chalk_blue.r, 1e-4)
+  expect chalked.cell_at(place) != bare.cell_at(place)
 }
 
 test "after the cut, the chart and the note tell what each angle would have given" {
