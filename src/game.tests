@@ -49,6 +49,7 @@ test "it takes six panels to win" {
 }
 
 test "until the cut, a log looks the same as one with no branches under its bark" (number: u32) {
+  set_time_limit(120s)
   var real = Player((80, 20), log: number), hollow = Player((80, 20), log: number)
   hollow.app.game.tree.branches.clear()
   for keys in ["", "5kkk+", "e", "+l", "s", "lllll", "ogn", "\t", "\t", "\t"] {

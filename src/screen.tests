@@ -15,9 +15,11 @@ pub data Screen { view: Viewport, rows: List<List<Cell>> }
 pub fn Screen.new(picture: Picture, palette: ColorSupport) -> Screen {
   var frame = Frame((picture.view.columns, picture.view.rows))
   picture.draw(edit frame, palette)
-  var terminal = Pane.new(frame.columns, frame.rows, 0)
-  _ = terminal.push(frame.runs().map(runs => tui.format_runs(runs, palette)).join("\r\n"))
-  rows = terminal.frame(0).runs().map(runs => {
+  rows = frame.runs().map(row => {
+    // A terminal for each row is much quicker than one for them all.
+    var terminal = Pane.new(frame.columns, 1, 0)
+    _ = terminal.push(tui.format_runs(row, palette))
+    runs = terminal.row(0)
     var cells = runs.flat_map(run => run.text.char_list().map(glyph => cell_for(glyph, run.style)))
     cells.grow_to(frame.columns, cell_for(' ', tui.Style {}))  // A row's last blanks have no run.
     cells
