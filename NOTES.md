@@ -5,6 +5,8 @@
   over one log at a time, and the only choice is the saw's angle.
 - The spec gives no sizes and no sawing pattern. For now a door takes one panel, and the log is sawn
   through and through, with every cut parallel.
+- Should a log's number give the same tree in every version? For now it needn't: the yard picks a
+  tree by its yields, so a change to how panels are laid out changes a few numbered logs.
 
 ## Rules that must always hold
 1. Every knot that I find belongs to a branch that grew in this tree, and I can follow it from board
