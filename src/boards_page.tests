@@ -130,3 +130,17 @@ test "a knot that breaks only the top of a board is darker there than on the und
 
   expect top.quarters[0] + 40 < underside.quarters[0]
 }
+
+// Whether this letter is written on the board that has this number in its title.
+fn is_lettered(sawn: Sawn, title: Int, letter: Char) -> Bool {
+  seen = Screen(BoardsPage {}.picture(sawn, Frame((80, 98))), :true_color)
+  seen.places_of(letter).any(place => (place.y - place_of(8 - title, 0, 0).y).abs() < 280)
+}
+
+test "a stub that passes outside a board isn't lettered on it" {
+  expect not is_lettered(sawn_log(52, 20), 8, 'P')
+}
+
+test "a knot that only grazes a board's end, and costs a panel there, is lettered" {
+  expect is_lettered(sawn_log(20, 95), 7, 'A')
+}
