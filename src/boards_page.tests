@@ -1,6 +1,6 @@
 import ./board { Board }
 import ./branch { Segment }
-import ./player { sawn_log }
+import ./player { knots_in_wood, sawn_log }
 import ./sawmill { Angle }
 import ./screen { Screen, palettes }
 
@@ -54,13 +54,14 @@ fn Screen.is_beside(self, letter: Point, board: Int, knot: Segment) -> Bool {
 fn expect_letters(number: u32, angle: Angle) {
   sawn = sawn_log(number, angle)
   seen = Screen(BoardsPage {}.picture(sawn, Frame((80, 98))), :true_color)
+  in_wood = sawn.boards.map(knots_in_wood)
   for index in 0..26 {
     // This leaves out the B of "Board".
     letters = seen.places_of(Char('A' + u8(index)))
       .filter(place => seen.cell_at(place + vec2(seen.view.scale, 0.0))?.glyph != 'o')
     var boards_with_knot = 0
-    for at, board in sawn.boards {
-      knots = board.knots.filter(knot => knot.branch == index and 0 <= knot.z <= 1800)
+    for at, in_board in in_wood {
+      knots = in_board.filter(knot => knot.branch == index)
       if knots.is_empty() { continue }
       boards_with_knot += 1
       expect letters.any(letter => knots.any(knot => seen.is_beside(letter, at, knot)))
@@ -70,7 +71,7 @@ fn expect_letters(number: u32, angle: Angle) {
   }
 }
 
-test "a branch's letter is beside its knot in every board, and nowhere else" (
+test "a branch's letter is beside its knot in every board that has its wood, and nowhere else" (
   number: u32,
   angle: Angle,
 ) {

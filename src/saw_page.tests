@@ -1,5 +1,5 @@
 import ./clues { Spot }
-import ./player { Player }
+import ./player { Player, knots_in_wood }
 import ./screen { Screen }
 import ./trunk { Bearing, direction }
 
@@ -27,13 +27,13 @@ test "each sketch is level with its board, and has that board's panels and knots
       expect glyphs[sketch_column(panel.along.to) - 1] == ']'
     }
 
-    between_panels = board.knots.filter(knot => {
-      0 <= knot.z < 1800
-        and not board.panels.any(panel => panel.along.from <= knot.z <= panel.along.to)
-    })
+    // One that's centered beyond an end is drawn at that end.
+    between_panels = knots_in_wood(board)
+      .map(knot => knot.z.clamp(0, 1799))
+      .filter(z => not board.panels.any(panel => panel.along.from <= z <= panel.along.to))
 
     for column, glyph in glyphs {
-      expect (glyph == '●') == between_panels.any(knot => sketch_column(knot.z) == column)
+      expect (glyph == '●') == between_panels.any(z => sketch_column(z) == column)
     }
   }
 }
