@@ -23,8 +23,8 @@
 - A panel runs along the grain, and is placed to the millimeter. It may touch a knot. Knots are round,
   a ball for each year's growth, so a panel's corner can go where one curves away.
 - A knot that's inside a board, or only on its other face, spoils a panel too. It's drawn as a shadow.
-- A branch has one letter, on the boards, on the bark and in the replay. A knot that only grazes the
-  end of a board isn't lettered there.
+- A branch has one letter, on the boards, on the bark and in the replay. It's lettered on just the
+  boards that hold some of its wood, however little.
 - Chalk on or within 45 mm of a scar goes on that scar. Bare bark can be chalked too, as for a branch
   that only shows on an end.
 - The saw's sketch assumes a branch of average slope and thickness under each mark, so even true

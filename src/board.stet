@@ -133,6 +133,17 @@ pub fn Board.new(butt_radius: ButtRadius, through: Span, segments: [Segment]) ->
   Board { butt_radius, through, knots, panels }
 }
 
+// Whether any of a knot's wood is in the board. One can be level with a board and still miss it, by
+// lying beyond an end or sticking out through the bark.
+pub fn Board.holds(self, knot: Segment) -> Bool {
+  along = Span { from: 0, to: log_length }
+  any y in @through.from..=@through.to {
+    layer = Span { from: y, to: y }
+    half_width(@butt_radius, layer, knot.z.clamp(0, log_length)) is some(edge)
+      and cuts_into(Rect { along, across: Span { from: -edge, to: edge } }, layer, knot)
+  }
+}
+
 // How far the board has its full thickness on each side of its center line, if it has anywhere.
 fn half_width(butt_radius: ButtRadius, through: Span, z: Int) -> Int? {
   // The log only gets thinner above z, so no panel that ends there or later lies outside this.

@@ -2,7 +2,7 @@
 import vectors { vec2 }
 import extra/term_ui as ui
 import extra/tui { Frame, Style }
-import ./board { Rect }
+import ./board { Board, Rect }
 import ./branch
 import ./controls { Zoom }
 import ./easel { Easel }
@@ -96,7 +96,7 @@ fn BoardsPage.picture(self, sawn: Sawn, frame: Frame) -> Picture {
       )
     }
 
-    name_knots(edit picture, planks[index], board.panels, line)
+    name_knots(edit picture, board, line)
   }
 
   picture
@@ -121,21 +121,21 @@ fn outline(edit picture: Picture, panel: Rect, line: F64, title: Str) {
 }
 
 // A branch has the same letter in every board, so that it can be followed through them.
-fn name_knots(edit picture: Picture, plank: Plank, panels: [Rect], line: F64) {
-  for knot in plank.knots {
-    in_log = knot.segments.filter(segment => 0 <= segment.z <= log_length)
-    middle = in_log.get(in_log.size / 2) else continue
+fn name_knots(edit picture: Picture, board: Board, line: F64) {
+  held = board.knots.filter(knot => board.holds(knot))
+  for segments in held.chunks_by(segment => segment.branch) {
+    middle = segments[segments.size / 2]
 
     // The letter goes beside the knot, or on it if there's a panel on each side.
     gap = middle.radius + nearest(1.5 * picture.view.scale)
     sides = [middle.z + gap, middle.z - gap]
     beside = sides.first_where(z => {
-      0 < z < log_length and panels.all(panel => panel.along.distance_to(z) > 0)
+      0 < z < log_length and board.panels.all(panel => panel.along.distance_to(z) > 0)
     })
 
-    place = vec2(F64(beside else middle.z), line + F64(middle.x))
+    place = vec2(F64(beside else middle.z.clamp(0, log_length)), line + F64(middle.x))
     ink = if beside is none { chalk_white } else { wood.dead_knot }
-    picture.label_nearby(place, branch.letter(knot.branch), ink)
+    picture.label_nearby(place, branch.letter(middle.branch), ink)
   }
 }
 

@@ -1,4 +1,3 @@
-import ./board { Board }
 import ./branch { Segment }
 import ./player { knots_in_wood, sawn_log }
 import ./sawmill { Angle }

@@ -13,7 +13,7 @@ import ./wood
 const swirl_radii = 3
 
 // All of one branch that's in a board. `along` is the part of the board whose grain it bends.
-pub data Knot { branch: Size, segments: List<Segment>, along: Span }
+pub data Knot { segments: List<Segment>, along: Span }
 
 pub data Plank { through: Span, face: F64, knots: List<Knot> }
 
@@ -23,7 +23,7 @@ pub fn Plank.new(board: Board, is_flipped: Bool) -> Plank {
     (first, last) = (segments[0], segments[segments.size - 1])
     margin = swirl_radii * last.radius
     along = Span { from: first.z - margin, to: last.z + margin }
-    knots.push(Knot { branch: first.branch, segments, along })
+    knots.push(Knot { segments, along })
   }
 
   face = F64(if is_flipped { board.through.from } else { board.through.to })

@@ -69,7 +69,8 @@ fn SawPage.picture(self, game: Game, boards: [Board], frame: Frame) -> Picture {
   for index, board in boards {
     row = middle - (index - board_count / 2) * rows_each - rows_each / 2
     picture.write(left - 2, row, "{board_count - index}", caption)
-    sketch.draw(edit picture, row, board.knots, if shows_panels { board.panels } else { [] })
+    knots = board.knots.filter(knot => board.holds(knot))
+    sketch.draw(edit picture, row, knots, if shows_panels { board.panels } else { [] })
   }
 
   below = middle + board_count / 2 * rows_each + 1
@@ -131,8 +132,9 @@ fn Sketch.draw(self, edit picture: Picture, row: Int, knots: [Segment], panels: 
   // Knots go on last, since one may share a column with the end of a panel. Those that a panel
   // passes beside are left out.
   for knot in knots {
-    if 0 <= knot.z < log_length and panels.all(panel => panel.along.distance_to(knot.z) > 0) {
-      picture.write(@column_of(knot.z), row, "●", @ink, wood.early_wood)
+    z = knot.z.clamp(0, log_length - 1)
+    if panels.all(panel => panel.along.distance_to(z) > 0) {
+      picture.write(@column_of(z), row, "●", @ink, wood.early_wood)
     }
   }
 }
