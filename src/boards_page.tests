@@ -144,3 +144,11 @@ test "a stub that passes outside a board isn't lettered on it" {
 test "a knot that only grazes a board's end, and costs a panel there, is lettered" {
   expect is_lettered(sawn_log(20, 95), 7, 'A')
 }
+
+test "a letter that falls off the edge of its board can be read against the dark" {
+  seen = Screen(BoardsPage {}.picture(sawn_log(41, 175), Frame((80, 98))), :true_color)
+  for place in seen.places_of('P') {
+    cell = seen.cell_at(place) else panic("it's off the screen")
+    expect (cell.ink - cell.quarters[0]).abs() >= 60
+  }
+}
