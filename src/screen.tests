@@ -15,7 +15,11 @@ pub data Screen { view: Viewport, rows: List<List<Cell>> }
 pub fn Screen.new(picture: Picture, palette: ColorSupport) -> Screen {
   var frame = Frame((picture.view.columns, picture.view.rows))
   picture.draw(edit frame, palette)
-  rows = frame.runs().map(row => {
+  Screen { view: picture.view, rows: cells_of(frame, palette) }
+}
+
+pub fn cells_of(frame: Frame, palette: ColorSupport) -> List<List<Cell>> {
+  frame.runs().map(row => {
     // A terminal for each row is much quicker than one for them all.
     var terminal = Pane.new(frame.columns, 1, 0)
     _ = terminal.push(tui.format_runs(row, palette))
@@ -24,8 +28,6 @@ pub fn Screen.new(picture: Picture, palette: ColorSupport) -> Screen {
     cells.grow_to(frame.columns, cell_for(' ', tui.Style {}))  // A row's last blanks have no run.
     cells
   })
-
-  Screen { view: picture.view, rows }
 }
 
 pub fn Screen.cell_at(self, point: Point) -> Cell? {

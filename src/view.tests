@@ -2,6 +2,8 @@ import ./chalk { Mark }
 import ./clues { Spot }
 import ./easel { paint_delay }
 import ./player { Player }
+import ./sawmill { Angle }
+import ./screen { cells_of }
 
 const up = "\x1b[A"
 const down = "\x1b[B"
@@ -186,4 +188,37 @@ test "a cut that just makes six doors wins, and is told of a better one" {
 test "with no colors, the bark is drawn flat, so that its scars stand out" {
   var player = Player(palette: :no_color)
   expect player.screen().count(".") > 400
+}
+
+// In plain characters, writing has the terminal's own colors.
+test "every letter and digit on a picture stands out from what's behind it" (
+  number: u32,
+  angle: Angle,
+  has_true_color: Bool,
+) {
+  set_time_limit(120s)
+  var player = Player(log: number, palette: if has_true_color { :true_color } else { :ansi256 })
+  player.app.game.chalk(Spot { z: 900, bearing: 0 }, 5)
+  player.app.game.cut(angle)
+  player.app.growth.year = player.app.sawn().tree.age() - 1
+  for page in player.app.pages() {
+    rows = if page is :boards { 102 } else { 24 }
+    player.session.resize((80, rows))
+    player.app.page = page
+
+    // This leaves out the lines above and below the picture.
+    below = match page {
+      :saw => 5
+      :boards => 3
+      else => 2
+    }
+
+    for row in cells_of(player.frame(), player.easel.palette)[1..rows - below] {
+      for cell in row {
+        if cell.glyph is 'A'..='Z' | 'a'..='z' | '0'..='9' {
+          expect (cell.ink - cell.quarters[0]).abs() >= 60
+        }
+      }
+    }
+  }
 }
