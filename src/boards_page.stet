@@ -13,7 +13,6 @@ import ./plank { Plank }
 import ./sawmill { angles, board_count, panel_count }
 import ./trunk { Point, log_length, nearest }
 import ./viewport { Area, Viewport }
-import ./wood
 import ./yard { doors_needed }
 
 // The first board's center line is at 0, and each of the others is this much lower.
@@ -134,8 +133,7 @@ fn name_knots(edit picture: Picture, board: Board, line: F64) {
     })
 
     place = vec2(F64(beside else middle.z.clamp(0, log_length)), line + F64(middle.x))
-    ink = if beside is none { chalk_white } else { wood.dead_knot }
-    picture.label_nearby(place, branch.letter(middle.branch), ink)
+    picture.label_nearby(place, branch.letter(middle.branch))
   }
 }
 

@@ -4,6 +4,7 @@ import shading { Rgb, srgb }
 pub const backdrop = srgb(0x161514)
 pub const chalk_white = srgb(0xf6f6f0)
 pub const chalk_blue = srgb(0x1f5fd0)
+pub const pencil = srgb(0x2e1a0e)
 pub const caption = srgb(0x9a948a)
 pub const panel_green = srgb(0x0c6b3d)
 pub const highlight = srgb(0xffd24a)

@@ -2,6 +2,7 @@
 import colors { ColorSupport }
 import shading { Rgb, black }
 import extra/tui { Color, Frame, Style }
+import ./paint { chalk_white, pencil }
 import ./trunk { Point }
 import ./viewport { Viewport }
 
@@ -55,14 +56,20 @@ fn cell_for(quarters: [Rgb; 4]) -> Cell {
 
 fn brightness(color: Rgb) -> F32 { 0.21 * color.r + 0.72 * color.g + 0.07 * color.b }
 
-// Writes over the scene, on `paper` if that's given. What falls outside the picture is left out.
-pub fn Picture.write(edit self, column: Int, row: Int, text: Str, ink: Rgb, paper: Rgb? = none) {
+// Writes over the scene, on `paper` if that's given. With no `ink`, it picks one that shows there.
+// What falls outside the picture is left out.
+pub fn Picture.write(edit self, column: Int, row: Int, text: Str, ink: Rgb?, paper: Rgb? = none) {
   for offset, glyph in text.char_list() {
     if 0 <= row < @view.rows and 0 <= column + offset < @view.columns {
       edit cell = @cells[row * @view.columns + column + offset]
-      cell = Cell { ..cell, glyph, ink, paper: paper else cell.average, is_text: true }
+      behind = paper else cell.average
+      cell = Cell { ..cell, glyph, ink: ink else ink_for(behind), paper: behind, is_text: true }
     }
   }
+}
+
+fn ink_for(paper: Rgb) -> Rgb {
+  if brightness(paper.to_srgb()) > 0.5 { pencil } else { chalk_white }
 }
 
 // Writes text that's centered on a point of the scene.
@@ -71,8 +78,9 @@ pub fn Picture.label(edit self, point: Point, text: Str, ink: Rgb, paper: Rgb? =
   @write(column - text.char_count() / 2, row, text, ink, paper)
 }
 
-// Like `label`, but moves up to two columns aside, if that keeps it off other writing.
-pub fn Picture.label_nearby(edit self, point: Point, text: Str, ink: Rgb) {
+// Like `label`, but picks its own ink, and moves up to two columns aside if that keeps it off other
+// writing.
+pub fn Picture.label_nearby(edit self, point: Point, text: Str) {
   (column, row) = @view.cell_of(point)
   left = column - text.char_count() / 2
   shifts = [0, -1, 1, -2, 2]
@@ -80,7 +88,7 @@ pub fn Picture.label_nearby(edit self, point: Point, text: Str, ink: Rgb) {
     every offset in 0..text.char_count() { not @has_text(left + each + offset, row) }
   })
 
-  @write(left + (shift else 0), row, text, ink)
+  @write(left + (shift else 0), row, text, ink: none)
 }
 
 fn Picture.has_text(self, column: Int, row: Int) -> Bool {
