@@ -12,3 +12,11 @@ test "a buried branch has its own letter at its tip" (number: u32, bearing: Bear
   is_buried = chosen.first_year + chosen.segments.size < grown.age()
   expect (seen.cell_at(tip)?.glyph == Char('A' + u8(index))) == is_buried
 }
+
+test "two branches that end in the same cell both keep their letters" {
+  grown = yard.buy(219)
+  page = GrowthPage { year: grown.age() - 1 }
+  seen = Screen(page.picture(grown, Frame((80, 21))), :true_color)
+  letters = seen.rows.sum(row => row.count(cell => cell.is_text))
+  expect letters == grown.branches.count(branch => branch.end_year() < grown.age())
+}
