@@ -8,7 +8,7 @@ test "a buried branch has its own letter at its tip" (number: u32, bearing: Bear
   page = GrowthPage { year: grown.age() - 1, bearing }
   seen = Screen(page.picture(Tree { ..grown, branches: [chosen] }, Frame((80, 21))), :true_color)
 
-  tip = vec2(F64(chosen.tip().z), chosen.tip().center().dot(direction(bearing + 90)))
+  tip = tip_seen_from(bearing, chosen)
   is_buried = chosen.first_year + chosen.segments.size < grown.age()
   expect (seen.cell_at(tip)?.glyph == Char('A' + u8(index))) == is_buried
 }
@@ -19,4 +19,30 @@ test "two branches that end in the same cell both keep their letters" {
   seen = Screen(page.picture(grown, Frame((80, 21))), :true_color)
   letters = seen.rows.sum(row => row.count(cell => cell.is_text))
   expect letters == grown.branches.count(branch => branch.end_year() < grown.age())
+}
+
+fn tip_seen_from(bearing: Int, branch: Branch) -> Point {
+  vec2(F64(branch.tip().z), branch.tip().center().dot(direction(bearing + 90)))
+}
+
+// The side from which two of these branches seem to end closest together.
+fn most_crowded_side(branches: [Branch]) -> Bearing {
+  sides = List.filled_by(36, step => step * 10)
+  sides.min_by(side => {
+    tips = branches.map(branch => tip_seen_from(side, branch))
+    List.filled_by(tips.size - 1, at => (tips[at + 1] - tips[at]).length()).min() else 0
+  }) else panic("there are no sides")
+}
+
+test "every buried branch is lettered by its tip, even from the most crowded side" (number: u32) {
+  grown = yard.buy(number)
+  buried = grown.branches.filter(branch => branch.end_year() < grown.age())
+  page = GrowthPage { year: grown.age() - 1, bearing: most_crowded_side(buried) }
+  seen = Screen(page.picture(grown, Frame((80, 21))), :true_color)
+  for branch in buried {
+    places = seen.places_of(Char('A' + u8(branch.tip().branch)))
+    expect places.size == 1
+    offset = places[0] - tip_seen_from(page.bearing, branch)
+    expect offset.x.abs() <= 2.51 * seen.view.scale and offset.y.abs() <= 1.01 * seen.view.scale
+  }
 }
