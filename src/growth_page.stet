@@ -6,7 +6,7 @@ import extra/tui { Frame }
 import ./branch { Branch, Segment, letter }
 import ./controls
 import ./easel { Easel }
-import ./paint { backdrop, blend, chalk_white, ease, lit, noise }
+import ./paint { backdrop, blend, ease, lit, noise }
 import ./picture { Picture }
 import ./tree { Tree }
 import ./trunk { Bearing, Point, direction, distance_to_line, log_length, taper }
@@ -99,7 +99,7 @@ fn GrowthPage.picture(self, tree: Tree, frame: Frame) -> Picture {
 
   for limb in limbs {
     if limb.stage is :buried {
-      picture.label(limb.tip, letter(limb.branch), chalk_white, wood.dead_knot)
+      picture.label_nearby(limb.tip, letter(limb.branch), wood.dead_knot)
     }
   }
 

@@ -80,7 +80,7 @@ pub fn Picture.label(edit self, point: Point, text: Str, ink: Rgb, paper: Rgb? =
 
 // Like `label`, but picks its own ink, and moves up to two columns aside if that keeps it off other
 // writing.
-pub fn Picture.label_nearby(edit self, point: Point, text: Str) {
+pub fn Picture.label_nearby(edit self, point: Point, text: Str, paper: Rgb? = none) {
   (column, row) = @view.cell_of(point)
   left = column - text.char_count() / 2
   shifts = [0, -1, 1, -2, 2]
@@ -88,7 +88,7 @@ pub fn Picture.label_nearby(edit self, point: Point, text: Str) {
     every offset in 0..text.char_count() { not @has_text(left + each + offset, row) }
   })
 
-  @write(left + (shift else 0), row, text, ink: none)
+  @write(left + (shift else 0), row, text, ink: none, paper: paper)
 }
 
 fn Picture.has_text(self, column: Int, row: Int) -> Bool {
