@@ -90,3 +90,9 @@ test "the rings bulge over a branch that ends just under the top, and not opposi
     expect note.contains("the rings bulge") == is_over
   }
 }
+
+test "a knot beside the pith isn't given a reach of 0, which is the key for ten" {
+  grown = yard.buy(4)
+  note = EndsPage { focus: center_of(:top) + only_clues(grown)[0].center() }.note(Outside.of(grown))
+  expect note.contains("a knot") and not note.contains("reach 0")
+}
