@@ -1,4 +1,5 @@
 import ./branch { Branch, Bud }
+import ./chalk { Tenths }
 import ./clues
 import ./game { Game }
 import ./player { Player }
@@ -95,4 +96,19 @@ test "a knot beside the pith isn't given a reach of 0, which is the key for ten"
   grown = yard.buy(4)
   note = EndsPage { focus: center_of(:top) + only_clues(grown)[0].center() }.note(Outside.of(grown))
   expect note.contains("a knot") and not note.contains("reach 0")
+}
+
+test "any reach that an end tells can be chalked, and is within a tenth of the truth" (
+  number: u32,
+  end: End,
+  bearing: Bearing,
+) {
+  outside = Game(number).outside
+  for hundredths in 0..100 {
+    point = outside.trunk.point_at(F64(end.z), bearing, F64(hundredths) / 100)
+    note = EndsPage { focus: center_of(end) + point }.note(outside)
+    if note.starts_with("The pith") { continue }
+    told = note.cut(':').0.words().last()?.to_int() else panic("the note is {note}")
+    expect Tenths.of(told) is not none and (10 * told - hundredths).abs() <= 10
+  }
 }
