@@ -121,7 +121,7 @@ fn EndsPage.note(self, outside: Outside) -> Text {
   end = end_at(@focus)
   (point, z) = (@focus - center_of(end), F64(end.z))
   bearing = nearest(outside.trunk.bearing_at(z, point)).floor_mod(360)
-  place = "The {end.name}, {bearing}°, reach {nearest(outside.trunk.reach_at(z, point) * 10)}"
+  place = "The {end.name}, {bearing}°, reach {in_tenths(outside.trunk.reach_at(z, point))}"
   match feature_at(outside, end, point, 0) {
     :air | :bark => "Rings are wider on the sunny side, where branches lived longer."
     :pith => "The pith, where every branch begins."
@@ -129,6 +129,12 @@ fn EndsPage.note(self, outside: Outside) -> Text {
     :ring(_, bulge) if bulge > 2 => "{place}: the rings bulge over a branch that's close by."
     :ring(ring, _) => "{place}: {ring_story(outside.rings, wood.year_of(outside.rings, ring))}"
   }
+}
+
+// This never says 0, since that key chalks ten.
+fn in_tenths(reach: F64) -> Text {
+  tenths = nearest(reach * 10)
+  if tenths == 0 { "under 1" } else { "{tenths}" }
 }
 
 fn ring_story(rings: [F64], year: Size) -> Text {

@@ -63,7 +63,8 @@ test "pointing at a knot says so, and tells where to chalk it" (number: u32) {
     expect end == "The top" and rest.ends_with(": a knot. A branch passes through this end.")
 
     degrees = bearing.trim_suffix("°").to_int() else panic("the note has no bearing")
-    tenths = rest.cut(':').0.trim_prefix("reach ").to_int() else panic("the note has no reach")
+    reach = rest.cut(':').0.trim_prefix("reach ")
+    tenths = if reach == "under 1" { 0 } else { reach.to_int() else panic("the note has no reach") }
     expect (grown.trunk.point_at(1800, degrees, F64(tenths) / 10) - knot.center()).length() < 13
   }
 }
