@@ -113,3 +113,8 @@ test "any reach that an end tells can be chalked, and is within a tenth of the t
     expect Tenths.of(told) is not none and (10 * told - hundredths).abs() <= 10
   }
 }
+
+test "the pointer stays on the screen at the right edge" {
+  var player = Player()
+  expect player.press("e" + "l".repeat(40)).count("+") == 2  // The other is in the list of keys.
+}
