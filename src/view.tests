@@ -1,5 +1,6 @@
 import ./chalk { Mark }
 import ./clues { Spot }
+import ./controls { Zoom }
 import ./easel { paint_delay }
 import ./player { Player }
 import ./sawmill { Angle }
@@ -219,6 +220,25 @@ test "every letter and digit on a picture stands out from what's behind it" (
           expect (cell.ink - cell.quarters[0]).abs() >= 60
         }
       }
+    }
+  }
+}
+
+test "the pointer stays in sight however far it's moved, at any zoom and size" (
+  is_bark: Bool,
+  zoom: Zoom,
+  extra: (u8, u8),
+) {
+  set_time_limit(120s)
+  var player = Player((80 + extra.0 % 50, 24 + extra.1 % 16))
+  _ = player.press((if is_bark { "b" } else { "e" }) + "+".repeat(zoom))
+  for key in ["l", "j", "h", "k"] {
+    // This is enough to cross either page.
+    screen = player.press(key.repeat(36 << zoom))
+    if is_bark {
+      expect screen.contains("▶") and screen.contains("◀")
+    } else {
+      expect screen.count("+") == 2  // The other is in the list of keys.
     }
   }
 }
