@@ -16,6 +16,9 @@ import ./wood
 
 const scene = Area { low: vec2(-540.0, -262.0), high: vec2(540.0, 262.0) }
 
+// A point on the very edge of the scene may fall in a cell that's just off the screen.
+const pointer_area = Area { low: scene.low + vec2(1.0, 1.0), high: scene.high - vec2(1.0, 1.0) }
+
 pub data EndsPage { focus: Point = center_of(:butt), zoom: Zoom = 0 }
 
 fn center_of(end: End) -> Point {
@@ -28,7 +31,7 @@ fn end_at(point: Point) -> End {
 
 pub fn EndsPage.show(edit self, outside: Outside, edit easel: Easel) {
   step = vec2(F64(controls.sideways()), F64(controls.upward()))
-  @focus = scene.nearest_to(@focus + step * (36 / controls.magnification(@zoom)))
+  @focus = pointer_area.nearest_to(@focus + step * (36 / controls.magnification(@zoom)))
   controls.handle_zoom(edit @zoom)
   if ui.is_pressed(:home) { @focus = center_of(:butt) }
   if ui.is_pressed(:end) { @focus = center_of(:top) }
