@@ -7,6 +7,14 @@
   through and through, with every cut parallel.
 - Should a log's number give the same tree in every version? For now it needn't: the yard picks a
   tree by its yields, so a change to how panels are laid out changes a few numbered logs.
+- Is a millimeter fine enough? For now the log's radius and the turned knots are rounded to it, so a
+  panel may cut 0.7 mm into a knot, or be refused for less than 1 mm. That decides about one cut in
+  120: without it, log 6 would lose at 40°, and log 12 would win at 5°. Finer sums would change
+  some numbered logs.
+- Should the replay letter the branches that were never buried? For now it doesn't, though they
+  make the largest knots.
+- Should every knot be plain to see from the farthest zoom? For now a small one may show there only
+  by its letter.
 
 ## Rules that must always hold
 1. Every knot that I find belongs to a branch that grew in this tree, and I can follow it from board
@@ -23,12 +31,16 @@
 - A panel runs along the grain, and is placed to the millimeter. It may touch a knot. Knots are round,
   a ball for each year's growth, so a panel's corner can go where one curves away.
 - A knot that's inside a board, or only on its other face, spoils a panel too. It's drawn as a shadow.
+  One that's under the bark on a board's edge shows only on the wider face.
 - A branch has one letter, on the boards, on the bark and in the replay. It's lettered on just the
   boards that hold some of its wood, however little.
-- Chalk on or within 45 mm of a scar goes on that scar. Bare bark can be chalked too, as for a branch
-  that only shows on an end.
+- Chalk goes on a scar from within 45 mm of its middle, or about 10 mm of its rim. Bare bark can be
+  chalked too, as for a branch that only shows on an end.
+- Beside the pith, an end gives the reach as "under 1", since the key 0 chalks ten.
 - The saw's sketch assumes a branch of average slope and thickness under each mark, so even true
   marks can be a little out.
+- The rings of an end bulge over any branch whose tip is near, even if that was sawn off with the rest
+  of the tree.
 - Both ends are drawn as if from the butt, and both faces of a board the same way up.
 - A knot in an end gets a dot if it's under four cells across on the screen.
 - With fewer than 256 colors, or NO_COLOR, pictures are drawn in plain characters, and the bark shows

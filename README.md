@@ -57,12 +57,15 @@ The tests of pictures use generated logs. "In any colors" means 24-bit, 256, 16 
 - A knot carries on into the next board in the same place.
 - A log's faintest scar, and each end knot that's a branch's only clue, show on an 80 by 24 terminal
   at every zoom, in any colors.
-- At the closest zoom, a scar's shape gives its branch's reach to within a tenth, in any colors.
+- At the closest zoom on a tall terminal, a scar's shape gives its branch's reach to within a tenth,
+  in any colors. On 24 rows, the oldest scars are too tall to see whole at that zoom.
 - Branch wood is painted dark on a board's face, or as a shadow under it, and a panel's wood isn't.
   A board's largest knot shows in its place at the closest zoom, in any colors. From farther out, a
   small one may show only by its letter.
 - Each panel is outlined where it was counted, and the saw's sketches and chart match the boards.
-- A branch has the same letter on the boards, on the bark and in the replay.
+- A branch has the same letter on just the boards that hold its wood, on its scar, and in the replay
+  once it's buried. At the first zoom, writing stands out from the picture behind it.
+- The pointers stay on the screen, and any reach that an end tells can be chalked.
 - Before the cut, the pages look the same if the branches under the bark are taken away.
 - Reading every scar wins at least 36 of the first 40 logs.
-- How trees grow, and the keys.
+- How trees grow, the keys, and adding up the panels to see if you've won.
