@@ -231,10 +231,10 @@ test "the pointer stays in sight however far it's moved, at any zoom and size" (
 ) {
   set_time_limit(120s)
   var player = Player((80 + extra.0 % 50, 24 + extra.1 % 16))
-  _ = player.press((if is_bark { "b" } else { "e" }) + "+".repeat(zoom))
+  _ = player.press(if is_bark { "b" } else { "e" })
   for key in ["l", "j", "h", "k"] {
-    // This is enough to cross either page.
-    screen = player.press(key.repeat(36 << zoom))
+    // It crosses the page in the longest steps, and then zooms in and pushes at the edge.
+    screen = player.press("---{key.repeat(36)}{"+".repeat(zoom)}{key}")
     if is_bark {
       expect screen.contains("▶") and screen.contains("◀")
     } else {
