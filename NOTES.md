@@ -8,7 +8,7 @@
 - Should a log's number give the same tree in every version? For now it needn't: the yard picks a
   tree by its yields, so a change to how panels are laid out changes a few numbered logs.
 - Is a millimeter fine enough? For now the log's radius and the turned knots are rounded to it, so a
-  panel may cut 0.7 mm into a knot, or be refused for less than 1 mm. That decides about one cut in
+  panel may cut 0.7 mm into a knot, or be refused for want of about 1 mm. That decides one cut in
   120: without it, log 6 would lose at 40°, and log 12 would win at 5°. Finer sums would change
   some numbered logs.
 - Should the replay letter the branches that were never buried? For now it doesn't, though they
