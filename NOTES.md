@@ -1,16 +1,6 @@
 # Notes
 
 ## Open questions
-- The carpenter "can afford one log". Should the player pick it from several? For now the game hands
-  over one log at a time, and the only choice is the saw's angle.
-- The spec gives no sizes and no sawing pattern. For now a door takes one panel, and the log is sawn
-  through and through, with every cut parallel.
-- Should a log's number give the same tree in every version? For now it needn't: the yard picks a
-  tree by its yields, so a change to how panels are laid out changes a few numbered logs.
-- Is a millimeter fine enough? For now the log's radius and the turned knots are rounded to it, so a
-  panel may cut 0.7 mm into a knot, or be refused for want of about 1 mm. That decides one cut in
-  120: without it, log 6 would lose at 40°, and log 12 would win at 5°. Finer sums would change
-  some numbered logs.
 - Should the replay letter the branches that were never buried? For now it doesn't, though they
   make the largest knots.
 - Should every knot be plain to see from the farthest zoom? For now a small one may show there only
@@ -26,8 +16,9 @@
 6. I get one cut, and nothing shows me the inside of the log before it.
 
 ## Other rules
-- A log is 180 cm long, and gives eight boards 28 mm thick, with 4 mm lost to each cut. The slabs on
-  each side are waste. The log turns in steps of 5°.
+- The player is handed one log, and doesn't pick among several. A door takes one panel.
+- A log is 180 cm long, and is sawn through and through into eight boards 28 mm thick, with 4 mm lost
+  to each cut. The slabs on each side are waste. The log turns in steps of 5°.
 - A panel runs along the grain, and is placed to the millimeter. It may touch a knot. Knots are round,
   a ball for each year's growth, so a panel's corner can go where one curves away.
 - A knot that's inside a board, or only on its other face, spoils a panel too. It's drawn as a shadow.
@@ -45,4 +36,5 @@
 - A knot in an end gets a dot if it's under four cells across on the screen.
 - With fewer than 256 colors, or NO_COLOR, pictures are drawn in plain characters, and the bark shows
   only its scars.
-- The next log has the next number. Nothing is saved.
+- The next log has the next number. A number need give the same tree only within one version.
+  Nothing is saved.

@@ -26,6 +26,11 @@ Tab turns the page, `hjkl` work as arrows, `?` explains the scars and `q` quits.
 bark tells you what each scar hid, the saw shows what every other angle would have given, and `n`
 brings the next log.
 
+The game measures to the millimeter: it rounds each knot's place to the nearest one, and the log's
+radius down. That can give you a panel that really cuts up to 0.7 mm into a knot, or cost you one
+that would have fitted with about a millimeter to spare. It decides about one cut in 120. Log 6 wins
+at 40° only by rounding, and log 12 loses at 5° only by it.
+
 ## What's proved
 - Every panel that's counted is 60 by 30 cm, lies wholly inside the log and overlaps no other. The
   eight boards are 28 mm thick and 4 mm apart.

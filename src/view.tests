@@ -186,6 +186,15 @@ test "a cut that just makes six doors wins, and is told of a better one" {
   expect screen.contains("The kitchen gets its doors. A cut at 40° would have given 7.")
 }
 
+test "rounding to the millimeter can win a cut, or lose one" {
+  var lucky = Player(log: 6), unlucky = Player(log: 12)
+  won = lucky.press("s{right.repeat(8)}\r ")
+  expect won.contains("6 of 6 doors") and not won.contains("to spare")
+  expect won.contains("The kitchen gets its doors")
+  lost = unlucky.press("s{right}\r ")
+  expect lost.contains("5 of 6 doors") and lost.contains("curtains")
+}
+
 test "with no colors, the bark is drawn flat, so that its scars stand out" {
   var player = Player(palette: :no_color)
   expect player.screen().count(".") > 400
