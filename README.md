@@ -70,6 +70,7 @@ The tests of pictures use generated logs. "In any colors" means 24-bit, 256, 16 
 - Each panel is outlined where it was counted, and the saw's sketches and chart match the boards.
 - A branch has the same letter on just the boards that hold its wood, on its scar, and in the replay
   once it's buried. At the first zoom, writing stands out from the picture behind it.
+- While the boards unroll, the count of doors adds up their panels from board 1 down.
 - The pointers stay on the screen, and any reach that an end tells can be chalked.
 - Before the cut, the pages look the same if the branches under the bark are taken away.
 - Reading every scar wins at least 36 of the first 40 logs.

@@ -2,7 +2,7 @@ import ./chalk { Mark }
 import ./clues { Spot }
 import ./controls { Zoom }
 import ./easel { paint_delay }
-import ./player { Player }
+import ./player { Player, sawn_log }
 import ./sawmill { Angle }
 import ./screen { cells_of }
 
@@ -66,6 +66,41 @@ test "the boards unroll to the last one, and then the verdict comes" {
   expect last.contains("Board 8") and last.contains("5 of 6 doors")
   expect last.contains("curtains. A cut at 40° would have given 7.")
   expect player.press(up) != last
+}
+
+// Each count of doors that's shown in turn, from the cut until the verdict.
+fn counts_while_unrolling(size: (Int, Int), number: u32, angle: Angle) -> List<Text> {
+  var player = Player(size, log: number), counts = List<Text>()
+  player.app.saw.angle = angle
+  var screen = player.press("s\r")
+  loop {
+    tally = screen.lines().first_where(line => line.contains("of 6")) else panic("there's no count")
+    counts.push(tally.replace("■", "").replace("□", "").trim())
+    if screen.contains("kitchen") { break }
+    screen = player.wait(50ms)
+  }
+
+  counts.dedup()
+  counts
+}
+
+test "the doors are counted from board 1 down as the boards unroll" {
+  expect counts_while_unrolling((80, 24), 1, 40)
+    == ["0 of 6 doors", "3 of 6 doors", "5 of 6 doors", "6 of 6 doors, and 1 to spare"]
+}
+
+test "the count of doors is always that of the boards unrolled so far" (number: u32, angle: Angle) {
+  var panels = 0, counts: List<Text> = ["0 of 6 doors"]
+  for board in sawn_log(number, angle).boards.sorted_by(each => -each.through.to) {
+    if board.panels.is_empty() { continue }
+    panels += board.panels.size
+    counts.push(
+      if panels <= 6 { "{panels} of 6 doors" } else { "6 of 6 doors, and {panels - 6} to spare" }
+    )
+  }
+
+  // Four rows leave no room for the picture, which is slow to paint.
+  expect counts_while_unrolling((50, 4), number, angle) == counts
 }
 
 test "a good cut outlines six doors" {
