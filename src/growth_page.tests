@@ -46,3 +46,22 @@ test "every buried branch is lettered by its tip, even from the most crowded sid
     expect offset.x.abs() <= 2.51 * seen.view.scale and offset.y.abs() <= 1.01 * seen.view.scale
   }
 }
+
+// All the writing on the picture, in alphabetical order.
+fn letters_on(page: GrowthPage, grown: Tree) -> Text {
+  seen = Screen(page.picture(grown, Frame((80, 21))), :true_color)
+  written = seen.rows.flat_map(row => row.filter(cell => cell.is_text))
+  written.map(cell => "{cell.glyph}").sorted().join("")
+}
+
+test "log 1's replay letters C, E and J from their first years, and G once it's buried" {
+  (year, letters) = each((1, "CE"), (2, "CEJ"), (6, "CEJ"), (7, "CEGJ"))
+  expect letters_on(GrowthPage { year: year - 1 }, yard.buy(1)) == letters
+}
+
+test "log 1's last year has each letter once, from every side" {
+  grown = yard.buy(1)
+  for bearing in 0..360 by 10 {
+    expect letters_on(GrowthPage { year: 50, bearing }, grown) == "ABCDEFGHIJKLMNOPQRS"
+  }
+}
