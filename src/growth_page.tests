@@ -1,4 +1,6 @@
-import ./screen { Screen }
+import ./player { knots_in_wood, sawn_log }
+import ./sawmill { Angle }
+import ./screen { Screen, palettes }
 import ./yard
 
 test "a buried branch has its own letter at its tip" (number: u32, bearing: Bearing, pick: u8) {
@@ -63,5 +65,53 @@ test "log 1's last year has each letter once, from every side" {
   grown = yard.buy(1)
   for bearing in 0..360 by 10 {
     expect letters_on(GrowthPage { year: 50, bearing }, grown) == "ABCDEFGHIJKLMNOPQRS"
+  }
+}
+
+// A branch's letter is there once, in the row of this piece of it and within two columns.
+fn Screen.expect_letter_by(self, piece: Segment, bearing: Bearing) {
+  places = @places_of(Char('A' + u8(piece.branch)))
+  expect places.size == 1
+  offset = places[0] - vec2(F64(piece.z), piece.center().dot(direction(bearing + 90)))
+  expect offset.x.abs() <= 2.51 * @view.scale and offset.y.abs() <= 1.01 * @view.scale
+}
+
+test "every letter on the boards is on the same branch in the replay's last year" (
+  number: u32,
+  angle: Angle,
+  side: Bearing,
+  pick: u8,
+) {
+  sawn = sawn_log(number, angle)
+  on_boards = Set.of(sawn.boards.flat_map(knots_in_wood).map(knot => knot.branch))
+  for bearing in [side, most_crowded_side(sawn.tree.branches)] {
+    page = GrowthPage { year: sawn.tree.age() - 1, bearing }
+    seen = Screen(page.picture(sawn.tree, Frame((80, 21))), palettes[pick % 4])
+    for index in on_boards {
+      seen.expect_letter_by(sawn.tree.branches[index].tip(), bearing)
+    }
+  }
+}
+
+test "in any year, the letters are on the branches that are buried and those that never will be" (
+  number: u32,
+  bearing: Bearing,
+  pick: u8,
+  extra: (u8, u8),
+) {
+  grown = yard.buy(number)
+  year = pick % grown.age()
+  frame = Frame((80 + extra.0 % 50, 21 + extra.1 % 20))
+  seen = Screen(GrowthPage { year, bearing }.picture(grown, frame), :true_color)
+  for index, branch in grown.branches {
+    years_grown = year + 1 - branch.first_year
+    reaches_bark = branch.first_year + branch.segments.size == grown.age()
+    if years_grown > branch.segments.size {
+      seen.expect_letter_by(branch.tip(), bearing)
+    } else if reaches_bark and years_grown > 0 {
+      seen.expect_letter_by(branch.segments[years_grown - 1], bearing)
+    } else {
+      expect seen.places_of(Char('A' + u8(index))).is_empty()
+    }
   }
 }
