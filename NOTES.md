@@ -1,8 +1,6 @@
 # Notes
 
 ## Open questions
-- Should the replay letter the branches that were never buried? For now it doesn't, though they
-  make the largest knots.
 - Should every knot be plain to see from the farthest zoom? For now a small one may show there only
   by its letter.
 
@@ -14,6 +12,8 @@
 4. I'm never denied a panel that a board had room for.
 5. Every log that I'm given can make six doors, but only at a few angles.
 6. I get one cut, and nothing shows me the inside of the log before it.
+7. Every letter on the boards is on that same branch in the replay's last year, from whichever side I
+   look.
 
 ## Other rules
 - The player is handed one log, and doesn't pick among several. A door takes one panel.
@@ -25,6 +25,8 @@
   One that's under the bark on a board's edge shows only on the wider face.
 - A branch has one letter, on the boards, on the bark and in the replay. It's lettered on just the
   boards that hold some of its wood, however little.
+- In the replay, a branch that's never buried is lettered from its first year, where it leaves the
+  trunk. The others are lettered once they're buried. No letter hides another.
 - Chalk goes on a scar from within 45 mm of its middle, or about 10 mm of its rim. Bare bark can be
   chalked too, as for a branch that only shows on an end.
 - Beside the pith, an end gives the reach as "under 1", since the key 0 chalks ten.

@@ -68,8 +68,8 @@ The tests of pictures use generated logs. "In any colors" means 24-bit, 256, 16 
   A board's largest knot shows in its place at the closest zoom, in any colors. From farther out, a
   small one may show only by its letter.
 - Each panel is outlined where it was counted, and the saw's sketches and chart match the boards.
-- A branch has the same letter on just the boards that hold its wood, on its scar, and in the replay
-  once it's buried. At the first zoom, writing stands out from the picture behind it.
+- A branch has the same letter on just the boards that hold its wood, on its scar, and in the
+  replay's last year from any side. At the first zoom, writing stands out from the picture behind it.
 - While the boards unroll, the count of doors adds up their panels from board 1 down.
 - The pointers stay on the screen, and any reach that an end tells can be chalked.
 - Before the cut, the pages look the same if the branches under the bark are taken away.

@@ -97,8 +97,11 @@ fn GrowthPage.picture(self, tree: Tree, frame: Frame) -> Picture {
     color
   })
 
-  for limb in limbs {
-    if limb.stage is :buried {
+  // Until a branch is buried, its tip is where it leaves the trunk.
+  for branch in tree.branches {
+    limb = @limb(branch) else continue
+    is_never_buried = branch.end_year() == tree.age()
+    if limb.stage is :buried or is_never_buried {
       picture.label_nearby(limb.tip, letter(limb.branch), wood.dead_knot)
     }
   }

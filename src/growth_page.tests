@@ -3,16 +3,14 @@ import ./sawmill { Angle }
 import ./screen { Screen, palettes }
 import ./yard
 
-test "a buried branch has its own letter at its tip" (number: u32, bearing: Bearing, pick: u8) {
+test "a branch ends with its own letter at its tip" (number: u32, bearing: Bearing, pick: u8) {
   grown = yard.buy(number)
   index = pick % grown.branches.size
   chosen = grown.branches[index]
   page = GrowthPage { year: grown.age() - 1, bearing }
   seen = Screen(page.picture(Tree { ..grown, branches: [chosen] }, Frame((80, 21))), :true_color)
 
-  tip = tip_seen_from(bearing, chosen)
-  is_buried = chosen.first_year + chosen.segments.size < grown.age()
-  expect (seen.cell_at(tip)?.glyph == Char('A' + u8(index))) == is_buried
+  expect seen.cell_at(tip_seen_from(bearing, chosen))?.glyph == Char('A' + u8(index))
 }
 
 test "two branches that end in the same cell both keep their letters" {
@@ -20,7 +18,7 @@ test "two branches that end in the same cell both keep their letters" {
   page = GrowthPage { year: grown.age() - 1 }
   seen = Screen(page.picture(grown, Frame((80, 21))), :true_color)
   letters = seen.rows.sum(row => row.count(cell => cell.is_text))
-  expect letters == grown.branches.count(branch => branch.end_year() < grown.age())
+  expect letters == grown.branches.size
 }
 
 fn tip_seen_from(bearing: Int, branch: Branch) -> Point {
@@ -41,12 +39,7 @@ test "every buried branch is lettered by its tip, even from the most crowded sid
   buried = grown.branches.filter(branch => branch.end_year() < grown.age())
   page = GrowthPage { year: grown.age() - 1, bearing: most_crowded_side(buried) }
   seen = Screen(page.picture(grown, Frame((80, 21))), :true_color)
-  for branch in buried {
-    places = seen.places_of(Char('A' + u8(branch.tip().branch)))
-    expect places.size == 1
-    offset = places[0] - tip_seen_from(page.bearing, branch)
-    expect offset.x.abs() <= 2.51 * seen.view.scale and offset.y.abs() <= 1.01 * seen.view.scale
-  }
+  for branch in buried { seen.expect_letter_by(branch.tip(), page.bearing) }
 }
 
 // All the writing on the picture, in alphabetical order.
