@@ -1,7 +1,8 @@
+import colors { ColorSupport }
 import ./branch { Segment }
 import ./player { knots_in_wood, sawn_log }
 import ./sawmill { Angle }
-import ./screen { Screen, palettes }
+import ./screen { Cell, Screen, palettes }
 
 // The whole scroll fits in this, in cells that are 16 by 31 mm.
 const whole_scroll = (120, 146)
@@ -11,13 +12,22 @@ fn place_of(board: Int, along: Int, across: Int) -> Point {
   vec2(F64(along), F64(across) - 560 * F64(7 - board))
 }
 
+fn BoardsPage.seen(
+  self,
+  sawn: Sawn,
+  size: (Int, Int),
+  palette: ColorSupport = :true_color,
+) -> Screen {
+  Screen(@picture(sawn, Frame(size)), palette)
+}
+
 test "each panel is outlined where it was counted, and nothing else is" (
   number: u32,
   angle: Angle,
   is_flipped: Bool,
 ) {
   sawn = sawn_log(number, angle)
-  seen = Screen(BoardsPage { is_flipped }.picture(sawn, Frame(whole_scroll)), :true_color)
+  seen = BoardsPage { is_flipped }.seen(sawn, whole_scroll)
   for index, board in sawn.boards {
     for panel in board.panels {
       (along, across) = (panel.along, panel.across)
@@ -52,7 +62,7 @@ fn Screen.is_beside(self, letter: Point, board: Int, knot: Segment) -> Bool {
 
 fn expect_letters(number: u32, angle: Angle) {
   sawn = sawn_log(number, angle)
-  seen = Screen(BoardsPage {}.picture(sawn, Frame((80, 98))), :true_color)
+  seen = BoardsPage {}.seen(sawn, (80, 98))
   in_wood = sawn.boards.map(knots_in_wood)
   for index in 0..26 {
     // This leaves out the B of "Board".
@@ -124,8 +134,7 @@ test "a knot that breaks only the top of a board is darker there than on the und
   sawn.boards[4] = Board(210, through, [knot])
   [top, underside] = [false, true].map(is_flipped => {
     page = BoardsPage { focus: place_of(4, 900, 40), zoom: 3, is_flipped }
-    Screen(page.picture(sawn, Frame((80, 20))), :true_color).cell_at(page.focus)
-      else panic("it's off the screen")
+    page.seen(sawn, (80, 20)).cell_at(page.focus) else panic("it's off the screen")
   }) else panic("a board has two faces")
 
   expect top.quarters[0] + 40 < underside.quarters[0]
@@ -133,7 +142,7 @@ test "a knot that breaks only the top of a board is darker there than on the und
 
 // Whether this letter is written on the board that has this number in its title.
 fn is_lettered(sawn: Sawn, title: Int, letter: Char) -> Bool {
-  seen = Screen(BoardsPage {}.picture(sawn, Frame((80, 98))), :true_color)
+  seen = BoardsPage {}.seen(sawn, (80, 98))
   seen.places_of(letter).any(place => (place.y - place_of(8 - title, 0, 0).y).abs() < 280)
 }
 
@@ -146,9 +155,32 @@ test "a knot that only grazes a board's end, and costs a panel there, is lettere
 }
 
 test "a letter that falls off the edge of its board can be read against the dark" {
-  seen = Screen(BoardsPage {}.picture(sawn_log(41, 175), Frame((80, 98))), :true_color)
+  seen = BoardsPage {}.seen(sawn_log(41, 175), (80, 98))
   for place in seen.places_of('P') {
     cell = seen.cell_at(place) else panic("it's off the screen")
     expect (cell.ink - cell.quarters[0]).abs() >= 60
   }
+}
+
+// The cells across the middle of the board with this number in its title, between two lengths.
+fn Screen.middle_of(self, title: Int, from: Int, to: Int) -> List<Cell> {
+  (left, top) = @view.cell_of(place_of(8 - title, from, 80))
+  (right, bottom) = @view.cell_of(place_of(8 - title, to, -80))
+  @rows[top..bottom + 1].flat_map(row => row[left..right + 1].filter(cell => not cell.is_text))
+}
+
+test "log 1 has no dark blotches along board 2, or inside door 2" {
+  seen = BoardsPage {}.seen(sawn_log(1, 0), (80, 20), each(:true_color, :ansi256))
+  for cell in seen.middle_of(each(1, 2), 1050, 1400) {
+    expect cell.quarters.all(lightness => lightness >= 170)
+  }
+}
+
+test "with no colors, a knot is drawn in characters that a clear board doesn't have" {
+  sawn = sawn_log(1, 0)
+  page = BoardsPage { focus: place_of(7, 950, 0), zoom: 1 }
+  elsewhere = BoardsPage { focus: place_of(7, 0, 0), zoom: 1 }.seen(sawn, (80, 20), :no_color)
+  expect page.seen(sawn, (80, 20), :no_color)
+    .middle_of(1, 900, 1000)
+    .any(cell => { elsewhere.places_of(cell.glyph).is_empty() })
 }
