@@ -1,5 +1,6 @@
 import colors { ColorSupport }
 import ./branch { Segment }
+import ./picture { has_shades }
 import ./player { knots_in_wood, sawn_log }
 import ./sawmill { Angle }
 import ./screen { Cell, Screen, palettes }
@@ -183,4 +184,107 @@ test "with no colors, a knot is drawn in characters that a clear board doesn't h
   expect page.seen(sawn, (80, 20), :no_color)
     .middle_of(1, 900, 1000)
     .any(cell => { elsewhere.places_of(cell.glyph).is_empty() })
+}
+
+// One way of looking at the boards. The view is near one of a board's knots, and the terminal is
+// often the smallest.
+data Look {
+  number: u32,
+  angle: Angle,
+  is_flipped: Bool,
+  zoom: Zoom,
+  extra: (u8, u8)?,
+  board: u8,
+  knot: u8,
+  aside: (i8, i8),
+}
+
+// What that shows in each palette.
+fn Look.screens(self, sawn: Sawn) -> List<(ColorSupport, Screen)> {
+  knots = sawn.boards[@board % 8].knots
+  knot = knots.get(@knot % max(knots.size, 1))
+  focus = place_of(@board % 8, (knot?.z else 900) + @aside.0, (knot?.x else 0) + @aside.1 / 2)
+  page = BoardsPage { focus, zoom: @zoom, is_flipped: @is_flipped }
+  (wider, taller) = @extra else (0, 0)
+  palettes.map(palette => (palette, page.seen(sawn, (80 + wider % 70, 20 + taller % 20), palette)))
+}
+
+// A piece of branch wood as it's seen through a board's face.
+data Disc { branch: Size, center: Point, radius: F64 }
+
+fn disc_of(sawn: Sawn, board: Int, knot: Segment) -> Disc {
+  through = sawn.boards[board].through
+  depth = knot.y - knot.y.clamp(through.from, through.to)
+  radius = F64(knot.radius.pow(2) - depth.pow(2)).sqrt()
+  Disc { branch: knot.branch, center: place_of(board, knot.z, knot.x), radius }
+}
+
+// Whether it reaches the cell whose middle is at `place`, or one that's up to `cells` from that.
+fn Disc.reaches(self, view: Viewport, place: Point, cells: Int = 0) -> Bool {
+  half = (F64(cells) + 0.5) * view.scale
+  offset = place - @center
+  vec2(max(offset.x.abs() - half, 0), max(offset.y.abs() - 2 * half, 0)).length() < @radius
+}
+
+// Each cell of the screen, after the point that's in its middle.
+fn Screen.cells(self) -> List<(Point, Cell)> {
+  List.filled_by(@view.columns * @view.rows, index => {
+    (column, row) = (index % @view.columns, index / @view.columns)
+    (@view.point_at(F64(column) + 0.5, F64(row) + 0.5), @rows[row][column])
+  })
+}
+
+// Whether all of the cell at `place` is on a board's sawn face, clear of its bark and its ends.
+fn is_on_face(sawn: Sawn, is_flipped: Bool, view: Viewport, place: Point) -> Bool {
+  index = 7 + nearest(place.y / 560)
+  board = sawn.boards.get(index) else return false
+  face = F64(if is_flipped { board.through.from } else { board.through.to })
+  across = (place.y - place_of(index, 0, 0).y).abs() + view.scale
+  (place.x - 900).abs() < 900 - view.scale / 2
+    and across.hypot(face) < F64(board.butt_radius - 1) - place.x / 100
+}
+
+// In color, knots are dark and grain is pale. In plain characters, knots have the dense ones.
+fn expect_clear_wood_looks_clear(
+  sawn: Sawn,
+  is_flipped: Bool,
+  palette: ColorSupport,
+  seen: Screen,
+) {
+  var discs = List<Disc>()
+  for index, board in sawn.boards { discs += board.knots.map(knot => disc_of(sawn, index, knot)) }
+  discs.retain(
+    disc => (disc.center - seen.view.center).y.abs()
+      < F64(seen.view.rows) * seen.view.scale + disc.radius
+  )
+  for (place, cell) in seen.cells() {
+    if cell.is_text { continue }
+    looks_knotty = if not has_shades(palette) {
+      cell.glyph is '+' | '*' | '#' | '%' | '@'
+    } else if is_on_face(sawn, is_flipped, seen.view, place) {
+      cell.quarters.any(lightness => lightness < 170)
+    } else {
+      cell.has_dark_brown
+    }
+
+    expect not looks_knotty or discs.any(disc => disc.reaches(seen.view, place))
+  }
+}
+
+test "nothing but branch wood looks like a knot, in any colors" (look: Look) {
+  sawn = sawn_log(look.number, look.angle)
+  for (palette, seen) in look.screens(sawn) {
+    expect_clear_wood_looks_clear(sawn, look.is_flipped, palette, seen)
+  }
+}
+
+test "clear wood still has a grain, at every zoom and in any colors" {
+  sawn = sawn_log(1, 0)
+  for zoom in 0..=3 {
+    for palette in palettes {
+      seen = BoardsPage { focus: place_of(7, 300, 0), zoom }.seen(sawn, (80, 30), palette)
+      shades = seen.middle_of(1, 200, 400).map(cell => cell.quarters[0]).sorted()
+      expect shades[shades.size / 10] + 8 <= shades[shades.size * 9 / 10]
+    }
+  }
 }

@@ -8,7 +8,7 @@ import ./viewport { Viewport }
 pub const palettes: List<ColorSupport> = [:true_color, :ansi256, :ansi16, :no_color]
 
 // `ink` and `quarters`, which start at the top left, are lightnesses from 0 to 255.
-pub data Cell { glyph: Char, ink: Int, quarters: [Int; 4], is_text: Bool }
+pub data Cell { glyph: Char, ink: Int, quarters: [Int; 4], is_text: Bool, has_dark_brown: Bool = false }
 
 pub data Screen { view: Viewport, rows: List<List<Cell>> }
 
@@ -52,17 +52,32 @@ fn cell_for(glyph: Char, style: tui.Style) -> Cell {
     if ((mask >> at) & 1) == 1 { quarters[at] = ink }
   }
 
-  Cell { glyph, ink, quarters, is_text }
+  has_dark_brown = is_dark_brown(style.background) or (mask > 0 and is_dark_brown(style.color))
+  Cell { glyph, ink, quarters, is_text, has_dark_brown }
 }
 
 fn lightness(color: Color) -> Int {
-  levels: [u8; 6] = [0, 95, 135, 175, 215, 255]
+  (red, green, blue) = channels(color)
+  (21 * red + 72 * green + 7 * blue) / 100
+}
+
+// Bark is as dark as this, but grayer.
+fn is_dark_brown(color: Color) -> Bool {
+  (red, _, blue) = channels(color)
+  lightness(color) <= 110 and red - blue >= 55
+}
+
+fn channels(color: Color) -> (Int, Int, Int) {
+  levels = [0, 95, 135, 175, 215, 255]
   match color {
-    :rgb(red, green, blue) => (21 * Int(red) + 72 * Int(green) + 7 * Int(blue)) / 100
-    :numbered(gray) if gray >= 232 => 8 + 10 * (Int(gray) - 232)
+    :rgb(red, green, blue) => (Int(red), Int(green), Int(blue))
+    :numbered(gray) if gray >= 232 => {
+      level = 8 + 10 * (Int(gray) - 232)
+      (level, level, level)
+    }
     :numbered(number) if number >= 16 => {
       cube = number - 16
-      lightness(:rgb(levels[cube / 36], levels[cube / 6 % 6], levels[cube % 6]))
+      (levels[cube / 36], levels[cube / 6 % 6], levels[cube % 6])
     }
     else => panic("a picture used a color that depends on the terminal's theme")
   }
