@@ -37,6 +37,6 @@
 - Both ends are drawn as if from the butt, and both faces of a board the same way up.
 - A knot in an end gets a dot if it's under four cells across on the screen.
 - With fewer than 256 colors, or NO_COLOR, pictures are drawn in plain characters, and the bark shows
-  only its scars.
+  only its scars. A board's grain is then `-` and `=`, and only its knots have denser characters.
 - The next log has the next number. A number need give the same tree only within one version.
   Nothing is saved.

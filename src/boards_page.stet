@@ -1,4 +1,5 @@
 // The sawn boards, laid out one below another in a long scroll, with their panels outlined.
+import colors { ColorSupport }
 import vectors { vec2 }
 import extra/term_ui as ui
 import extra/tui { Frame, Style }
@@ -40,10 +41,11 @@ pub fn BoardsPage.show(edit self, sawn: Sawn, edit easel: Easel) {
   if ui.is_pressed(:char(' ')) { @is_unrolling = false }
   if ui.is_pressed(:char('f')) { @is_flipped = not @is_flipped }
   controls.handle_zoom(edit @zoom)
+  palette = easel.palette
   ui.with_size((columns, rows) => {
     step = vec2(F64(controls.sideways()), F64(controls.upward() + 4 * controls.pages_upward()))
     if step.length() > 0 { @scroll(step, Frame((columns, rows))) }
-    easel.show(frame => @picture(sawn, frame))
+    easel.show(frame => @picture(sawn, frame, palette))
   })
 
   if @is_unrolling {
@@ -70,14 +72,15 @@ fn BoardsPage.viewport(self, frame: Frame) -> Viewport {
   Viewport(frame, scene, vec2(@focus.x, (@focus.y / (2 * scale)).round() * 2 * scale), scale)
 }
 
-fn BoardsPage.picture(self, sawn: Sawn, frame: Frame) -> Picture {
+fn BoardsPage.picture(self, sawn: Sawn, frame: Frame, palette: ColorSupport) -> Picture {
   boards = sawn.boards.reversed()  // The top one comes off first.
   planks = boards.map(board => Plank(board, @is_flipped))
   view = @viewport(frame)
   var picture = Picture(view, point => {
     index = nearest(-point.y / spacing)
     plank = planks.get(index) else return backdrop
-    plank.color_at(sawn, point.x, point.y + F64(index) * spacing, 0.6 * view.scale) else backdrop
+    across = point.y + F64(index) * spacing
+    plank.color_at(sawn, point.x, across, 0.6 * view.scale, palette) else backdrop
   })
 
   var panels = 0

@@ -19,7 +19,7 @@ fn BoardsPage.seen(
   size: (Int, Int),
   palette: ColorSupport = :true_color,
 ) -> Screen {
-  Screen(@picture(sawn, Frame(size)), palette)
+  Screen(@picture(sawn, Frame(size), palette), palette)
 }
 
 test "each panel is outlined where it was counted, and nothing else is" (
@@ -121,9 +121,12 @@ test "a board's largest knot shows in its place on the screen, in any colors" (
   }
 
   page = BoardsPage { focus: place_of(index, knot.z, knot.x), zoom: 3, is_flipped }
-  (knotty, plain) = (page.picture(sawn, Frame((80, 20))), page.picture(clear, Frame((80, 20))))
   for palette in palettes {
-    darkened = Screen(knotty, palette).darker_than(Screen(plain, palette), by_at_least: 25)
+    (knotty, plain) = (page.seen(sawn, (80, 20), palette), page.seen(clear, (80, 20), palette))
+
+    // In plain characters a knot has the densest, which count as light.
+    (dark, light) = if has_shades(palette) { (knotty, plain) } else { (plain, knotty) }
+    darkened = dark.darker_than(light, by_at_least: 25)
     expect darkened.count(point => (point - page.focus).length() < F64(knot.radius)) >= 4
   }
 }
@@ -171,7 +174,7 @@ fn Screen.middle_of(self, title: Int, from: Int, to: Int) -> List<Cell> {
 }
 
 test "log 1 has no dark blotches along board 2, or inside door 2" {
-  seen = BoardsPage {}.seen(sawn_log(1, 0), (80, 20), each(:true_color, :ansi256))
+  seen = BoardsPage {}.seen(sawn_log(1, 0), (80, 24), each(:true_color, :ansi256))
   for cell in seen.middle_of(each(1, 2), 1050, 1400) {
     expect cell.quarters.all(lightness => lightness >= 170)
   }

@@ -47,7 +47,7 @@ test "a branch is dark on each face that it crosses, and a shadow where it's und
         is_under_bark = x.hypot(face) > sawn.tree.trunk.radius_at(z)
         if is_under_bark or (y - y.clamp(low, high)).abs() > 0.9 * radius - 1 { continue }
 
-        color = plank.color_at(sawn, z, x, 3) else panic("a knot is off its board")
+        color = plank.color_at(sawn, z, x, 3, :true_color) else panic("a knot is off its board")
         expect color.g < 0.45 * wood.early_wood.g
         if (y - face).abs() < radius - 1 { expect color.g <= 1.11 * wood.live_knot.g }
       }
@@ -66,7 +66,8 @@ test "the wood of a panel is never as dark as a knot" (
     for panel in board.panels {
       for z in panel.along.from..=panel.along.to by 20 {
         for x in panel.across.from..=panel.across.to by 20 {
-          color = plank.color_at(sawn, F64(z), F64(x), 3) else panic("a panel is off its board")
+          color = plank.color_at(sawn, F64(z), F64(x), 3, :true_color)
+            else panic("a panel is off its board")
           expect color.g > 1.5 * wood.live_knot.g
         }
       }

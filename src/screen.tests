@@ -8,7 +8,13 @@ import ./viewport { Viewport }
 pub const palettes: List<ColorSupport> = [:true_color, :ansi256, :ansi16, :no_color]
 
 // `ink` and `quarters`, which start at the top left, are lightnesses from 0 to 255.
-pub data Cell { glyph: Char, ink: Int, quarters: [Int; 4], is_text: Bool, has_dark_brown: Bool = false }
+pub data Cell {
+  glyph: Char,
+  ink: Int,
+  quarters: [Int; 4],
+  is_text: Bool,
+  has_dark_brown: Bool = false,
+}
 
 pub data Screen { view: Viewport, rows: List<List<Cell>> }
 
