@@ -291,3 +291,38 @@ test "clear wood still has a grain, at every zoom and in any colors" {
     }
   }
 }
+
+fn is_mark(cell: Cell) -> Bool {
+  cell.glyph == '●' and (cell.ink - cell.quarters[0]).abs() >= 90
+}
+
+// Whether at least half of a cell has a knot's full color, or it has one of the densest characters.
+fn is_knot_wood(cell: Cell, palette: ColorSupport) -> Bool {
+  if not has_shades(palette) { return cell.glyph is '#' | '%' | '@' }
+  not cell.is_text and cell.quarters.count(lightness => lightness <= 110) >= 2
+}
+
+// How far from the butt each mark is, on the board with this number in its title.
+fn Screen.marks_on(self, title: Int) -> List<F64> {
+  line = place_of(8 - title, 0, 0).y
+  marks = @cells().filter(((place, cell)) => is_mark(cell) and (place.y - line).abs() < 280)
+  marks.map(((place, _)) => place.x).sorted_by(along => along)
+}
+
+test "log 1 at 0° shows one knot on board 1, and three on board 2" {
+  page = BoardsPage { is_flipped: each(false, true) }
+  seen = page.seen(sawn_log(1, 0), (80, 20), each(:true_color, :no_color))
+  [between_panels] = seen.marks_on(1) else panic("board 1 has just J")
+  [d, j, p] = seen.marks_on(2) else panic("board 2 has just D, J and P")
+  expect between_panels.is_near(950, 30)
+  expect d.is_near(370, 24) and j.is_near(930, 24) and p.is_near(1480, 24)
+}
+
+test "log 20 at 95° shows the knot in board 7's butt at every zoom" {
+  sawn = sawn_log(20, 95)
+  for zoom in 0..=3 {
+    page = BoardsPage { focus: place_of(1, 0, sawn.boards[1].knots[0].x), zoom }
+    seen = page.seen(sawn, (80, 20))
+    expect seen.marks_on(7).any(along => along.abs() <= seen.view.scale)
+  }
+}

@@ -47,7 +47,7 @@ const by_density = " .:-=+*#%@".char_list()
 fn cell_for(glyph: Char, style: tui.Style) -> Cell {
   is_text = style.bold or style.reverse
   if style.background is :usual {
-    shade = (by_density.find(glyph) else 0) * 255 / 9
+    shade = if style.reverse { 255 } else { (by_density.find(glyph) else 0) * 255 / 9 }
     return Cell { glyph, ink: if style.reverse { 0 } else { 255 }, quarters: [shade; 4], is_text }
   }
 
