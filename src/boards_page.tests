@@ -2,8 +2,9 @@ import colors { ColorSupport }
 import ./branch { Segment }
 import ./picture { has_shades }
 import ./player { knots_in_wood, sawn_log }
-import ./sawmill { Angle }
+import ./sawmill { Angle, faces }
 import ./screen { Cell, Screen, palettes }
+import ./trunk { End }
 
 // The whole scroll fits in this, in cells that are 16 by 31 mm.
 const whole_scroll = (120, 146)
@@ -61,14 +62,17 @@ fn Screen.is_beside(self, letter: Point, board: Int, knot: Segment) -> Bool {
   offset.x.abs() <= F64(knot.radius) + 4 * @view.scale and offset.y.abs() <= @view.scale
 }
 
+// Whether this is the B of "Board".
+fn Screen.is_title(self, letter: Point) -> Bool {
+  @cell_at(letter + vec2(@view.scale, 0.0))?.glyph == 'o'
+}
+
 fn expect_letters(number: u32, angle: Angle) {
   sawn = sawn_log(number, angle)
   seen = BoardsPage {}.seen(sawn, (80, 98))
   in_wood = sawn.boards.map(knots_in_wood)
   for index in 0..26 {
-    // This leaves out the B of "Board".
-    letters = seen.places_of(Char('A' + u8(index)))
-      .filter(place => seen.cell_at(place + vec2(seen.view.scale, 0.0))?.glyph != 'o')
+    letters = seen.places_of(Char('A' + u8(index))).filter(place => not seen.is_title(place))
     var boards_with_knot = 0
     for at, in_board in in_wood {
       knots = in_board.filter(knot => knot.branch == index)
@@ -213,13 +217,13 @@ fn Look.screens(self, sawn: Sawn) -> List<(ColorSupport, Screen)> {
 }
 
 // A piece of branch wood as it's seen through a board's face.
-data Disc { branch: Size, center: Point, radius: F64 }
+data Disc { center: Point, radius: F64 }
 
 fn disc_of(sawn: Sawn, board: Int, knot: Segment) -> Disc {
   through = sawn.boards[board].through
   depth = knot.y - knot.y.clamp(through.from, through.to)
   radius = F64(knot.radius.pow(2) - depth.pow(2)).sqrt()
-  Disc { branch: knot.branch, center: place_of(board, knot.z, knot.x), radius }
+  Disc { center: place_of(board, knot.z, knot.x), radius }
 }
 
 // Whether it reaches the cell whose middle is at `place`, or one that's up to `cells` from that.
@@ -297,9 +301,11 @@ fn is_mark(cell: Cell) -> Bool {
 }
 
 // Whether at least half of a cell has a knot's full color, or it has one of the densest characters.
+// A dead knot's rim is nearly black, and so darker than the bark.
 fn is_knot_wood(cell: Cell, palette: ColorSupport) -> Bool {
   if not has_shades(palette) { return cell.glyph is '#' | '%' | '@' }
-  not cell.is_text and cell.quarters.count(lightness => lightness <= 110) >= 2
+  lightest = if cell.has_dark_brown { 110 } else { 60 }
+  not cell.is_text and cell.quarters.count(lightness => lightness <= lightest) >= 2
 }
 
 // How far from the butt each mark is, on the board with this number in its title.
@@ -324,5 +330,138 @@ test "log 20 at 95° shows the knot in board 7's butt at every zoom" {
     page = BoardsPage { focus: place_of(1, 0, sawn.boards[1].knots[0].x), zoom }
     seen = page.seen(sawn, (80, 20))
     expect seen.marks_on(7).any(along => along.abs() <= seen.view.scale)
+  }
+}
+
+fn Screen.is_in_view(self, point: Point) -> Bool {
+  @cell_at(point - vec2(2.0, 2.0)) is not none and @cell_at(point + vec2(2.0, 2.0)) is not none
+}
+
+// How many cells apart two places are, counting a diagonal step as one.
+fn Screen.cells_between(self, one: Point, other: Point) -> Int {
+  nearest(max((one.x - other.x).abs(), (one.y - other.y).abs() / 2) / @view.scale)
+}
+
+// How far a point is outside a board's wider face, which is negative wherever there's wood under
+// it.
+fn beyond_wood(sawn: Sawn, index: Int, point: Point) -> F64 {
+  board = sawn.boards[index]
+  from_middle = (point.y - place_of(index, 0, 0).y).hypot(F64(board.through.distance_to(0)))
+  max(from_middle - sawn.tree.trunk.radius_at(point.x), (point.x - 900).abs() - 900)
+}
+
+// A knot in view shows by a mark or by its own wood, and has its letter by that. `pieces` are all
+// of one branch's that have wood in this board.
+fn expect_knot_shows(
+  sawn: Sawn,
+  index: Int,
+  pieces: [Segment],
+  palette: ColorSupport,
+  seen: Screen,
+) {
+  discs = pieces.map(piece => disc_of(sawn, index, piece))
+  is_in_view = discs.any(disc => {
+    var point = vec2(disc.center.x.clamp(0, 1800), disc.center.y)
+    while beyond_wood(sawn, index, point) > 0 {
+      point.y += (place_of(index, 0, 0).y - point.y) / 400
+    }
+
+    seen.is_in_view(point)
+  })
+
+  if not is_in_view { return }
+  (first, last) = (discs[0].center.x, discs[discs.size - 1].center.x)
+  nearby = seen.cells().filter(((place, _)) => {
+    first - 150 < place.x < last + 150 and discs.any(disc => disc.reaches(seen.view, place, 4))
+  })
+
+  // A mark may only leave its knot if something else is there.
+  is_crowded = nearby.count(((_, cell)) => cell.is_text) > 2
+  marks = nearby.filter(((place, cell)) => {
+    is_mark(cell)
+      and discs.any(disc => disc.reaches(seen.view, place, if is_crowded { 2 } else { 0 }))
+  })
+
+  wood = nearby.filter(((place, cell)) => {
+    is_knot_wood(cell, palette) and discs.any(disc => disc.reaches(seen.view, place))
+  })
+
+  expect marks.size >= 1 or wood.size >= 2
+  letters = nearby.filter(
+    ((place, cell)) => cell.glyph == Char('A' + u8(pieces[0].branch)) and not seen.is_title(place)
+  )
+  expect letters.size == 1
+  expect (marks + wood).any(((place, _)) => seen.cells_between(place, letters[0].0) <= 2)
+
+  // Wherever the knot fills a cell, it's painted there, even under the bark.
+  corner = 1.2 * seen.view.scale
+  for (place, cell) in nearby {
+    is_filled = discs.any(disc => (place - disc.center).length() + corner < disc.radius)
+    if is_filled and beyond_wood(sawn, index, place) < -corner {
+      expect cell.is_text or is_knot_wood(cell, palette)
+    }
+  }
+}
+
+// Inside an outline there's only grain and the panel's name.
+fn expect_panel_looks_clear(index: Int, panel: Rect, palette: ColorSupport, seen: Screen) {
+  middle = place_of(index, panel.along.from + 300, panel.across.from + 150)
+  for (place, cell) in seen.cells() {
+    offset = place - middle
+    if offset.x.abs() < 299.99 - seen.view.scale and offset.y.abs() < 149.99 - 2 * seen.view.scale {
+      expect cell.glyph is not '●' | 'A'..='Z' | '+' | '*'
+      expect not is_knot_wood(cell, palette)
+    }
+  }
+}
+
+fn expect_knots_show(sawn: Sawn, palette: ColorSupport, seen: Screen) {
+  var discs = List<Disc>()
+  for index, board in sawn.boards {
+    from_view = (place_of(index, 0, 0) - seen.view.center).y.abs()
+    if from_view > F64(seen.view.rows) * seen.view.scale + 280 { continue }
+    held = knots_in_wood(board)
+    discs += held.map(piece => disc_of(sawn, index, piece))
+    for pieces in held.chunks_by(piece => piece.branch) {
+      expect_knot_shows(sawn, index, pieces, palette, seen)
+    }
+
+    for panel in board.panels { expect_panel_looks_clear(index, panel, palette, seen) }
+  }
+
+  for mark in seen.places_of('●') { expect discs.any(disc => disc.reaches(seen.view, mark, 2)) }
+}
+
+test "every knot that a board holds shows by its letter, and none inside a panel" (look: Look) {
+  set_time_limit(120s)
+  sawn = sawn_log(look.number, look.angle)
+  for (palette, seen) in look.screens(sawn) { expect_knots_show(sawn, palette, seen) }
+}
+
+// Trees seldom put a knot just at a board's edge, end or corner, so this plants one there.
+test "a knot shows however it meets a board's bark or its ends" (
+  look: Look,
+  end: End?,
+  inset: (u8, u8),
+  depth: u8,
+  size: u8,
+) {
+  var sawn = sawn_log(look.number, look.angle)
+  (butt_radius, through) = (sawn.tree.trunk.butt_radius, faces(look.board % 8))
+  radius = 5 + Int(size % 30)
+  y = through.from + depth % 29
+  inward = Int(inset.0 % 40) + 1 - radius
+  z = if end == :butt { inward } else if end == :top { 1800 - inward } else { 900 }
+  x = ((butt_radius - z / 100 - 1).pow(2) - y * y).isqrt() - inset.1 % 60
+  sawn.boards[look.board % 8] =
+    Board(butt_radius, through, [Segment { branch: 25, x, y, z, radius }])
+  for (palette, seen) in look.screens(sawn) { expect_knots_show(sawn, palette, seen) }
+}
+
+test "a knot that's large on the screen gets no mark" {
+  sawn = sawn_log(1, 0)
+  for zoom in 1..=3 {
+    seen = BoardsPage { focus: place_of(7, 950, 50), zoom }.seen(sawn, (80, 20))
+    expect seen.places_of('J').size == 1 and seen.places_of('●').is_empty()
   }
 }
