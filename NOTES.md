@@ -1,8 +1,7 @@
 # Notes
 
 ## Open questions
-- Should every knot be plain to see from the farthest zoom? For now a small one may show there only
-  by its letter.
+None.
 
 ## Rules that must always hold
 1. Every knot that I find belongs to a branch that grew in this tree, and I can follow it from board
@@ -14,6 +13,7 @@
 6. I get one cut, and nothing shows me the inside of the log before it.
 7. Every letter on the boards is on that same branch in the replay's last year, from whichever side I
    look.
+8. If a board holds a knot, I can see it there, and no knot is shown inside a panel.
 
 ## Other rules
 - The player is handed one log, and doesn't pick among several. A door takes one panel.
@@ -22,7 +22,11 @@
 - A panel runs along the grain, and is placed to the millimeter. It may touch a knot. Knots are round,
   a ball for each year's growth, so a panel's corner can go where one curves away.
 - A knot that's inside a board, or only on its other face, spoils a panel too. It's drawn as a shadow.
-  One that's under the bark on a board's edge shows only on the wider face.
+  One that's under the bark on a board's edge shows through the bark.
+- A knot gets a mark, `●`, if what's in view of it fills under two cells of the sawn face. So one
+  that's wholly under the bark always has a mark, as well as its true shape.
+- A mark or a letter moves up to two cells to keep out of panels and off other writing. It stands on
+  an outline only if there's no other room, and never on a corner. Knots don't share marks.
 - A branch has one letter, on the boards, on the bark and in the replay. It's lettered on just the
   boards that hold some of its wood, however little.
 - In the replay, a branch that's never buried is lettered from its first year, where it leaves the

@@ -26,6 +26,9 @@ Tab turns the page, `hjkl` work as arrows, `?` explains the scars and `q` quits.
 bark tells you what each scar hid, the saw shows what every other angle would have given, and `n`
 brings the next log.
 
+On the boards, each knot has its branch's letter, and one that's too small or faint to see is marked
+`●`. Look for the same letter in the tree's growth to find the branch that made it.
+
 The game measures to the millimeter: it rounds each knot's place to the nearest one, and the log's
 radius down. That can give you a panel that really cuts up to 0.7 mm into a knot, or cost you one
 that would have fitted with about a millimeter to spare. It decides about one cut in 120. Log 6 wins
@@ -64,9 +67,10 @@ The tests of pictures use generated logs. "In any colors" means 24-bit, 256, 16 
   at every zoom, in any colors.
 - At the closest zoom on a tall terminal, a scar's shape gives its branch's reach to within a tenth,
   in any colors. On 24 rows, the oldest scars are too tall to see whole at that zoom.
-- Branch wood is painted dark on a board's face, or as a shadow under it, and a panel's wood isn't.
-  A board's largest knot shows in its place at the closest zoom, in any colors. From farther out, a
-  small one may show only by its letter.
+- Every knot that a board holds shows there, as solid wood or as a mark, with its letter by it. That
+  holds at every zoom, on both faces and in any colors, on terminals from 80 by 24 to 149 by 43.
+- Grain never has a knot's dark color or dense characters, and no knot, mark or letter is inside a
+  panel's outline.
 - Each panel is outlined where it was counted, and the saw's sketches and chart match the boards.
 - A branch has the same letter on just the boards that hold its wood, on its scar, and in the
   replay's last year from any side. At the first zoom, writing stands out from the picture behind it.

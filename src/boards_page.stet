@@ -3,11 +3,11 @@ import colors { ColorSupport }
 import vectors { vec2 }
 import extra/term_ui as ui
 import extra/tui { Frame, Style }
-import ./board { Board, Rect }
-import ./branch
+import ./board { Rect }
 import ./controls { Zoom }
 import ./easel { Easel }
 import ./game { Sawn }
+import ./knot_labels { LaidBoard }
 import ./paint { backdrop, caption, chalk_white, panel_green }
 import ./picture { Picture }
 import ./plank { Plank }
@@ -97,8 +97,12 @@ fn BoardsPage.picture(self, sawn: Sawn, frame: Frame, palette: ColorSupport) -> 
         if panels <= doors_needed { " door {panels} " } else { " spare " },
       )
     }
+  }
 
-    name_knots(edit picture, board, line)
+  for index, board in boards {
+    line = -spacing * F64(index)
+    laid = LaidBoard { board, plank: planks[index], trunk: sawn.tree.trunk, line }
+    laid.label_knots(edit picture)
   }
 
   picture
@@ -120,24 +124,6 @@ fn outline(edit picture: Picture, panel: Rect, line: F64, title: Str) {
   picture.write(left, top, "┏{rail}┓", panel_green)
   picture.write(left, bottom, "┗{rail}┛", panel_green)
   picture.label(top_left.mix(bottom_right, 0.5), title, chalk_white, panel_green)
-}
-
-// A branch has the same letter in every board, so that it can be followed through them.
-fn name_knots(edit picture: Picture, board: Board, line: F64) {
-  held = board.knots.filter(knot => board.holds(knot))
-  for segments in held.chunks_by(segment => segment.branch) {
-    middle = segments[segments.size / 2]
-
-    // The letter goes beside the knot, or on it if there's a panel on each side.
-    gap = middle.radius + nearest(1.5 * picture.view.scale)
-    sides = [middle.z + gap, middle.z - gap]
-    beside = sides.first_where(z => {
-      0 < z < log_length and board.panels.all(panel => panel.along.distance_to(z) > 0)
-    })
-
-    place = vec2(F64(beside else middle.z.clamp(0, log_length)), line + F64(middle.x))
-    picture.label_nearby(place, branch.letter(middle.branch))
-  }
 }
 
 fn tally(panels: Int) {

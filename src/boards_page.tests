@@ -1,4 +1,5 @@
 import colors { ColorSupport }
+import ./board { Board }
 import ./branch { Segment }
 import ./picture { has_shades }
 import ./player { knots_in_wood, sawn_log }
@@ -62,6 +63,12 @@ fn Screen.is_beside(self, letter: Point, board: Int, knot: Segment) -> Bool {
   offset.x.abs() <= F64(knot.radius) + 4 * @view.scale and offset.y.abs() <= @view.scale
 }
 
+// A letter goes with its mark, which may be rows away if an outline or the board's edge is in the
+// way.
+fn Screen.is_by_mark(self, letter: Point, disc: Disc) -> Bool {
+  @places_of('●').any(mark => @cells_between(mark, letter) <= 2 and disc.reaches(@view, mark, 2))
+}
+
 // Whether this is the B of "Board".
 fn Screen.is_title(self, letter: Point) -> Bool {
   @cell_at(letter + vec2(@view.scale, 0.0))?.glyph == 'o'
@@ -79,6 +86,9 @@ fn expect_letters(number: u32, angle: Angle) {
       if knots.is_empty() { continue }
       boards_with_knot += 1
       expect letters.any(letter => knots.any(knot => seen.is_beside(letter, at, knot)))
+        or letters.any(
+          letter => knots.any(knot => seen.is_by_mark(letter, disc_of(sawn, at, knot)))
+        )
     }
 
     expect letters.size == boards_with_knot
@@ -301,11 +311,11 @@ fn is_mark(cell: Cell) -> Bool {
 }
 
 // Whether at least half of a cell has a knot's full color, or it has one of the densest characters.
-// A dead knot's rim is nearly black, and so darker than the bark.
+// A dead knot's rim is darker than the bark, but lighter than the backdrop.
 fn is_knot_wood(cell: Cell, palette: ColorSupport) -> Bool {
   if not has_shades(palette) { return cell.glyph is '#' | '%' | '@' }
   lightest = if cell.has_dark_brown { 110 } else { 60 }
-  not cell.is_text and cell.quarters.count(lightness => lightness <= lightest) >= 2
+  not cell.is_text and cell.quarters.count(lightness => 24 < lightness <= lightest) >= 2
 }
 
 // How far from the butt each mark is, on the board with this number in its title.
@@ -329,12 +339,16 @@ test "log 20 at 95° shows the knot in board 7's butt at every zoom" {
   for zoom in 0..=3 {
     page = BoardsPage { focus: place_of(1, 0, sawn.boards[1].knots[0].x), zoom }
     seen = page.seen(sawn, (80, 20))
-    expect seen.marks_on(7).any(along => along.abs() <= seen.view.scale)
+    expect seen.cells().any(((place, cell)) => {
+      place.x.abs() <= seen.view.scale and (is_mark(cell) or cell.has_dark_brown)
+    })
   }
 }
 
 fn Screen.is_in_view(self, point: Point) -> Bool {
-  @cell_at(point - vec2(2.0, 2.0)) is not none and @cell_at(point + vec2(2.0, 2.0)) is not none
+  (offset, margin) = (point - @view.center, 1.0)
+  offset.x.abs() + margin < F64(@view.columns) / 2 * @view.scale
+    and offset.y.abs() + margin < F64(@view.rows) * @view.scale
 }
 
 // How many cells apart two places are, counting a diagonal step as one.
@@ -464,4 +478,48 @@ test "a knot that's large on the screen gets no mark" {
     seen = BoardsPage { focus: place_of(7, 950, 50), zoom }.seen(sawn, (80, 20))
     expect seen.places_of('J').size == 1 and seen.places_of('●').is_empty()
   }
+}
+
+test "marks and letters find room between panels, by their rails and at a board's edge" {
+  (number, angle) = each((53016, 130), (51305, 80), (78745, 85), (12995, 80), (8723, 40))
+  sawn = sawn_log(u32(number), angle)
+  expect_knots_show(sawn, :no_color, BoardsPage {}.seen(sawn, (80, 98), :no_color))
+  expect_letters(u32(number), angle)
+}
+
+test "a mark stands on an outline when there's no other room" {
+  var sawn = sawn_log(1, 0)
+  knot = Segment { branch: 25, x: -50, y: 10, z: 603, radius: 3 }
+  sawn.boards[4] = Board(sawn.tree.trunk.butt_radius, faces(4), [knot])
+  seen = BoardsPage { focus: place_of(4, 900, 0) }.seen(sawn, (80, 20))
+  expect_knots_show(sawn, :true_color, seen)
+  (column, row) = seen.view.cell_of(place_of(4, knot.z, knot.x))
+  expect seen.rows[row - 1..row + 2].map(cells => cells[column].glyph) == ['┃', '●', '┃']
+}
+
+// The letters on the board with this number in its title, each as often as it's there.
+fn Screen.letters_on(self, title: Int) -> Text {
+  line = place_of(8 - title, 0, 0).y
+  letters = @cells().filter(
+    ((place, cell)) => cell.glyph is 'A'..='Z'
+      and (place.y - line).abs() < 280
+      and not @is_title(place)
+  )
+  letters.map(((_, cell)) => "{cell.glyph}").sorted().join("")
+}
+
+test "these boards show just their own knots, on both faces and at two sizes" {
+  (number, angle, title, letters) =
+    each((1, 0, 1, "J"), (1, 0, 2, "DJP"), (1, 0, 4, "ABCDEFGHIJKLMNOPQRS"), (20, 95, 7, "AFILN"))
+  sawn = sawn_log(u32(number), angle)
+  page = BoardsPage { focus: place_of(8 - title, 900, 0), is_flipped: each(false, true) }
+  (size, palette) = each(
+    ((80, 20), ColorSupport.true_color),
+    ((80, 20), ColorSupport.no_color),
+    ((120, 36), ColorSupport.true_color),
+  )
+  seen = page.seen(sawn, size, palette)
+  expect seen.letters_on(title) == letters
+  expect_knots_show(sawn, palette, seen)
+  expect_clear_wood_looks_clear(sawn, page.is_flipped, palette, seen)
 }

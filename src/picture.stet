@@ -60,7 +60,7 @@ fn brightness(color: Rgb) -> F32 { 0.21 * color.r + 0.72 * color.g + 0.07 * colo
 // What falls outside the picture is left out.
 pub fn Picture.write(edit self, column: Int, row: Int, text: Str, ink: Rgb?, paper: Rgb? = none) {
   for offset, glyph in text.char_list() {
-    if 0 <= row < @view.rows and 0 <= column + offset < @view.columns {
+    if @view.has_cell(column + offset, row) {
       edit cell = @cells[row * @view.columns + column + offset]
       behind = paper else cell.average
       cell = Cell { ..cell, glyph, ink: ink else ink_for(behind), paper: behind, is_text: true }
@@ -85,16 +85,26 @@ pub fn Picture.label_nearby(edit self, point: Point, text: Str, paper: Rgb? = no
   left = column - text.char_count() / 2
   shifts = [0, -1, 1, -2, 2]
   shift = shifts.first_where(each => {
-    every offset in 0..text.char_count() { not @has_text(left + each + offset, row) }
+    every offset in 0..text.char_count() { @text_at(left + each + offset, row) is none }
   })
 
   @write(left + (shift else 0), row, text, ink: none, paper: paper)
 }
 
-fn Picture.has_text(self, column: Int, row: Int) -> Bool {
-  0 <= row < @view.rows
-    and 0 <= column < @view.columns
-    and @cells[row * @view.columns + column].is_text
+pub fn Picture.text_at(self, column: Int, row: Int) -> Char? {
+  if not @view.has_cell(column, row) { return none }
+  cell = @cells[row * @view.columns + column]
+  if cell.is_text { cell.glyph } else { none }
+}
+
+// How many of a cell's upper and lower halves show nothing but a shape, which takes all of their
+// samples. Writing hides both.
+pub fn Picture.filled_halves(self, column: Int, row: Int, is_in_shape: fn(Point) -> Bool) -> Size {
+  if @text_at(column, row) is not none { return 0 }
+  samples = [(0.25, 0.125), (0.75, 0.125), (0.25, 0.375), (0.75, 0.375)]
+  [0.0, 0.5].count(top => {
+    samples.all(((x, y)) => is_in_shape(@view.point_at(F64(column) + x, F64(row) + top + y)))
+  })
 }
 
 pub fn has_shades(palette: ColorSupport) -> Bool { palette is :true_color | :ansi256 }

@@ -1,21 +1,22 @@
 // The look of one face of a sawn board.
 import colors { ColorSupport }
-import shading { Rgb, srgb }
+import shading { Rgb, srgb, white }
 import vectors { vec2 }
 import ./board { Board, Span }
 import ./branch { Segment }
 import ./game { Sawn }
-import ./paint { blend, chalk_white, ease, lit, noise }
+import ./paint { blend, ease, lit, noise }
 import ./picture { has_shades }
 import ./sawmill { to_boards, to_log }
-import ./trunk { Point, log_length }
+import ./trunk { Point, Trunk, log_length }
+import ./viewport { Area }
 import ./wood
 
 // The grain bends around a branch out to this many of its radii.
 const swirl_radii = 3
 
 // Any darker, and 256 colors would give grain a knot's brown where it's mixed with the bark.
-const darkest_grain = srgb(0xd8ac80)
+pub const darkest_grain = srgb(0xd8ac80)
 
 // With no shades, these are drawn as "-" and "=", which leaves the denser characters for knots.
 const plain_early_wood = srgb(0x606060)
@@ -23,6 +24,16 @@ const plain_late_wood = srgb(0x888888)
 
 // All of one branch that's in a board. `along` is the part of the board whose grain it bends.
 pub data Knot { segments: List<Segment>, along: Span }
+
+// Here a point's x runs along the board, and its y across it.
+pub fn Knot.bounds(self) -> Area {
+  across =
+    @segments.flat_map(segment => [segment.x - segment.radius, segment.x + segment.radius]).sorted()
+  Area {
+    low: vec2(F64(@along.from), F64(across[0])),
+    high: vec2(F64(@along.to), F64(across[across.size - 1])),
+  }
+}
 
 pub data Plank { through: Span, face: F64, knots: List<Knot> }
 
@@ -50,14 +61,16 @@ pub fn Plank.color_at(
 ) -> Rgb? {
   if not 0 <= z <= F64(log_length) { return none }
   (trunk, point) = (sawn.tree.trunk, vec2(across, @face))
-  if point.length() > trunk.radius_at(z) {
-    // The bark never falls between pixels, since wood that's mixed with the backdrop is dark brown.
-    beyond = across.hypot(F64(@through.distance_to(0))) - trunk.radius_at(z)
-    return if beyond > max(wood.bark_thickness, blur) { none } else { wood.inner_bark }
-  }
 
+  // The bark never falls between pixels, since wood that's mixed with the backdrop is dark brown.
+  beyond_wood = vec2(across, F64(@through.distance_to(0))).length() - trunk.radius_at(z)
+  if beyond_wood > max(wood.bark_thickness, blur) { return none }
+  if beyond_wood > 0 { return wood.inner_bark }
+
+  // Around the narrower face there's wood under the bark, and its knots show through.
   near = @nearest_branch(point, z)
-  if near.in_board < 1 and not has_shades(palette) { return chalk_white }
+  if near.in_board >= 1 and point.length() > trunk.radius_at(z) { return wood.inner_bark }
+  if near.in_board < 1 and not has_shades(palette) { return white }
   if near.on_face < 1 { return wood.knot(near.on_face, near.is_dead) }
 
   grain = grain_at(sawn, z, point, ease(F64(swirl_radii), 0.6, near.on_face), blur)
@@ -82,6 +95,27 @@ fn grain_at(sawn: Sawn, z: F64, point: Point, swirl: F64, blur: F64) -> Rgb {
   lit(streaked, max(darkest_grain.g / streaked.g, 1))
 }
 
+// Whether a knot is painted at a point along and across the board, on the pale wood of its face.
+pub fn Plank.shows(self, trunk: Trunk, knot: Knot, point: Point) -> Bool {
+  (z, across) = (point.x, point.y)
+  F64(max(knot.along.from, 0)) <= z <= F64(min(knot.along.to, log_length))
+    and vec2(across, @face).length() <= trunk.radius_at(z)
+    and knot.segments.any(segment => @radii_in_board(segment, z, across) < 1)
+}
+
+// How far along and across the board its wood comes nearest to a segment, whose middle may be
+// beyond an end or an edge.
+pub fn Plank.wood_near(self, trunk: Trunk, segment: Segment) -> Point {
+  z = F64(segment.z.clamp(0, log_length))
+  edge = (trunk.radius_at(z).powi(2) - F64(@through.distance_to(0)).powi(2)).sqrt()
+  vec2(z, F64(segment.x).clamp(-edge, edge))
+}
+
+// How many of its radii a segment is from a point, at the nearest depth in the board.
+fn Plank.radii_in_board(self, segment: Segment, z: F64, across: F64) -> F64 {
+  segment.radii_from(vec2(across, F64(segment.y.clamp(@through.from, @through.to))), z)
+}
+
 // Distances to the nearest branch, in its radii.
 data Nearness { on_face: F64, in_board: F64, is_dead: Bool = false }
 
@@ -95,8 +129,7 @@ fn Plank.nearest_branch(self, point: Point, z: F64) -> Nearness {
         near = Nearness { ..near, on_face, is_dead: segment.is_dead }
       }
 
-      inside = vec2(point.x, F64(segment.y.clamp(@through.from, @through.to)))
-      near.in_board = min(near.in_board, segment.radii_from(inside, z))
+      near.in_board = min(near.in_board, @radii_in_board(segment, z, point.x))
     }
   }
 

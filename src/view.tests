@@ -235,6 +235,12 @@ test "with no colors, the bark is drawn flat, so that its scars stand out" {
   expect player.screen().count(".") > 400
 }
 
+test "with no colors, the boards' knots stand out from their grain" {
+  var player = Player(palette: :no_color)
+  screen = player.press("s\r ")
+  expect screen.count("●") == 4 and screen.count("#") <= 4 and screen.contains("4 of 6 doors")
+}
+
 // In plain characters, writing has the terminal's own colors.
 test "every letter and digit on a picture stands out from what's behind it" (
   number: u32,

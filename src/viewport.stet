@@ -28,6 +28,14 @@ pub fn Viewport.point_at(self, column: F64, row: F64) -> Point {
   @center + vec2(column - F64(@columns) / 2, F64(@rows) - 2 * row) * @scale
 }
 
+pub fn Viewport.middle_of(self, column: Int, row: Int) -> Point {
+  @point_at(F64(column) + 0.5, F64(row) + 0.5)
+}
+
+pub fn Viewport.has_cell(self, column: Int, row: Int) -> Bool {
+  0 <= column < @columns and 0 <= row < @rows
+}
+
 // The column and row that a point falls in, which may be off the screen.
 pub fn Viewport.cell_of(self, point: Point) -> (Int, Int) {
   offset = (point - @center) * (1 / @scale)
