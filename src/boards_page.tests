@@ -523,3 +523,17 @@ test "these boards show just their own knots, on both faces and at two sizes" {
   expect_knots_show(sawn, palette, seen)
   expect_clear_wood_looks_clear(sawn, page.is_flipped, palette, seen)
 }
+
+test "a large knot under the bark keeps its shape there, on the narrower face" {
+  var sawn = sawn_log(1, 0)
+  butt_radius = sawn.tree.trunk.butt_radius
+  knot = Segment { branch: 25, x: butt_radius - 45, y: 100, z: 900, radius: 12 }
+  sawn.boards[7] = Board(butt_radius, faces(7), [knot])
+  page = BoardsPage { focus: place_of(7, knot.z, knot.x), zoom: 3 }
+  for palette in palettes {
+    seen = page.seen(sawn, (80, 20), palette)
+    expect not is_on_face(sawn, false, seen.view, page.focus)
+    expect seen.cells().count(((_, cell)) => is_knot_wood(cell, palette)) >= 16
+    expect_knots_show(sawn, palette, seen)
+  }
+}
