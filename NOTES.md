@@ -14,6 +14,12 @@ None.
 7. Every letter on the boards is on that same branch in the replay's last year, from whichever side I
    look.
 8. If a board holds a knot, I can see it there, and no knot is shown inside a panel.
+9. `]` takes me to every clue once before it repeats, and there's exactly one clue for each branch.
+10. The count reaches its total just when every clue has its own mark. Chalking one clue never changes
+    another's.
+11. Each number in my chart is the sketch's count at that angle, for the chalk as it now stands.
+12. The forecast depends on my chalk, the trunk's shape and the widths of the scars that I've chalked,
+    and nothing else.
 
 ## Other rules
 - The player is handed one log, and doesn't pick among several. A door takes one panel.
@@ -32,10 +38,16 @@ None.
 - In the replay, a branch that's never buried is lettered from its first year, where it leaves the
   trunk. The others are lettered once they're buried. No letter hides another.
 - Chalk goes on a scar from within 45 mm of its middle, or about 10 mm of its rim. Bare bark can be
-  chalked too, as for a branch that only shows on an end.
-- Beside the pith, an end gives the reach as "under 1", since the key 0 chalks ten.
-- The saw's sketch assumes a branch of average slope and thickness under each mark, so even true
-  marks can be a little out.
+  chalked too. On an end, the pointer has to be on the knot's own wood. That's also when it's at a clue.
+- An end's clue has its middle where the knot is widest, but always inside the bark. Its mark shows on
+  that end alone, and is separate from any on the bark beside it.
+- On an end, the pointer's place among the clues is that end's distance and the pointer's bearing.
+- An end gives the reach in whole tenths. Beside the pith it says "under 1", since the key 0 chalks ten.
+- The saw's sketch assumes a branch of average slope under each mark, and of average thickness where
+  there's no scar, so even true marks can be a little out.
+- A panel in the sketch takes only the columns that it wholly covers, so that a knot fits beside it.
+- The chart gives numbers over 9 in full, on two lines by turns if they'd touch. If a log is sawn with
+  no chalk, the chalk's row says so.
 - The rings of an end bulge over any branch whose tip is near, even if that was sawn off with the rest
   of the tree.
 - Both ends are drawn as if from the butt, and both faces of a board the same way up.
