@@ -38,13 +38,7 @@ pub fn EndsPage.show(edit self, outside: Outside, edit easel: Easel) {
 
   easel.show(frame => {
     var picture = @picture(outside, frame)
-    for end in End.all {
-      picture.label(center_of(end) + vec2(-205.0, 225.0), end.name, caption)
-      for bearing in [0, 90, 270] {
-        picture.label(center_of(end) + direction(bearing) * 250, "{bearing}°", caption)
-      }
-    }
-
+    for end in End.all { add_captions(edit picture, end) }
     picture.label(@focus, "+", chalk_white, chalk_blue)
     picture
   })
@@ -61,6 +55,15 @@ fn EndsPage.picture(self, outside: Outside, frame: Frame) -> Picture {
 
   for end in End.all { dot_small_knots(edit picture, outside, end) }
   picture
+}
+
+fn add_captions(edit picture: Picture, end: End) {
+  picture.label(center_of(end) + vec2(-205.0, 225.0), end.name, caption)
+  for bearing in 0..360 by 90 {
+    // On 80 columns, a centered 180° would run off the screen, or into the other end's 0°.
+    shift = vec2(if bearing == 180 { picture.view.scale } else { 0.0 }, 0.0)
+    picture.label(center_of(end) + direction(bearing) * 250 + shift, "{bearing}°", caption)
+  }
 }
 
 // A knot that may not fill a cell can fade into the rings, or pass for the pith.

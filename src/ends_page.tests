@@ -118,3 +118,10 @@ test "the pointer stays on the screen at the right edge" {
   var player = Player()
   expect player.press("e" + "l".repeat(40)).count("+") == 2  // The other is in the list of keys.
 }
+
+test "each end has all four bearings, whole and apart" {
+  var player = Player((each(80..90), each(24, 30)))
+  screen = player.press("e")
+  for label in ["90°", "180°", "270°"] { expect screen.count(label) == 2 }
+  expect screen.count("0°") == 8 and not screen.contains("°180°")
+}
