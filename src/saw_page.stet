@@ -123,14 +123,16 @@ fn Sketch.column_of(self, z: Int) -> Int { @left + z * @width / log_length }
 fn Sketch.draw(self, edit picture: Picture, row: Int, knots: [Segment], panels: [Rect]) {
   picture.write(@left, row, "▁".repeat(@width), wood.late_wood, wood.early_wood)
   for panel in panels {
-    (from, to) = (@column_of(panel.along.from), @column_of(panel.along.to))
-    room = max(to - from - 2, 0)
-    inside = "panel".pad_start((room + 5) / 2).pad_end(room)
-    picture.write(from, row, "[{inside.first_bytes(room)}]", chalk_white, panel_green)
+    // A panel takes just the columns that it wholly covers, so no knot can land on a bracket.
+    from = @left + (panel.along.from * @width).ceil_div(log_length)
+    room = max(@column_of(panel.along.to) - from - 2, 0)
+    inside = "panel".pad_start((room + 5) / 2).pad_end(room).first_bytes(room)
+
+    // It's a bar with wood above and below, since a filled row would run into the next board's.
+    picture.write(from, row, "[{inside.replace(" ", "━")}]", panel_green, wood.early_wood)
   }
 
-  // Knots go on last, since one may share a column with the end of a panel. Those that a panel
-  // passes beside are left out.
+  // Knots that a panel passes beside are left out.
   for knot in knots {
     z = knot.z.clamp(0, log_length - 1)
     if panels.all(panel => panel.along.distance_to(z) > 0) {

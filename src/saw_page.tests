@@ -1,6 +1,6 @@
 import ./clues { Spot }
 import ./player { Player, knots_in_wood }
-import ./screen { Screen }
+import ./screen { Screen, cells_of, palettes }
 import ./trunk { Bearing, direction }
 
 // On a standard terminal, a board's number is in column 32, and its sketch in the 44 from
@@ -21,10 +21,11 @@ test "each sketch is level with its board, and has that board's panels and knots
     expect "{glyphs[32]}" == "{8 - index}"
     expect glyphs.count(glyph => glyph == 'p') == board.panels.size
 
-    // A knot may share a column with the end of a panel.
     for panel in board.panels {
-      expect glyphs[sketch_column(panel.along.from)] is '[' | '●'
-      expect glyphs[sketch_column(panel.along.to) - 1] == ']'
+      (first, last) =
+        (34 + (panel.along.from * 44 + 1799) / 1800, sketch_column(panel.along.to) - 1)
+      expect glyphs[first] == '[' and glyphs[last] == ']'
+      expect glyphs[first + 1..last].filter(glyph => glyph != '━') == "panel".char_list()
     }
 
     // One that's centered beyond an end is drawn at that end.
@@ -35,6 +36,19 @@ test "each sketch is level with its board, and has that board's panels and knots
     for column, glyph in glyphs {
       expect (glyph == '●') == between_panels.any(z => sketch_column(z) == column)
     }
+  }
+}
+
+test "panels on neighboring boards have plain wood between them, in any colors" {
+  palette = each(palettes)
+  var player = Player(palette: palette)
+  lines = player.press("sllllllll\rs").lines()
+  expect any row in 1..24 { lines[row - 1].contains("━]") and lines[row].contains("━]") }
+
+  cells = cells_of(player.frame(), palette).flat_map(row => row)
+  bare = cells.first_where(cell => cell.glyph == '▁') else panic("there's no sketch")
+  for cell in cells.filter(each => each.glyph is '[' | '━' | ']') {
+    expect cell.quarters == bare.quarters and cell.quarters[0] - cell.ink >= 100
   }
 }
 
