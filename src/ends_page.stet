@@ -62,7 +62,12 @@ fn add_captions(edit picture: Picture, end: End) {
   for bearing in 0..360 by 90 {
     // On 80 columns, a centered 180° would run off the screen, or into the other end's 0°.
     shift = vec2(if bearing == 180 { picture.view.scale } else { 0.0 }, 0.0)
-    picture.label(center_of(end) + direction(bearing) * 250 + shift, "{bearing}°", caption)
+    picture.label(
+      center_of(end) + direction(bearing) * 250 + shift,
+      "{bearing}°",
+      caption,
+      backdrop,
+    )
   }
 }
 
