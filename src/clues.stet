@@ -1,10 +1,27 @@
 // What a branch leaves on the outside of the log: a scar in the bark, or a knot in an end.
 import ./branch { Branch, Segment }
-import ./trunk { Bearing, End, Point, Trunk, log_length, turn_between }
+import ./trunk { Bearing, End, Point, Trunk, log_length, nearest, turn_between }
 
 // A place on the bark.
 pub data Spot { z: Along, bearing: Bearing }
+pub Spot is Ordered
 pub type Along = Int where 0 <= it <= log_length
+
+// Anywhere that the player can point.
+pub type Place = bark(Spot) | end(End, Point)
+
+// A point of an end counts as the bark at that end, on the same bearing.
+pub fn Place.spot(self, trunk: Trunk) -> Spot {
+  match self {
+    :bark(spot) => spot
+    :end(end, point) => {
+      Spot { z: end.z, bearing: nearest(trunk.bearing_at(F64(end.z), point)).floor_mod(360) }
+    }
+  }
+}
+
+// A branch's scar, or its knot in an end if it has no scar.
+pub data Clue { branch: Size, middle: Place, spot: Spot }
 
 // A scar is round when it heals, and is then stretched around the trunk as that thickens. So its
 // length over its width is its `reach`: how far its branch got from the pith toward the bark.
@@ -53,6 +70,27 @@ pub fn knots_on(end: End, branch: Branch) -> List<Segment> {
   }
 
   branch.segments.filter(segment => (segment.z - end.z).abs() < segment.radius)
+}
+
+pub fn radius_on(end: End, knot: Segment) -> F64 {
+  F64(knot.radius.pow(2) - (knot.z - end.z).pow(2)).sqrt()
+}
+
+pub fn clue_of(trunk: Trunk, tree_age: Size, branch: Branch) -> Clue? {
+  if scar_of(trunk, tree_age, branch) is some(scar) {
+    return Clue { branch: scar.branch, middle: :bark(scar.spot), spot: scar.spot }
+  }
+
+  clue_on(:top, trunk, branch) else clue_on(:butt, trunk, branch)
+}
+
+fn clue_on(end: End, trunk: Trunk, branch: Branch) -> Clue? {
+  widest = try knots_on(end, branch).max_by(knot => radius_on(end, knot))
+
+  // The last year's piece is centered on the bark, where there's no knot to point at.
+  too_far = widest.center().length() - (trunk.radius_at(F64(end.z)) - 1)
+  middle = Place.end(end, widest.center() - widest.center().normalize_or_zero() * max(too_far, 0))
+  Clue { branch: widest.branch, middle, spot: middle.spot(trunk) }
 }
 
 // Every branch that has any wood in the log shows on the bark or on an end.

@@ -31,3 +31,16 @@ test "a branch that leaves through the top has no scar, and shows on that end" {
 test "a branch that enters through the butt shows on that end" {
   expect knots_on(:butt, branch_from(-30, 20)).size > 0
 }
+
+test "a branch's clue is its scar, even if it passes through an end too" {
+  clue = clue_of(plain_trunk, 40, branch_from(-30, 20)) else panic("it has no clue")
+  expect clue.spot == Spot { z: 10, bearing: 70 } and clue.middle == :bark(clue.spot)
+}
+
+test "a branch that leaves by the very edge of the top has its clue inside the bark" {
+  bud = Bud { z: 1724, bearing: each(0..360), rise: 0.4, vigor: 0.1 }
+  edge = Branch(bud, 0, bud.segment(plain_trunk, 0, plain_trunk.radius_at(bud.z)))
+  clue = clue_of(plain_trunk, 1, edge) else panic("it has no clue")
+  expect clue.spot == Spot { z: 1800, bearing: bud.bearing }
+  expect clue.middle is :end(:top, point) and 190 < point.length() < 192
+}

@@ -4,7 +4,7 @@ import shading { Rgb }
 import vectors { vec2 }
 import extra/term_ui as ui
 import extra/tui { Frame }
-import ./branch { Segment }
+import ./clues { radius_on }
 import ./controls { Zoom }
 import ./easel { Easel }
 import ./outside { Outside }
@@ -79,10 +79,6 @@ fn dot_small_knots(edit picture: Picture, outside: Outside, end: End) {
       picture.label(center_of(end) + widest.center(), "●", wood.dead_knot)
     }
   }
-}
-
-fn radius_on(end: End, knot: Segment) -> F64 {
-  F64(knot.radius.pow(2) - (knot.z - end.z).pow(2)).sqrt()
 }
 
 // What's at a point of an end. A knot has the distance from its middle, as a share of its radius,

@@ -1,6 +1,5 @@
-import ./branch { Branch, Bud }
+import ./branch { Branch, Bud, Segment }
 import ./chalk { Tenths }
-import ./clues
 import ./game { Game }
 import ./player { Player }
 import ./screen { Screen, palettes }

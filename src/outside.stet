@@ -1,6 +1,6 @@
 // All that can be seen of a log before it's sawn.
 import ./branch { Branch, Segment }
-import ./clues { Scar, Spot, is_cut_by, knots_on, scar_of }
+import ./clues { Clue, Scar, Spot, clue_of, is_cut_by, knots_on, scar_of }
 import ./tree { Tree }
 import ./trunk { Bearing, End, Trunk, log_length, turn_between }
 
@@ -10,7 +10,16 @@ const bulge_length = 180.0
 // A scar this close to a spot counts as being at that spot.
 const pointing_distance = 45.0
 
-pub data Outside { trunk: Trunk, rings: List<F64>, scars: List<Scar>, butt: EndFace, top: EndFace }
+// `clues` is in the order that they're numbered: from the butt, and then by bearing.
+pub data Outside {
+  trunk: Trunk,
+  rings: List<F64>,
+  scars: List<Scar>,
+  butt: EndFace,
+  top: EndFace,
+  clues: List<Clue>,
+}
+
 pub data EndFace { knots: List<Segment>, bulges: List<Bulge> }
 
 // `strength` falls from 1, for a branch that's at the end, toward 0.
@@ -60,7 +69,13 @@ pub fn Outside.of(tree: Tree) -> Outside {
     scars: tree.branches.filter_map(branch => scar_of(tree.trunk, tree.age(), branch)),
     butt: end_face(tree, :butt),
     top: end_face(tree, :top),
+    clues: clues_in_order(tree),
   }
+}
+
+fn clues_in_order(tree: Tree) -> List<Clue> {
+  found = tree.branches.filter_map(branch => clue_of(tree.trunk, tree.age(), branch))
+  found.sorted_by(clue => clue.spot)
 }
 
 fn end_face(tree: Tree, end: End) -> EndFace {
