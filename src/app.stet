@@ -1,6 +1,7 @@
 // The round that's being played, and where the player is looking.
 import ./bark_page { BarkPage }
 import ./boards_page { BoardsPage }
+import ./clues { Place }
 import ./ends_page { EndsPage }
 import ./game { Game, Sawn }
 import ./growth_page { GrowthPage }
@@ -30,6 +31,28 @@ pub fn App.new(number: LogNumber) -> App { App { game: Game(number) } }
 
 pub fn App.pages(self) -> List<Page> {
   if @game.sawn is none { [:bark, :ends, :saw] } else { copy Page.all }
+}
+
+// Only the bark and the ends have one.
+pub fn App.pointer(self) -> Place? {
+  match @page {
+    :bark => Place.bark(@bark.spot)
+    :ends => @ends.place()
+    :saw | :boards | :growth => none
+  }
+}
+
+pub fn App.visit_clue(edit self, at: Size) {
+  match @game.outside.clues[at].middle {
+    :bark(spot) => {
+      @page = :bark
+      @bark.spot = spot
+    }
+    :end(end, point) => {
+      @page = :ends
+      @ends.point_at(end, point)
+    }
+  }
 }
 
 pub fn App.cut(edit self) {

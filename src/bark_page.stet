@@ -37,11 +37,12 @@ pub fn BarkPage.show(edit self, edit game: Game, edit easel: Easel) {
     var picture = @picture(game.outside, frame, palette)
     @add_rulers(edit picture, game.outside.trunk)
     @add_marks(edit picture, game)
+    controls.name_clue(edit picture, game.outside, :bark(@spot))
     picture
   })
 
-  chalk_keys = if game.sawn is none { "  1-9, 0 chalk its reach in tenths  x rub out" } else { "" }
-  controls.footer(@note(game), "←→ along  ↑↓ around  +- zoom{chalk_keys}")
+  chalk_keys = if game.sawn is none { "  1-9, 0 chalk  x rub out" } else { "" }
+  controls.footer(@note(game), "←→ along  ↑↓ around  +- zoom  [ ] clues{chalk_keys}")
 }
 
 fn BarkPage.handle_keys(edit self, edit game: Game) {

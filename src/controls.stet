@@ -1,6 +1,10 @@
-// The keys and the bottom lines that the pages share.
+// The keys and the captions that the pages share.
 import extra/term_ui as ui
 import extra/tui { Key }
+import ./clues { Place }
+import ./outside { Outside }
+import ./paint { backdrop, highlight }
+import ./picture { Picture }
 
 // Each level doubles the magnification.
 pub type Zoom = Int where 0 <= it <= max_zoom
@@ -28,6 +32,13 @@ pub fn pages_upward() -> Int {
 
 fn is_either_pressed(key: Key, other: Char) -> Bool {
   ui.is_pressed(key) or ui.is_pressed(:char(other))
+}
+
+// Says which clue the pointer is at, in the picture's top right corner.
+pub fn name_clue(edit picture: Picture, outside: Outside, pointer: Place) {
+  at = outside.clue_at(pointer) else return
+  name = " clue {at + 1} of {outside.clues.size} "
+  picture.write(picture.view.columns - name.size, 0, name, highlight, backdrop)
 }
 
 pub fn footer(note: Str, keys: Str) {

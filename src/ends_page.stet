@@ -4,7 +4,7 @@ import shading { Rgb }
 import vectors { vec2 }
 import extra/term_ui as ui
 import extra/tui { Frame }
-import ./clues { radius_on }
+import ./clues { Place, radius_on }
 import ./controls { Zoom }
 import ./easel { Easel }
 import ./outside { Outside }
@@ -29,6 +29,10 @@ fn end_at(point: Point) -> End {
   if point.x < 0 { :butt } else { :top }
 }
 
+pub fn EndsPage.place(self) -> Place { :end(end_at(@focus), @focus - center_of(end_at(@focus))) }
+
+pub fn EndsPage.point_at(edit self, end: End, point: Point) { @focus = center_of(end) + point }
+
 pub fn EndsPage.show(edit self, outside: Outside, edit easel: Easel) {
   step = vec2(F64(controls.sideways()), F64(controls.upward()))
   @focus = pointer_area.nearest_to(@focus + step * (36 / controls.magnification(@zoom)))
@@ -39,11 +43,12 @@ pub fn EndsPage.show(edit self, outside: Outside, edit easel: Easel) {
   easel.show(frame => {
     var picture = @picture(outside, frame)
     for end in End.all { add_captions(edit picture, end) }
+    controls.name_clue(edit picture, outside, @place())
     picture.label(@focus, "+", chalk_white, chalk_blue)
     picture
   })
 
-  controls.footer(@note(outside), "←→↑↓ move  +- zoom  Home butt  End top")
+  controls.footer(@note(outside), "←→↑↓ move  +- zoom  [ ] clues  Home butt  End top")
 }
 
 fn EndsPage.picture(self, outside: Outside, frame: Frame) -> Picture {
@@ -91,9 +96,8 @@ fn feature_at(outside: Outside, end: End, point: Point, blur: F64) -> Feature {
   if beyond > wood.bark_thickness + 2 * noise(point.x / 14, point.y / 14) { return :air }
   if beyond > 0 { return :bark }
 
-  if outside.face(end).knots.min_by(knot => knot.radii_from(point, z)) is some(knot) {
-    distance = knot.radii_from(point, z)
-    if distance < 1 { return :knot(distance, knot.is_dead) }
+  if outside.knot_at(end, point) is some(knot) {
+    return :knot(knot.radii_from(point, z), knot.is_dead)
   }
 
   if (point - trunk.pith).length() < max(3, 0.8 * blur) { return :pith }

@@ -1,8 +1,8 @@
 // All that can be seen of a log before it's sawn.
 import ./branch { Branch, Segment }
-import ./clues { Clue, Scar, Spot, clue_of, is_cut_by, knots_on, scar_of }
+import ./clues { Clue, Place, Scar, Spot, clue_of, is_cut_by, knots_on, scar_of }
 import ./tree { Tree }
-import ./trunk { Bearing, End, Trunk, log_length, turn_between }
+import ./trunk { Bearing, End, Point, Trunk, log_length, turn_between }
 
 // The rings bulge over a branch for this far along the log.
 const bulge_length = 180.0
@@ -114,6 +114,38 @@ pub fn Outside.scar_at(self, spot: Spot) -> Scar? {
 
   // An old scar stretches a long way from its middle.
   @scars.first_where(scar => scar.covers(@trunk, F64(spot.z), F64(spot.bearing), margin: 10))
+}
+
+// The piece of a branch that shows at this point of an end.
+pub fn Outside.knot_at(self, end: End, point: Point) -> Segment? {
+  z = F64(end.z)
+  knot = try @face(end).knots.min_by(each => each.radii_from(point, z))
+  if knot.radii_from(point, z) < 1 and point.length() <= @trunk.radius_at(z) { knot } else { none }
+}
+
+// The position in `clues` of the one that's at this place.
+pub fn Outside.clue_at(self, place: Place) -> Size? {
+  match place {
+    :bark(spot) => {
+      scar = try @scar_at(spot)
+      @clues.find_where(clue => clue.branch == scar.branch)
+    }
+    :end(end, point) => {
+      knot = try @knot_at(end, point)
+      @clues.find_where(clue => clue.branch == knot.branch and clue.middle is :end(_, _))
+    }
+  }
+}
+
+// These two count from the clue at a place, or else from the place itself, and wrap around.
+pub fn Outside.clue_after(self, place: Place) -> Size {
+  if @clue_at(place) is some(at) { return (at + 1) % @clues.size }
+  @clues.find_where(clue => clue.spot >= place.spot(@trunk)) else 0
+}
+
+pub fn Outside.clue_before(self, place: Place) -> Size {
+  if @clue_at(place) is some(at) { return (at - 1).floor_mod(@clues.size) }
+  @clues.find_last_where(clue => clue.spot <= place.spot(@trunk)) else (@clues.size - 1)
 }
 
 fn Outside.distance(self, a: Spot, b: Spot) -> F64 {

@@ -33,3 +33,10 @@ test "an end's knot isn't a clue if its branch has a scar" {
   expect outside.butt.knots.size > 0 and outside.top.knots.size > 0
   expect outside.clues.size == 16 and outside.clues.all(clue => clue.middle is :bark(_))
 }
+
+test "a clue's middle is at that clue, and no other" {
+  for number in 0..200 {
+    outside = Outside.of(yard.buy(u32(number)))
+    for at, clue in outside.clues { expect outside.clue_at(clue.middle) == at }
+  }
+}

@@ -21,6 +21,11 @@ pub fn show(edit app: App, edit easel: Easel) {
     if ui.is_pressed(:char(page.key)) { app.page = page }
   }
 
+  if app.pointer() is some(place) {
+    if ui.is_pressed(:char(']')) { app.visit_clue(app.game.outside.clue_after(place)) }
+    if ui.is_pressed(:char('[')) { app.visit_clue(app.game.outside.clue_before(place)) }
+  }
+
   if ui.is_pressed(:tab) { app.turn_page() }
   if app.game.sawn is not none and ui.is_pressed(:char('n')) { app.next_log() }
   if ui.is_pressed(:char('q')) { ui.quit() }
