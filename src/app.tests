@@ -74,3 +74,35 @@ test "a bracket visits every clue once before it repeats" (
 
   expect Set.of(visited[1..]).size == clues.size and visited.first() == visited.last()
 }
+
+test "until the cut, every page counts the clues that have chalk" {
+  var player = Player()
+  expect player.screen().contains(" 0 of 19 chalked")
+  expect player.press("5").contains(" 0 of 19 chalked")
+  for keys in ["]5", "6", "e", "s"] { expect player.press(keys).contains(" 1 of 19 chalked") }
+  for keys in ["\r", "b", "e", "s", "g"] { expect not player.press(keys).contains("19 chalked") }
+}
+
+test "an end's clue takes chalk, and can be rubbed out" {
+  var player = Player()
+  expect has_all(player.press("e[2"), ["clue 19 of 19", " 1 of 19 chalked", "x rub out"])
+  expect player.press("x").contains(" 0 of 19 chalked")
+}
+
+test "two clues in one end each take their own mark" {
+  var player = Player(log: 76)
+  expect has_all(player.press("e[1"), ["clue 18 of 18", "The top, 259°, reach under 1: a knot"])
+  expect has_all(player.press("[7"), ["clue 17 of 18", "The top, 144°", " 2 of 18 chalked"])
+}
+
+test "the rest of an end takes no chalk, and a knot there points to its scar" {
+  var player = Player(log: 3)
+  _ = player.press("e5")
+  player.app.ends.point_at(:butt, player.app.game.outside.trunk.point_at(0, 69, 0.55))
+  screen = player.press("5")
+  expect has_all(screen, ["a knot. Its branch's scar is at 4 cm, 69°.", " 0 of 16 chalked"])
+  expect player.app.game.marks.is_empty() and not screen.contains("clue ")
+
+  // Nor can the scar's mark be rubbed out from its knot.
+  expect player.press("]5ex").contains(" 1 of 16 chalked")
+}

@@ -41,8 +41,8 @@ pub fn BarkPage.show(edit self, edit game: Game, edit easel: Easel) {
     picture
   })
 
-  chalk_keys = if game.sawn is none { "  1-9, 0 chalk  x rub out" } else { "" }
-  controls.footer(@note(game), "←→ along  ↑↓ around  +- zoom  [ ] clues{chalk_keys}")
+  chalk_keys = if game.sawn is none { controls.chalk_keys } else { "" }
+  controls.footer(@note(game), "←→ along  ↑↓ around  +- zoom  [ ] clues  {chalk_keys}")
 }
 
 fn BarkPage.handle_keys(edit self, edit game: Game) {
@@ -57,12 +57,7 @@ fn BarkPage.handle_keys(edit self, edit game: Game) {
   if ui.is_pressed(:home) { @spot.z = 0 }
   if ui.is_pressed(:end) { @spot.z = log_length }
   controls.handle_zoom(edit @zoom)
-
-  for index, digit in "1234567890".char_list() {
-    if ui.is_pressed(:char(digit)) { game.chalk(@spot, index + 1) }
-  }
-
-  if ui.is_pressed(:char('x')) or ui.is_pressed(:backspace) { game.rub_out(@spot) }
+  controls.handle_chalk(edit game, :bark(@spot))
 }
 
 fn BarkPage.picture(self, outside: Outside, frame: Frame, palette: ColorSupport) -> Picture {
@@ -128,6 +123,7 @@ fn BarkPage.add_marks(self, edit picture: Picture, game: Game) {
   picture.write(column - gap, row, "▶", highlight)
   picture.write(column + gap, row, "◀", highlight)
   for mark in game.marks {
+    if mark.clue is some(at) and game.outside.clues[at].middle is :end(_, _) { continue }
     point = @project(game.outside.trunk, mark.spot.z, mark.spot.bearing) else continue
     picture.label(point, "{mark.tenths}", chalk_white, chalk_blue)
   }
@@ -136,7 +132,7 @@ fn BarkPage.add_marks(self, edit picture: Picture, game: Game) {
   if game.sawn is none { return }
   for scar in game.outside.scars {
     point = @project(game.outside.trunk, scar.spot.z, scar.spot.bearing) else continue
-    paper = if game.mark_at(scar.spot) is none { missed_red } else { chalk_blue }
+    paper = if game.mark_at(:bark(scar.spot)) is none { missed_red } else { chalk_blue }
     picture.label(point, " {letter(scar.branch)} ", chalk_white, paper)
   }
 }
@@ -145,7 +141,7 @@ fn BarkPage.note(self, game: Game) -> Text {
   place = "{@spot.z / 10} cm, {@spot.bearing}°"
   scar = game.outside.scar_at(@spot) else return "{place}: smooth bark."
   if game.sawn is none { return "{place}: {description(scar)}" }
-  guess = if game.mark_at(@spot) is some(mark) {
+  guess = if game.mark_at(:bark(@spot)) is some(mark) {
     "chalked {mark.tenths}"
   } else {
     "didn't chalk it"

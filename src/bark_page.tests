@@ -146,7 +146,7 @@ test "a scar rolls with the log, and its chalk and its branch's letter stay on i
   expect (middle_of(oval_of(page, game.outside, scar, palette)) - place).length() < 13
 
   var picture = page.picture(game.outside, Frame((80, 21)), palette)
-  game.chalk(scar.spot, 7)
+  game.chalk(:bark(scar.spot), 7)
   page.add_marks(edit picture, game)
   expect Screen(picture, palette).cell_at(place)?.glyph == '7'
 

@@ -7,7 +7,8 @@ import ./tree { usual_rise, usual_vigor }
 import ./trunk { Trunk }
 
 // A guess that a branch under this spot reaches this many tenths of the way from pith to bark.
-pub data Mark { spot: Spot, tenths: Tenths }
+// `clue` is the position of the clue that it's on, or none on bare bark.
+pub data Mark { spot: Spot, tenths: Tenths, clue: Size? = none }
 pub type Tenths = Int where 1 <= it <= 10
 
 // About as many as a tree has rings.

@@ -2,6 +2,7 @@
 import extra/term_ui as ui
 import extra/tui { Key }
 import ./clues { Place }
+import ./game { Game }
 import ./outside { Outside }
 import ./paint { backdrop, highlight }
 import ./picture { Picture }
@@ -15,6 +16,16 @@ pub fn magnification(zoom: Zoom) -> F64 { F64(1 << zoom) }
 pub fn handle_zoom(edit zoom: Zoom) {
   if is_either_pressed(:char('+'), '=') { zoom = min(zoom + 1, max_zoom) }
   if is_either_pressed(:char('-'), '_') { zoom = max(zoom - 1, 0) }
+}
+
+pub const chalk_keys = "1-9, 0 chalk  x rub out"
+
+pub fn handle_chalk(edit game: Game, pointer: Place) {
+  for index, digit in "1234567890".char_list() {
+    if ui.is_pressed(:char(digit)) { game.chalk(pointer, index + 1) }
+  }
+
+  if ui.is_pressed(:char('x')) or ui.is_pressed(:backspace) { game.rub_out(pointer) }
 }
 
 // Each of these is 1 for right or up, -1 for left or down, and 0 if neither was pressed.

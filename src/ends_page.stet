@@ -4,9 +4,11 @@ import shading { Rgb }
 import vectors { vec2 }
 import extra/term_ui as ui
 import extra/tui { Frame }
+import ./branch { Segment }
 import ./clues { Place, radius_on }
 import ./controls { Zoom }
 import ./easel { Easel }
+import ./game { Game }
 import ./outside { Outside }
 import ./paint { backdrop, blend, caption, chalk_blue, chalk_white, ease, noise }
 import ./picture { Picture }
@@ -33,22 +35,27 @@ pub fn EndsPage.place(self) -> Place { :end(end_at(@focus), @focus - center_of(e
 
 pub fn EndsPage.point_at(edit self, end: End, point: Point) { @focus = center_of(end) + point }
 
-pub fn EndsPage.show(edit self, outside: Outside, edit easel: Easel) {
+pub fn EndsPage.show(edit self, edit game: Game, edit easel: Easel) {
   step = vec2(F64(controls.sideways()), F64(controls.upward()))
   @focus = pointer_area.nearest_to(@focus + step * (36 / controls.magnification(@zoom)))
   controls.handle_zoom(edit @zoom)
   if ui.is_pressed(:home) { @focus = center_of(:butt) }
   if ui.is_pressed(:end) { @focus = center_of(:top) }
+  controls.handle_chalk(edit game, @place())
 
+  outside = game.outside
   easel.show(frame => {
     var picture = @picture(outside, frame)
     for end in End.all { add_captions(edit picture, end) }
+    @add_marks(edit picture, game)
     controls.name_clue(edit picture, outside, @place())
     picture.label(@focus, "+", chalk_white, chalk_blue)
     picture
   })
 
-  controls.footer(@note(outside), "←→↑↓ move  +- zoom  [ ] clues  Home butt  End top")
+  takes_chalk = game.sawn is none and outside.clue_at(@place()) is not none
+  more_keys = if takes_chalk { controls.chalk_keys } else { "Home butt  End top" }
+  controls.footer(@note(outside), "←→↑↓ move  +- zoom  [ ] clues  {more_keys}")
 }
 
 fn EndsPage.picture(self, outside: Outside, frame: Frame) -> Picture {
@@ -76,6 +83,21 @@ fn add_captions(edit picture: Picture, end: End) {
   }
 }
 
+// A mark goes in the row next to its knot's middle, so that it doesn't hide a small knot. It takes
+// the side that's away from the captions, unless the pointer is there.
+fn EndsPage.add_marks(self, edit picture: Picture, game: Game) {
+  pointer = picture.view.cell_of(@focus)
+  for mark in game.marks {
+    at = mark.clue else continue
+    :end(end, point) = game.outside.clues[at].middle else continue
+    (column, row) = picture.view.cell_of(center_of(end) + point)
+    inward = if point.y > 0 { 1 } else { -1 }
+    is_taken = pointer.1 == row + inward and (pointer.0 - column).abs() <= 1
+    beside = picture.view.middle_of(column, if is_taken { row - inward } else { row + inward })
+    picture.label(beside, "{mark.tenths}", chalk_white, chalk_blue)
+  }
+}
+
 // A knot that may not fill a cell can fade into the rings, or pass for the pith.
 fn dot_small_knots(edit picture: Picture, outside: Outside, end: End) {
   for segments in outside.face(end).knots.chunks_by(segment => segment.branch) {
@@ -88,7 +110,7 @@ fn dot_small_knots(edit picture: Picture, outside: Outside, end: End) {
 
 // What's at a point of an end. A knot has the distance from its middle, as a share of its radius,
 // and a ring has how far a branch has pushed it outward.
-type Feature = air | bark | pith | knot(distance: F64, is_dead: Bool) | ring(ring: F64, bulge: F64)
+type Feature = air | bark | pith | knot(distance: F64, piece: Segment) | ring(ring: F64, bulge: F64)
 
 fn feature_at(outside: Outside, end: End, point: Point, blur: F64) -> Feature {
   (trunk, z) = (outside.trunk, F64(end.z))
@@ -96,9 +118,7 @@ fn feature_at(outside: Outside, end: End, point: Point, blur: F64) -> Feature {
   if beyond > wood.bark_thickness + 2 * noise(point.x / 14, point.y / 14) { return :air }
   if beyond > 0 { return :bark }
 
-  if outside.knot_at(end, point) is some(knot) {
-    return :knot(knot.radii_from(point, z), knot.is_dead)
-  }
+  if outside.knot_at(end, point) is some(knot) { return :knot(knot.radii_from(point, z), knot) }
 
   if (point - trunk.pith).length() < max(3, 0.8 * blur) { return :pith }
   bulge = bulge_at(outside, end, point)
@@ -123,7 +143,7 @@ fn color_at(outside: Outside, end: End, point: Point, blur: F64) -> Rgb {
     :air => backdrop
     :bark => wood.inner_bark
     :pith => wood.dead_knot
-    :knot(distance, is_dead) => wood.knot(distance, is_dead)
+    :knot(distance, piece) => wood.knot(distance, piece.is_dead)
     :ring(ring, bulge) => blend(wood.grain(outside.rings, ring, blur), wood.late_wood, bulge / 14)
   }
 }
@@ -131,12 +151,12 @@ fn color_at(outside: Outside, end: End, point: Point, blur: F64) -> Rgb {
 fn EndsPage.note(self, outside: Outside) -> Text {
   end = end_at(@focus)
   (point, z) = (@focus - center_of(end), F64(end.z))
-  bearing = nearest(outside.trunk.bearing_at(z, point)).floor_mod(360)
+  bearing = @place().spot(outside.trunk).bearing
   place = "The {end.name}, {bearing}°, reach {in_tenths(outside.trunk.reach_at(z, point))}"
   match feature_at(outside, end, point, 0) {
     :air | :bark => "Rings are wider on the sunny side, where branches lived longer."
     :pith => "The pith, where every branch begins."
-    :knot(_, _) => "{place}: a knot. A branch passes through this end."
+    :knot(_, piece) => "{place}: a knot. {knot_story(outside, piece)}"
     :ring(_, bulge) if bulge > 2 => "{place}: the rings bulge over a branch that's close by."
     :ring(ring, _) => "{place}: {ring_story(outside.rings, wood.year_of(outside.rings, ring))}"
   }
@@ -146,6 +166,12 @@ fn EndsPage.note(self, outside: Outside) -> Text {
 fn in_tenths(reach: F64) -> Text {
   tenths = nearest(reach * 10)
   if tenths == 0 { "under 1" } else { "{tenths}" }
+}
+
+fn knot_story(outside: Outside, knot: Segment) -> Text {
+  scar = outside.scars.first_where(each => each.branch == knot.branch)
+    else return "A branch passes through this end."
+  "Its branch's scar is at {scar.spot.z / 10} cm, {scar.spot.bearing}°."
 }
 
 fn ring_story(rings: [F64], year: Size) -> Text {

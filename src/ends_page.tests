@@ -1,6 +1,5 @@
-import ./branch { Branch, Bud, Segment }
+import ./branch { Branch, Bud }
 import ./chalk { Tenths }
-import ./game { Game }
 import ./player { Player }
 import ./screen { Screen, palettes }
 import ./tree { Tree }
@@ -123,4 +122,18 @@ test "each end has all four bearings, whole and apart" {
   screen = player.press("e")
   for label in ["90°", "180°", "270°"] { expect screen.count(label) == 2 }
   expect screen.count("0°") == 8 and not screen.contains("°180°")
+}
+
+test "a mark shows by its knot and not on the bark, and the pointer never hides it" {
+  var player = Player(palette: each(:true_color, :no_color))
+  bare_bark = player.press("l".repeat(18) + "k".repeat(12)).lines()[1..22].join("")
+  _ = player.press("e" + "+".repeat(each(0..4)) + "[7")
+  for keys in ["", "j", "kk"] {
+    rows = player.press(keys).lines()[1..].map(line => line.char_list())
+    view = player.app.ends.picture(player.app.game.outside, Frame((80, 21))).view
+    (column, row) = view.cell_of(center_of(:top) + only_clues(yard.buy(1))[0].center())
+    expect rows[row - 1][column] == '7' or rows[row + 1][column] == '7'
+  }
+
+  expect player.press("b").lines()[1..22].join("") == bare_bark
 }

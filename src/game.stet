@@ -2,7 +2,7 @@
 // screen can give away what's inside.
 import ./board { Board }
 import ./chalk { Mark, Tenths }
-import ./clues { Spot }
+import ./clues { Place }
 import ./outside { Outside }
 import ./sawmill { Angle, panel_count, saw }
 import ./tree { Tree, is_numbered }
@@ -48,30 +48,39 @@ pub fn Game.new(number: LogNumber) -> Game {
   Game { number, outside: Outside.of(tree), tree }
 }
 
-// Chalks the scar at this spot, or the bare bark if there's none, in place of any mark that's
-// there.
-pub fn Game.chalk(edit self, spot: Spot, tenths: Tenths) {
+// Chalks the clue at this place, or the bare bark if there's none, in place of any mark that's
+// there. The rest of an end takes no chalk.
+pub fn Game.chalk(edit self, place: Place, tenths: Tenths) {
   // A guess can't be changed once the answer is out.
   claim if @sawn is not none { @marks == old @marks }
 
   if @sawn is not none { return }
-  @rub_out(spot)
-  @marks.push(Mark { spot: @outside.scar_at(spot)?.spot else spot, tenths })
+  @rub_out(place)
+  if @outside.clue_at(place) is some(at) {
+    @marks.push(Mark { spot: @outside.clues[at].spot, tenths, clue: at })
+  } else if place is :bark(spot) {
+    @marks.push(Mark { spot, tenths })
+  }
 }
 
-pub fn Game.rub_out(edit self, spot: Spot) {
+pub fn Game.rub_out(edit self, place: Place) {
   claim if @sawn is not none { @marks == old @marks }
 
-  if @sawn is none and @find_mark(spot) is some(index) { _ = @marks.remove(index) }
+  if @sawn is none and @find_mark(place) is some(index) { _ = @marks.remove(index) }
 }
 
-pub fn Game.mark_at(self, spot: Spot) -> Mark? { @marks[try @find_mark(spot)] }
+pub fn Game.mark_at(self, place: Place) -> Mark? { @marks[try @find_mark(place)] }
 
-fn Game.find_mark(self, spot: Spot) -> Size? {
-  spots = @marks.map(mark => mark.spot)
-  if @outside.scar_at(spot) is some(scar) { return spots.find(scar.spot) }
-  @outside.find_near(spots, spot)
+fn Game.find_mark(self, place: Place) -> Size? {
+  if @outside.clue_at(place) is some(at) { return @marks.find_where(mark => mark.clue == at) }
+  :bark(spot) = place else return none
+
+  // An end's mark has a spot on the bark too, but can't be reached from there.
+  bare = @marks.filter(mark => mark.clue is none)
+  @marks.find(bare[try @outside.find_near(bare.map(mark => mark.spot), spot)])
 }
+
+pub fn Game.clues_chalked(self) -> Size { @marks.count(mark => mark.clue is not none) }
 
 pub fn Game.forecast(self, angle: Angle) -> List<Board> {
   chalk.forecast(@outside.trunk, @marks, angle)

@@ -1,3 +1,4 @@
+import ./clues { Spot }
 import ./player { Player }
 
 fn bare_spot(game: Game) -> Spot {
@@ -9,32 +10,32 @@ test "chalk near a scar goes on the scar, and replaces an earlier guess" {
   var game = Game(1)
   spot = game.outside.scars[3].spot
   beside = Spot { ..spot, z: spot.z + 20 }
-  game.chalk(spot, 3)
-  game.chalk(beside, 7)
-  expect game.marks == [Mark { spot, tenths: 7 }]
+  game.chalk(:bark(spot), 3)
+  game.chalk(:bark(beside), 7)
+  expect game.marks == [Mark { spot, tenths: 7, clue: 3 }]
 
-  game.rub_out(beside)
+  game.rub_out(:bark(beside))
   expect game.marks.is_empty()
 }
 
 test "bare bark can be chalked too" {
   var game = Game(1)
   spot = bare_spot(game)
-  game.chalk(spot, 3)
-  game.chalk(spot, 4)
-  expect game.marks == [Mark { spot, tenths: 4 }] and game.mark_at(spot)?.tenths == 4
+  game.chalk(:bark(spot), 3)
+  game.chalk(:bark(spot), 4)
+  expect game.marks == [Mark { spot, tenths: 4 }] and game.mark_at(:bark(spot))?.tenths == 4
 }
 
 test "each scar keeps its own mark" (number: u32) {
   var game = Game(number)
   spots = game.outside.scars.map(scar => scar.spot)
-  for spot in spots { game.chalk(spot, 5) }
+  for spot in spots { game.chalk(:bark(spot), 5) }
   expect game.marks.map(mark => mark.spot) == spots
 }
 
 test "chalk doesn't change what the saw finds" {
   var plain = Game(1), chalked = Game(1)
-  chalked.chalk(bare_spot(chalked), 10)
+  chalked.chalk(:bark(bare_spot(chalked)), 10)
   plain.cut(40)
   chalked.cut(40)
   expect plain.sawn == chalked.sawn
@@ -66,7 +67,21 @@ test "chalk goes on a scar from 45 mm away, and no farther" {
   scar = game.outside.scars.min_by(each => each.half_length) else panic("there are no scars")
   (near, far) =
     (Spot { ..scar.spot, z: scar.spot.z + 45 }, Spot { ..scar.spot, z: scar.spot.z + 46 })
-  game.chalk(near, 3)
-  game.chalk(far, 4)
-  expect game.marks == [Mark { spot: scar.spot, tenths: 3 }, Mark { spot: far, tenths: 4 }]
+  game.chalk(:bark(near), 3)
+  game.chalk(:bark(far), 4)
+  expect game.marks.map(mark => (mark.spot, mark.tenths)) == [(scar.spot, 3), (far, 4)]
+}
+
+test "an end's mark is forecast like one on the bark beside it, but the two are separate" {
+  var on_end = Game(1), on_bark = Game(1)
+  knot = on_end.outside.clues[18].middle
+  beside = Place.bark(Spot { z: 1800, bearing: 126 })
+  on_end.chalk(knot, 9)
+  on_bark.chalk(beside, 9)
+  expect on_end.forecast(30) == on_bark.forecast(30)
+  expect on_end.mark_at(beside) is none and on_bark.mark_at(knot) is none
+
+  on_end.chalk(beside, 4)
+  on_bark.chalk(knot, 4)
+  expect on_end.mark_at(knot)?.tenths == 9 and on_bark.mark_at(beside)?.tenths == 9
 }

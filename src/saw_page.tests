@@ -55,7 +55,7 @@ test "panels on neighboring boards have plain wood between them, in any colors" 
 test "a chalked branch turns with the log" (bearing: Bearing, angle: Angle) {
   var game = Game(1)
   bare = Screen(SawPage { angle }.picture(game, [], Frame((80, 21))), :true_color)
-  game.chalk(Spot { z: 900, bearing }, 10)
+  game.chalk(:bark(Spot { z: 900, bearing }), 10)
   chalked = Screen(SawPage { angle }.picture(game, [], Frame((80, 21))), :true_color)
 
   in_log = game.outside.trunk.point_at(900, game.marks[0].spot.bearing, 0.4)

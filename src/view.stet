@@ -11,7 +11,7 @@ pub fn show(edit app: App, edit easel: Easel) {
   header(app)
   match app.page {
     :bark => app.bark.show(edit app.game, edit easel)
-    :ends => app.ends.show(app.game.outside, edit easel)
+    :ends => app.ends.show(edit app.game, edit easel)
     :saw => if app.saw.show(app.game, edit easel) { app.cut() }
     :boards => app.boards.show(app.sawn(), edit easel)
     :growth => app.growth.show(app.sawn().tree, edit easel)
@@ -41,6 +41,10 @@ fn header(app: App) {
     }
 
     ui.spacer()
+    if app.game.sawn is none {
+      ui.label("{app.game.clues_chalked()} of {app.game.outside.clues.size} chalked   ")
+    }
+
     ui.label("? help  q quit ", style: ui.theme().muted)
   })
 }

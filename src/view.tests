@@ -249,7 +249,7 @@ test "every letter and digit on a picture stands out from what's behind it" (
 ) {
   set_time_limit(120s)
   var player = Player(log: number, palette: if has_true_color { :true_color } else { :ansi256 })
-  player.app.game.chalk(Spot { z: 900, bearing: 0 }, 5)
+  player.app.game.chalk(:bark(Spot { z: 900, bearing: 0 }), 5)
   player.app.game.cut(angle)
   player.app.growth.year = player.app.sawn().tree.age() - 1
   for page in player.app.pages() {
