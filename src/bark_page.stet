@@ -6,6 +6,7 @@ import extra/term_ui as ui
 import extra/tui { Frame }
 import ./bark
 import ./branch { letter }
+import ./chalk
 import ./clues { Scar, Spot }
 import ./controls { Zoom }
 import ./easel { Easel }
@@ -125,7 +126,7 @@ fn BarkPage.add_marks(self, edit picture: Picture, game: Game) {
   for mark in game.marks {
     if mark.clue is some(at) and game.outside.clues[at].middle is :end(_, _) { continue }
     point = @project(game.outside.trunk, mark.spot.z, mark.spot.bearing) else continue
-    picture.label(point, "{mark.tenths}", chalk_white, chalk_blue)
+    picture.label(point, chalk.written(mark.tenths), chalk_white, chalk_blue)
   }
 
   // After the cut, each scar gets the letter of its knots, in red if the player missed it.
@@ -142,12 +143,13 @@ fn BarkPage.note(self, game: Game) -> Text {
   scar = game.outside.scar_at(@spot) else return "{place}: smooth bark."
   if game.sawn is none { return "{place}: {description(scar)}" }
   guess = if game.mark_at(:bark(@spot)) is some(mark) {
-    "chalked {mark.tenths}"
+    "chalked {chalk.written(mark.tenths)}"
   } else {
     "didn't chalk it"
   }
 
-  "{place}: branch {letter(scar.branch)} had a reach of {nearest(scar.reach * 10)}. You {guess}."
+  truth = chalk.written(chalk.nearest_tenths(scar.reach))
+  "{place}: branch {letter(scar.branch)} had a reach of {truth}. You {guess}."
 }
 
 fn description(scar: Scar) -> Str {

@@ -4,12 +4,26 @@ import ./branch { Bud, Segment }
 import ./clues { Spot }
 import ./sawmill { Angle, saw }
 import ./tree { usual_rise, usual_vigor }
-import ./trunk { Trunk }
+import ./trunk { Trunk, nearest }
 
 // A guess that a branch under this spot reaches this many tenths of the way from pith to bark.
 // `clue` is the position of the clue that it's on, or none on bare bark.
 pub data Mark { spot: Spot, tenths: Tenths, clue: Size? = none }
-pub type Tenths = Int where 1 <= it <= 10
+pub type Tenths = OnePlace where 0.6 <= it <= 10 and it.units % 2 == 0
+pub type OnePlace = Decimal(1)
+
+const nudge: OnePlace = 0.2
+
+pub fn whole(tenths: Int) -> Tenths { OnePlace.units(10 * tenths) }
+pub fn nudged(tenths: Tenths, steps: Int) -> Tenths { (tenths + nudge * steps).clamp(0.6, 10) }
+pub fn nearest_tenths(reach: F64) -> OnePlace { nudge * nearest(reach * 50) }
+pub fn written(tenths: OnePlace) -> Text { tenths.text().without_trailing_zeros() }
+
+// As a share of the way, like a scar's.
+pub fn Mark.reach(self) -> F64 { F64(@tenths.units) / 100 }
+
+expect written(4.6) == "4.6" and written(5) == "5" and written(10) == "10"
+expect nearest_tenths(0.469) == 4.6 and nearest_tenths(0.471) == 4.8
 
 // About as many as a tree has rings.
 const segments_per_tenth = 5
@@ -27,7 +41,7 @@ pub fn forecast(trunk: Trunk, marks: [Mark], angle: Angle) -> List<Board> {
 fn imagined_branch(trunk: Trunk, mark: Mark, index: Size) -> List<Segment> {
   z = F64(mark.spot.z)
   step = trunk.radius_at(z) / F64(10 * segments_per_tenth)
-  count = mark.tenths * segments_per_tenth
+  count = (mark.tenths * segments_per_tenth).to_int(:down)
   bud = Bud {
     z: z - usual_rise * step * F64(count),
     bearing: mark.spot.bearing,

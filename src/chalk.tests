@@ -1,12 +1,12 @@
 import ./clues
 import ./sawmill { angles, panel_count }
 import ./tree { Tree }
-import ./trunk { direction, nearest }
+import ./trunk { direction }
 import ./yard
 
 fn true_marks(log: Tree) -> List<Mark> {
   scars = log.branches.filter_map(branch => clues.scar_of(log.trunk, log.age(), branch))
-  scars.map(scar => Mark { spot: scar.spot, tenths: max(nearest(scar.reach * 10), 1) })
+  scars.map(scar => Mark { spot: scar.spot, tenths: whole(max(nearest(scar.reach * 10), 1)) })
 }
 
 // Saws where the forecast is best, counting the angles on each side too, as a careful player would.
@@ -25,7 +25,7 @@ test "an imagined branch ends under its mark, at the depth that was guessed" (ma
   trunk = Trunk { butt_radius: 215, pith: direction(30) * 25 }
   tip = imagined_branch(trunk, mark, 0).last() else panic("it has no segments")
   expect tip.z == mark.spot.z
-  guessed = trunk.point_at(F64(tip.z), mark.spot.bearing, F64(mark.tenths) / 10)
+  guessed = trunk.point_at(F64(tip.z), mark.spot.bearing, F64(mark.tenths.units) / 100)
   expect (tip.center() - guessed).length() < 2
 }
 

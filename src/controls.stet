@@ -1,6 +1,7 @@
 // The keys and the captions that the pages share.
 import extra/term_ui as ui
 import extra/tui { Key }
+import ./chalk
 import ./clues { Place }
 import ./game { Game }
 import ./outside { Outside }
@@ -18,13 +19,15 @@ pub fn handle_zoom(edit zoom: Zoom) {
   if is_either_pressed(:char('-'), '_') { zoom = max(zoom - 1, 0) }
 }
 
-pub const chalk_keys = "1-9, 0 chalk  x rub out"
+pub const chalk_keys = "1-9, 0 chalk  , . nudge  x rub out"
 
 pub fn handle_chalk(edit game: Game, pointer: Place) {
   for index, digit in "1234567890".char_list() {
-    if ui.is_pressed(:char(digit)) { game.chalk(pointer, index + 1) }
+    if ui.is_pressed(:char(digit)) { game.chalk(pointer, chalk.whole(index + 1)) }
   }
 
+  if ui.is_pressed(:char('.')) { game.nudge(pointer, 1) }
+  if ui.is_pressed(:char(',')) { game.nudge(pointer, -1) }
   if ui.is_pressed(:char('x')) or ui.is_pressed(:backspace) { game.rub_out(pointer) }
 }
 

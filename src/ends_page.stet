@@ -5,6 +5,7 @@ import vectors { vec2 }
 import extra/term_ui as ui
 import extra/tui { Frame }
 import ./branch { Segment }
+import ./chalk
 import ./clues { Place, radius_on }
 import ./controls { Zoom }
 import ./easel { Easel }
@@ -94,7 +95,7 @@ fn EndsPage.add_marks(self, edit picture: Picture, game: Game) {
     inward = if point.y > 0 { 1 } else { -1 }
     is_taken = pointer.1 == row + inward and (pointer.0 - column).abs() <= 1
     beside = picture.view.middle_of(column, if is_taken { row - inward } else { row + inward })
-    picture.label(beside, "{mark.tenths}", chalk_white, chalk_blue)
+    picture.label(beside, chalk.written(mark.tenths), chalk_white, chalk_blue)
   }
 }
 

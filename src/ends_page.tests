@@ -1,5 +1,4 @@
 import ./branch { Branch, Bud }
-import ./chalk { Tenths }
 import ./player { Player }
 import ./screen { Screen, palettes }
 import ./tree { Tree }
@@ -108,7 +107,7 @@ test "any reach that an end tells can be chalked, and is within a tenth of the t
     note = EndsPage { focus: center_of(end) + point }.note(outside)
     if note.starts_with("The pith") { continue }
     told = note.cut(':').0.words().last()?.to_int() else panic("the note is {note}")
-    expect Tenths.of(told) is not none and (10 * told - hundredths).abs() <= 10
+    expect 1 <= told <= 10 and (10 * told - hundredths).abs() <= 10
   }
 }
 

@@ -69,6 +69,13 @@ pub fn Game.rub_out(edit self, place: Place) {
   if @sawn is none and @find_mark(place) is some(index) { _ = @marks.remove(index) }
 }
 
+// Raises the reach of the mark at this place by 0.2 for each step, as far as a reach can go.
+pub fn Game.nudge(edit self, place: Place, steps: Int) {
+  if @sawn is none and @find_mark(place) is some(index) {
+    @marks[index].tenths = chalk.nudged(@marks[index].tenths, steps)
+  }
+}
+
 pub fn Game.mark_at(self, place: Place) -> Mark? { @marks[try @find_mark(place)] }
 
 fn Game.find_mark(self, place: Place) -> Size? {

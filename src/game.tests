@@ -53,7 +53,7 @@ test "until the cut, a log looks the same as one with no branches under its bark
   set_time_limit(120s)
   var real = Player((80, 20), log: number), hollow = Player((80, 20), log: number)
   hollow.app.game.tree.branches.clear()
-  for keys in ["", "5kkk+", "e", "+l", "s", "lllll", "ogn", "\t", "\t", "\t"] {
+  for keys in ["", "5kkk+", "]+4.", "e", "+l", "[3,", "s", "lllll", "ogn", "\t", "\t", "\t"] {
     _ = real.press(keys)
     _ = hollow.press(keys)
     expect real.frame().runs() == hollow.frame().runs()

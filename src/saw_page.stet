@@ -85,7 +85,7 @@ fn branch_tips(game: Game) -> List<Point> {
   }
 
   game.marks.map(mark => {
-    game.outside.trunk.point_at(F64(mark.spot.z), mark.spot.bearing, F64(mark.tenths) / 10)
+    game.outside.trunk.point_at(F64(mark.spot.z), mark.spot.bearing, mark.reach())
   })
 }
 
