@@ -1,5 +1,7 @@
+import ./chalk
 import ./clues { Spot }
 import ./player { Player }
+import ./sawmill { angles, panel_count }
 
 fn has_all(screen: Str, phrases: [Str]) -> Bool { phrases.all(phrase => screen.contains(phrase)) }
 
@@ -166,4 +168,39 @@ test "each clue keeps its own mark, and the count follows them" (number: u32, ch
   }
 
   expect player.press("5]".repeat(clues.size)).contains(" {clues.size} of {clues.size} chalked")
+}
+
+// Chalks every scar with its true reach, and each end's clue with the reach that the end tells.
+fn surveyed(number: u32) -> Player {
+  var player = Player((80, 3), log: number)
+  outside = copy player.app.game.outside
+  for scar in outside.scars {
+    player.app.game.chalk(:bark(scar.spot), chalk.nearest_tenths(scar.reach))
+  }
+
+  for at, clue in outside.clues {
+    if clue.middle is :bark(_) { continue }
+    player.app.visit_clue(at)
+    told = player.screen().cut(':').0.words().last() else panic("the end tells no reach")
+    _ = player.press(told.last_bytes(1))
+  }
+
+  expect player.app.game.clues_chalked() == outside.clues.size
+  player
+}
+
+test "a careful survey wins at least 190 of the first 200 logs" {
+  set_time_limit(120s)
+  var wins = 0
+  for number in 0..200 {
+    var player = surveyed(u32(number))
+    chart = angles.map(angle => panel_count(player.app.game.forecast(angle)))
+    scores =
+      List.filled_by(36, at => (chart[at], chart[(at + 35) % 36] + chart[(at + 1) % 36], -at))
+    player.app.saw.angle = angles[scores.find_max_by(score => score) else panic("there's no chart")]
+    player.app.cut()
+    if player.app.sawn().is_won() { wins += 1 }
+  }
+
+  expect wins >= 190
 }

@@ -25,7 +25,7 @@ pub fn Segment.leads_to(self, next: Segment) -> Bool {
 // by `vigor` for each millimeter that the trunk's radius grows.
 pub data Bud { z: F64, bearing: Bearing, rise: F64, vigor: F64 }
 
-const twig_radius = 5.0
+pub const twig_radius = 5.0
 
 // The segment that's laid down alive when the trunk's radius at this bud is `distance`.
 pub fn Bud.segment(self, trunk: Trunk, branch: Size, distance: F64) -> Segment {

@@ -1,14 +1,15 @@
 // The player's chalk marks, and the boards that the log would give if they were the whole truth.
 import ./board { Board }
-import ./branch { Bud, Segment }
+import ./branch { Bud, Radius, Segment, twig_radius }
 import ./clues { Spot }
 import ./sawmill { Angle, saw }
 import ./tree { usual_rise, usual_vigor }
 import ./trunk { Trunk, nearest }
 
 // A guess that a branch under this spot reaches this many tenths of the way from pith to bark.
-// `clue` is the position of the clue that it's on, or none on bare bark.
-pub data Mark { spot: Spot, tenths: Tenths, clue: Size? = none }
+// `clue` is the position of the clue that it's on, or none on bare bark. On a scar, `radius` is
+// that of the branch, going by the scar's width on the screen.
+pub data Mark { spot: Spot, tenths: Tenths, clue: Size? = none, radius: Radius? = none }
 pub type Tenths = OnePlace where 0.6 <= it <= 10 and it.units % 2 == 0
 pub type OnePlace = Decimal(1)
 
@@ -37,7 +38,8 @@ pub fn forecast(trunk: Trunk, marks: [Mark], angle: Angle) -> List<Board> {
   saw(trunk, segments, angle)
 }
 
-// An average branch that ends under this mark.
+// A branch of average slope that ends under this mark. It's as thick as its scar says, or else of
+// average thickness.
 fn imagined_branch(trunk: Trunk, mark: Mark, index: Size) -> List<Segment> {
   z = F64(mark.spot.z)
   step = trunk.radius_at(z) / F64(10 * segments_per_tenth)
@@ -49,10 +51,14 @@ fn imagined_branch(trunk: Trunk, mark: Mark, index: Size) -> List<Segment> {
     vigor: usual_vigor,
   }
 
-  alive = if mark.tenths == 10 { count } else { count - dead_segments }
-  thickest = bud.segment(trunk, index, step * F64(alive)).radius
+  alive = if mark.tenths == 10 { count } else { max(count - dead_segments, 1) }
+  vigor = match mark.radius {
+    some(thickest) => (F64(thickest) - twig_radius) / (step * F64(alive))
+    none => usual_vigor
+  }
+
   List.filled_by(count, at => {
-    segment = bud.segment(trunk, index, step * F64(at + 1))
-    Segment { ..segment, radius: min(segment.radius, thickest) }
+    radius = nearest(twig_radius + vigor * step * F64(min(at + 1, alive)))
+    Segment { ..bud.segment(trunk, index, step * F64(at + 1)), radius }
   })
 }

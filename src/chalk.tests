@@ -41,3 +41,15 @@ test "reading every scar usually wins, and reading only the plain stubs often do
   expect careful >= 36
   expect hasty <= 24
 }
+
+test "an imagined branch thickens to just its scar's size, whatever reach is guessed" {
+  trunk = Trunk { butt_radius: 215, pith: direction(30) * 25 }
+  for radius in 5..=40 {
+    for steps in 0..=47 {
+      spot = Spot { z: 900, bearing: 0 }
+      mark = Mark { spot, tenths: nudged(0.6, steps), radius }
+      radii = imagined_branch(trunk, mark, 0).map(segment => segment.radius)
+      expect radii.is_sorted() and radii.last() == radius
+    }
+  }
+}

@@ -1,5 +1,5 @@
 // What a branch leaves on the outside of the log: a scar in the bark, or a knot in an end.
-import ./branch { Branch, Segment }
+import ./branch { Branch, Radius, Segment }
 import ./trunk { Bearing, End, Point, Trunk, log_length, nearest, turn_between }
 
 // A place on the bark.
@@ -20,14 +20,18 @@ pub fn Place.spot(self, trunk: Trunk) -> Spot {
   }
 }
 
-// A branch's scar, or its knot in an end if it has no scar.
-pub data Clue { branch: Size, middle: Place, spot: Spot }
+// A branch's scar, or its knot in an end if it has no scar. Only a scar gives a `radius`.
+pub data Clue { branch: Size, middle: Place, spot: Spot, radius: Radius? = none }
 
 // A scar is round when it heals, and is then stretched around the trunk as that thickens. So its
 // length over its width is its `reach`: how far its branch got from the pith toward the bark.
 pub data Scar { branch: Size, spot: Spot, half_length: F64, reach: F64, kind: ScarKind }
 pub type ScarKind = healed | dead_stub | live_stub
 
+// A scar heals this many times as large as its branch.
+const seal_size = 1.5
+
+fn Scar.branch_radius(self) -> Radius { nearest(@half_length / seal_size) }
 pub fn Scar.half_width(self) -> F64 { @half_length / @reach }
 
 // Whether a place on the bark is inside the scar's oval, once that's been padded by `margin`.
@@ -56,7 +60,7 @@ pub fn scar_of(trunk: Trunk, tree_age: Size, branch: Branch) -> Scar? {
   Scar {
     branch: tip.branch,
     spot: Spot { z: try Along.of(tip.z), bearing: branch.bud.bearing },
-    half_length: 1.5 * F64(tip.radius),
+    half_length: seal_size * F64(tip.radius),
     reach: trunk.reach_at(F64(tip.z), tip.center()),
     kind: if is_buried { :healed } else if tip.is_dead { :dead_stub } else { :live_stub },
   }
@@ -78,7 +82,8 @@ pub fn radius_on(end: End, knot: Segment) -> F64 {
 
 pub fn clue_of(trunk: Trunk, tree_age: Size, branch: Branch) -> Clue? {
   if scar_of(trunk, tree_age, branch) is some(scar) {
-    return Clue { branch: scar.branch, middle: :bark(scar.spot), spot: scar.spot }
+    radius = scar.branch_radius()
+    return Clue { branch: scar.branch, middle: :bark(scar.spot), spot: scar.spot, radius }
   }
 
   clue_on(:top, trunk, branch) else clue_on(:butt, trunk, branch)

@@ -57,7 +57,8 @@ pub fn Game.chalk(edit self, place: Place, tenths: Tenths) {
   if @sawn is not none { return }
   @rub_out(place)
   if @outside.clue_at(place) is some(at) {
-    @marks.push(Mark { spot: @outside.clues[at].spot, tenths, clue: at })
+    clue = @outside.clues[at]
+    @marks.push(Mark { spot: clue.spot, tenths, clue: at, radius: clue.radius })
   } else if place is :bark(spot) {
     @marks.push(Mark { spot, tenths })
   }

@@ -1,4 +1,4 @@
-import ./clues { Spot }
+import ./clues { Scar, Spot }
 import ./player { Player }
 
 fn bare_spot(game: Game) -> Spot {
@@ -12,7 +12,7 @@ test "chalk near a scar goes on the scar, and replaces an earlier guess" {
   beside = Spot { ..spot, z: spot.z + 20 }
   game.chalk(:bark(spot), 3)
   game.chalk(:bark(beside), 7)
-  expect game.marks == [Mark { spot, tenths: 7, clue: 3 }]
+  expect game.marks == [Mark { spot, tenths: 7, clue: 3, radius: 9 }]
 
   game.rub_out(:bark(beside))
   expect game.marks.is_empty()
@@ -84,4 +84,28 @@ test "an end's mark is forecast like one on the bark beside it, but the two are 
   on_end.chalk(beside, 4)
   on_bark.chalk(knot, 4)
   expect on_end.mark_at(knot)?.tenths == 9 and on_bark.mark_at(beside)?.tenths == 9
+}
+
+test "the forecast gives a chalked scar its own branch's thickness" (number: u32, pick: u8) {
+  var game = Game(number)
+  scar = game.outside.scars[pick % game.outside.scars.size]
+  game.chalk(:bark(scar.spot), 4)
+  radii = game.forecast(0).flat_map(board => board.knots.map(knot => knot.radius))
+  expect radii.max() == game.tree.branches[scar.branch].tip().radius
+}
+
+test "the forecast ignores the scars' true reaches, and the clues with no chalk" (
+  number: u32,
+  angle: Angle,
+) {
+  var real = Game(number), altered = Game(number)
+  chalked = copy real.outside.scars[..5]
+  altered.outside.scars = chalked.map(scar => Scar { ..scar, reach: 0.5, kind: :healed })
+  altered.outside.clues.retain(clue => chalked.any(scar => scar.branch == clue.branch))
+  for scar in chalked {
+    real.chalk(:bark(scar.spot), 6)
+    altered.chalk(:bark(scar.spot), 6)
+  }
+
+  expect real.forecast(angle) == altered.forecast(angle)
 }
