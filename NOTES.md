@@ -42,6 +42,8 @@ None.
 - An end's clue has its middle where the knot is widest, but always inside the bark. Its mark shows on
   that end alone, and is separate from any on the bark beside it.
 - On an end, the pointer's place among the clues is that end's distance and the pointer's bearing.
+- The chalk oval is a line of Braille dots, with the bark showing behind them. In plain characters,
+  they're dark on light where they're over a scar. It stays after the cut.
 - An end gives the reach in whole tenths. Beside the pith it says "under 1", since the key 0 chalks ten.
 - The saw's sketch assumes a branch of average slope under each mark, and of average thickness where
   there's no scar, so even true marks can be a little out.

@@ -1,5 +1,6 @@
 // The log on its trestles. The player moves along it, rolls it and chalks its scars.
 import colors { ColorSupport }
+import math { tau }
 import shading { Rgb, srgb }
 import vectors { vec2 }
 import extra/term_ui as ui
@@ -20,6 +21,9 @@ import ./viewport { Area, Viewport, scale_to_fit }
 const scene = Area { low: vec2(-140.0, -260.0), high: vec2(F64(log_length) + 70, 260.0) }
 const missed_red = srgb(0xb3261e)
 const trestle_brown = srgb(0x4b3826)
+
+// From this zoom in, a chalked scar shows the oval that its guess would make.
+const oval_zoom = 2
 
 pub data BarkPage { spot: Spot = Spot { z: log_length / 2, bearing: 0 }, zoom: Zoom = 0 }
 
@@ -118,6 +122,23 @@ fn BarkPage.add_rulers(self, edit picture: Picture, trunk: Trunk) {
   }
 }
 
+// The rim that a scar would have if its branch had this reach.
+fn BarkPage.add_oval(self, edit picture: Picture, trunk: Trunk, scar: Scar, reach: F64) {
+  half_width = Scar { ..scar, reach }.half_width()
+  turn = F64(scar.spot.bearing - @spot.bearing).to_radians()
+
+  // Dots are half a column apart, so this leaves no gaps.
+  count = nearest(tau * half_width / (0.4 * picture.view.scale))
+  for step in 0..count {
+    angle = tau * F64(step) / F64(count)
+    z = F64(scar.spot.z) + scar.half_length * angle.cos()
+    tilt = turn + half_width * angle.sin() / trunk.radius_at(z)
+    if 0 <= z <= F64(log_length) and tilt.cos() > 0 {
+      picture.dot(vec2(z, trunk.radius_at(z) * tilt.sin()))
+    }
+  }
+}
+
 fn BarkPage.add_marks(self, edit picture: Picture, game: Game) {
   (column, row) = picture.view.cell_of(vec2(F64(@spot.z), 0.0))
   gap = max(nearest(45 / picture.view.scale), 2)
@@ -127,6 +148,12 @@ fn BarkPage.add_marks(self, edit picture: Picture, game: Game) {
     if mark.clue is some(at) and game.outside.clues[at].middle is :end(_, _) { continue }
     point = @project(game.outside.trunk, mark.spot.z, mark.spot.bearing) else continue
     picture.label(point, chalk.written(mark.tenths), chalk_white, chalk_blue)
+  }
+
+  for scar in game.outside.scars {
+    if @zoom >= oval_zoom and game.mark_at(:bark(scar.spot)) is some(mark) {
+      @add_oval(edit picture, game.outside.trunk, scar, mark.reach())
+    }
   }
 
   // After the cut, each scar gets the letter of its knots, in red if the player missed it.

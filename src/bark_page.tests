@@ -154,3 +154,73 @@ test "a scar rolls with the log, and its chalk and its branch's letter stay on i
   page.add_marks(edit picture, game)
   expect Screen(picture, palette).cell_at(place)?.glyph == Char('A' + u8(scar.branch))
 }
+
+fn chalked_screen(page: BarkPage, game: Game, palette: ColorSupport) -> Screen {
+  var picture = page.picture(game.outside, Frame((80, 21)), palette)
+  page.add_marks(edit picture, game)
+  Screen(picture, palette)
+}
+
+fn extent(values: [F64]) -> F64 {
+  (values.max() else panic("there are no dots")) - (values.min() else panic("there are no dots"))
+}
+
+test "a chalk oval is as wide as its scar, and as tall as the guess makes it" {
+  var game = Game(1)
+  page = BarkPage { spot: game.outside.clues[5].spot, zoom: each(2, 3) }
+  (tenths, height) = each((3, 120.0), (5, 72.0), (10, 36.0))
+  game.chalk(:bark(page.spot), chalk.whole(tenths))
+  seen = chalked_screen(page, game, each(palettes))
+
+  // Dots are half a column apart, and the log curves away from the eye.
+  radius = game.outside.trunk.radius_at(F64(page.spot.z))
+  in_view = 2 * radius * (height / 2 / radius).sin()
+  expect (extent(seen.dots().map(dot => dot.x)) - 36).abs() <= seen.view.scale / 2
+  expect (extent(seen.dots().map(dot => dot.y)) - in_view).abs() <= seen.view.scale / 2
+}
+
+test "only a chalked scar has an oval, and only at the two closest zooms" {
+  var game = Game(1)
+  page = BarkPage { spot: game.outside.clues[5].spot, zoom: each(0..4) }
+  game.chalk(:bark(Spot { ..page.spot, z: page.spot.z + 60 }), 5)
+  expect chalked_screen(page, game, :true_color).dots().is_empty()
+  game.chalk(:bark(page.spot), 5)
+  expect chalked_screen(page, game, :true_color).dots().is_empty() == (page.zoom < 2)
+}
+
+test "the right guess lies on the rim and stands out from it, however the log is rolled" {
+  var game = Game(1)
+  scar = game.outside.scar_at(game.outside.clues[5].spot) else panic("it isn't a scar")
+  spot = Spot { ..scar.spot, bearing: scar.spot.bearing - each(0, 14) }
+  (page, palette) = (BarkPage { spot, zoom: each(2, 3) }, each(palettes))
+  expect chalked_screen(page, game, palette).dots().is_empty()
+  game.chalk(:bark(scar.spot), 4.6)
+  seen = chalked_screen(page, game, palette)
+  expect seen.dots().size >= 50
+  for dot in seen.dots() {
+    trunk = game.outside.trunk
+    bearing = F64(spot.bearing) + (dot.y / trunk.radius_at(dot.x)).asin().to_degrees()
+    expect scar.covers(trunk, dot.x, bearing, margin: seen.view.scale / 2)
+    expect not scar.covers(trunk, dot.x, bearing, margin: -seen.view.scale / 2)
+    expect seen.cell_at(dot) is some(cell) and (cell.ink - cell.quarters[0]).abs() >= 60
+  }
+}
+
+test "a thin scar shows through an oval that covers it, in any colors" {
+  var game = Game(1)
+  (page, palette) = (BarkPage { spot: game.outside.clues[6].spot, zoom: 2 }, each(palettes))
+  game.chalk(:bark(page.spot), 0.8)
+  seen = chalked_screen(page, game, palette)
+  on_scar = seen.cell_at(vec2(F64(page.spot.z) + 8, 15.0)) else panic("it's off the screen")
+  beyond = seen.cell_at(vec2(F64(page.spot.z) + 3, 100.0)) else panic("it's off the screen")
+  expect on_scar.glyph is '⠁'..='⣿' and beyond.glyph is '⠁'..='⣿'
+  expect (on_scar.quarters[0] - beyond.quarters[0]).abs() >= 12
+}
+
+test "an oval on the far side of the log doesn't show through it" {
+  var game = Game(1)
+  spot = game.outside.clues[5].spot
+  game.chalk(:bark(spot), 3)
+  page = BarkPage { spot: Spot { ..spot, bearing: spot.bearing - 180 }, zoom: 2 }
+  expect chalked_screen(page, game, :true_color).dots().is_empty()
+}

@@ -12,7 +12,10 @@ const blocks = " ▘▝▀▖▌▞▛▗▚▐▜▄▙▟█".char_list()
 // For terminals with too few colors, from dark to light.
 const ramp = "  .:-=+*#%@".char_list()
 
-data Cell { glyph: Char, ink: Rgb, paper: Rgb, average: Rgb, is_text: Bool = false }
+// The bit for each dot of a Braille glyph, by its row and column.
+const braille_dots: [[u8; 2]; 4] = [[1, 8], [2, 16], [4, 32], [64, 128]]
+
+data Cell { glyph: Char, ink: Rgb, paper: Rgb, average: Rgb, is_text: Bool = false, dots: u8 = 0 }
 
 pub type Picture { pub readonly view: Viewport, cells: List<Cell> }
 
@@ -91,6 +94,15 @@ pub fn Picture.label_nearby(edit self, point: Point, text: Str, paper: Rgb? = no
   @write(left + (shift else 0), row, text, ink: none, paper: paper)
 }
 
+// Puts a dot of chalk at a point of the scene. A cell has room for eight, and writing hides them.
+pub fn Picture.dot(edit self, point: Point) {
+  (column, row) = @view.cell_of(point)
+  if not @view.has_cell(column, row) { return }
+  inside = (point - @view.point_at(F64(column), F64(row))) * (2 / @view.scale)
+  dot = braille_dots[(-inside.y).to_int_clamped(0, 3)][inside.x.to_int_clamped(0, 1)]
+  @cells[row * @view.columns + column].dots |= dot
+}
+
 pub fn Picture.text_at(self, column: Int, row: Int) -> Char? {
   if not @view.has_cell(column, row) { return none }
   cell = @cells[row * @view.columns + column]
@@ -113,7 +125,10 @@ pub fn Picture.draw(self, edit frame: Frame, palette: ColorSupport) {
   for row in 0..@view.rows {
     for column in 0..@view.columns {
       cell = @cells[row * @view.columns + column]
-      if has_shades(palette) {
+      if cell.dots > 0 and not cell.is_text {
+        glyph = Char.of(0x2800 + u32(cell.dots)) else panic("Braille has every set of dots")
+        frame.put(column, row, "{glyph}", dots_style(cell.average, palette))
+      } else if has_shades(palette) {
         style = Style {
           color: terminal_color(cell.ink, palette),
           background: terminal_color(cell.paper, palette),
@@ -128,6 +143,16 @@ pub fn Picture.draw(self, edit frame: Frame, palette: ColorSupport) {
         frame.put(column, row, "{ramp[level.to_int_clamped(0, ramp.size - 1)]}", Style {})
       }
     }
+  }
+}
+
+// What's behind the dots still shows between them, if only as light or dark.
+fn dots_style(behind: Rgb, palette: ColorSupport) -> Style {
+  if not has_shades(palette) { return Style { reverse: brightness(behind) > 0.4 } }
+  Style {
+    color: terminal_color(chalk_white, palette),
+    background: terminal_color(behind, palette),
+    bold: true,
   }
 }
 

@@ -118,3 +118,19 @@ pub fn Screen.places_of(self, glyph: Char) -> List<Point> {
 
   places
 }
+
+// The middle of each Braille dot. Its bits go down the left, down the right, and along the bottom.
+pub fn Screen.dots(self) -> List<Point> {
+  var points = List<Point>()
+  for row, cells in @rows {
+    for column, cell in cells {
+      bits = u8.of(Int(cell.glyph) - 0x2800) else continue
+      for bit, (x, y) in [(0, 0), (0, 1), (0, 2), (1, 0), (1, 1), (1, 2), (0, 3), (1, 3)] {
+        if ((bits >> bit) & 1) == 0 { continue }
+        points.push(@view.point_at(F64(column) + F64(x) / 2 + 0.25, F64(row) + F64(y) / 4 + 0.125))
+      }
+    }
+  }
+
+  points
+}
