@@ -194,7 +194,7 @@ test "a careful survey wins at least 190 of the first 200 logs" {
   var wins = 0
   for number in 0..200 {
     var player = surveyed(u32(number))
-    chart = angles.map(angle => panel_count(player.app.game.forecast(angle)))
+    chart = player.app.game.promised_yields()
     scores =
       List.filled_by(36, at => (chart[at], chart[(at + 35) % 36] + chart[(at + 1) % 36], -at))
     player.app.saw.angle = angles[scores.find_max_by(score => score) else panic("there's no chart")]

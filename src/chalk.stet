@@ -2,7 +2,7 @@
 import ./board { Board }
 import ./branch { Bud, Radius, Segment, twig_radius }
 import ./clues { Spot }
-import ./sawmill { Angle, saw }
+import ./sawmill { Angle, angles, panel_count, saw }
 import ./tree { usual_rise, usual_vigor }
 import ./trunk { Trunk, nearest }
 
@@ -36,6 +36,11 @@ pub fn forecast(trunk: Trunk, marks: [Mark], angle: Angle) -> List<Board> {
   var segments = List<Segment>()
   for index, mark in marks { segments.append(imagined_branch(trunk, mark, index)) }
   saw(trunk, segments, angle)
+}
+
+// How many panels the forecast has at each of the saw's angles.
+pub fn yields(trunk: Trunk, marks: [Mark]) -> List<Int> {
+  angles.map(angle => panel_count(forecast(trunk, marks, angle)))
 }
 
 // A branch of average slope that ends under this mark. It's as thick as its scar says, or else of

@@ -19,6 +19,7 @@ pub type Game {
   pub readonly marks: List<Mark> = [],
   pub readonly sawn: Sawn? = none,
   tree: Tree,
+  promised: List<Int>? = none,  // This is kept until the chalk changes.
 }
   // The pages are given the outside of this tree, and it has a clue to every branch.
   claim identical(@outside, Outside.of(@tree))
@@ -56,6 +57,7 @@ pub fn Game.chalk(edit self, place: Place, tenths: Tenths) {
 
   if @sawn is not none { return }
   @rub_out(place)
+  @promised = none
   if @outside.clue_at(place) is some(at) {
     clue = @outside.clues[at]
     @marks.push(Mark { spot: clue.spot, tenths, clue: at, radius: clue.radius })
@@ -67,13 +69,17 @@ pub fn Game.chalk(edit self, place: Place, tenths: Tenths) {
 pub fn Game.rub_out(edit self, place: Place) {
   claim if @sawn is not none { @marks == old @marks }
 
-  if @sawn is none and @find_mark(place) is some(index) { _ = @marks.remove(index) }
+  if @sawn is none and @find_mark(place) is some(index) {
+    _ = @marks.remove(index)
+    @promised = none
+  }
 }
 
 // Raises the reach of the mark at this place by 0.2 for each step, as far as a reach can go.
 pub fn Game.nudge(edit self, place: Place, steps: Int) {
   if @sawn is none and @find_mark(place) is some(index) {
     @marks[index].tenths = chalk.nudged(@marks[index].tenths, steps)
+    @promised = none
   }
 }
 
@@ -92,6 +98,14 @@ pub fn Game.clues_chalked(self) -> Size { @marks.count(mark => mark.clue is not 
 
 pub fn Game.forecast(self, angle: Angle) -> List<Board> {
   chalk.forecast(@outside.trunk, @marks, angle)
+}
+
+// The forecast's panels at every angle. It takes 36 cuts, which is too slow for each turn of the
+// log.
+pub fn Game.promised_yields(edit self) -> List<Int> {
+  yields = @promised else chalk.yields(@outside.trunk, @marks)
+  if @sawn is none { @promised = yields }
+  yields
 }
 
 // The sketch at the saw gives nothing away.

@@ -6,6 +6,7 @@ import extra/term_ui as ui
 import extra/tui { Frame, Style }
 import ./board { Board, Rect }
 import ./branch { Segment }
+import ./chart { Row }
 import ./controls
 import ./easel { Easel }
 import ./game { Game, Sawn }
@@ -21,7 +22,7 @@ import ./yard { doors_needed }
 pub data SawPage { angle: Angle = 0 }
 
 // Returns true if the player starts the saw.
-pub fn SawPage.show(edit self, game: Game, edit easel: Easel) -> Bool {
+pub fn SawPage.show(edit self, edit game: Game, edit easel: Easel) -> Bool {
   steps = controls.sideways() + controls.upward() + 9 * controls.pages_upward()
   @angle = (@angle + angle_step * steps).floor_mod(180)
 
@@ -32,10 +33,10 @@ pub fn SawPage.show(edit self, game: Game, edit easel: Easel) -> Bool {
   }
 
   easel.show(frame => @picture(game, boards, frame))
+  @show_chart(edit game)
 
   panels = panel_count(boards).with_noun("panel", "panels")
   if game.sawn is some(sawn) {
-    @yield_chart(sawn)
     note = "At {@angle}° this log gives {panels}. You sawed it at {sawn.angle}°."
     controls.footer(note, "←→ try another angle")
     return false
@@ -49,6 +50,16 @@ pub fn SawPage.show(edit self, game: Game, edit easel: Easel) -> Bool {
 
   controls.footer(note, "←→ turn the log  Enter saw it, once and for all")
   ui.is_pressed(:enter)
+}
+
+fn SawPage.show_chart(self, edit game: Game) {
+  has_chalk = game.marks.size > 0
+  promised = Row { name: "chalk", counts: if has_chalk { game.promised_yields() } else { [] } }
+  if game.sawn is some(sawn) {
+    chart.show([promised, Row { name: "true", counts: sawn.yields }], @angle)
+  } else if has_chalk {
+    chart.show([promised], @angle)
+  }
 }
 
 fn SawPage.picture(self, game: Game, boards: [Board], frame: Frame) -> Picture {
@@ -139,23 +150,4 @@ fn Sketch.draw(self, edit picture: Picture, row: Int, knots: [Segment], panels: 
       picture.write(@column_of(z), row, "●", @ink, wood.early_wood)
     }
   }
-}
-
-// The number of panels at every angle.
-fn SawPage.yield_chart(self, sawn: Sawn) {
-  ui.canvas(height: :fixed(3), (edit frame) => {
-    spacing = max((frame.columns - 2) / sawn.yields.size, 1)
-    for step, count in sawn.yields {
-      (column, angle) = (1 + step * spacing, step * angle_step)
-      is_win = count >= doors_needed
-      style = Style {
-        color: if is_win { :green } else { :usual },
-        bold: is_win,
-        reverse: angle == @angle,
-      }
-
-      frame.put(column, 0, if count > 9 { "+" } else { "{count}" }, style)
-      if angle % 30 == 0 { frame.put(column, 1, "{angle}°", Style { dim: true }) }
-    }
-  })
 }

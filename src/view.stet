@@ -12,7 +12,7 @@ pub fn show(edit app: App, edit easel: Easel) {
   match app.page {
     :bark => app.bark.show(edit app.game, edit easel)
     :ends => app.ends.show(edit app.game, edit easel)
-    :saw => if app.saw.show(app.game, edit easel) { app.cut() }
+    :saw => if app.saw.show(edit app.game, edit easel) { app.cut() }
     :boards => app.boards.show(app.sawn(), edit easel)
     :growth => app.growth.show(app.sawn().tree, edit easel)
   }
