@@ -12,19 +12,31 @@ It needs 80 by 24 cells, and looks best on a larger terminal with 24-bit color.
 ## Playing
 A scar heals round, and is stretched around the trunk as that thickens. So one that's twice as tall
 on the screen as it's wide has a knot that reaches halfway from the pith to the bark. Chalk it with a
-5. The saw page sketches the boards that your chalk predicts, at each angle. You get one cut.
+5.
+
+Each branch leaves one clue: its scar, or its knot in an end if it has no scar. To survey the log:
+1. Press `]` to go to the next clue, and chalk its reach with a digit. An end tells you its knot's.
+2. On a scar, zoom in twice or more. A dotted oval shows the scar that your guess would make. Nudge the
+   guess with `,` and `.` until the oval lies on the rim.
+3. When the top line says that every clue is chalked, or sooner if you dare, go to the saw. It charts
+   the panels that your chalk promises at every angle, and sketches the boards at this one. Six or
+   more are underlined. You get one cut.
 
 | Key | Page | Keys there |
 |-|-|-|
-| `b` | The bark | ←→ along, ↑↓ around, `+` `-` zoom, `1` to `9` chalk a reach in tenths, `0` chalks ten, `x` rubs out |
+| `b` | The bark | ←→ along, ↑↓ around, `+` `-` zoom |
 | `e` | The ends, with rings, knots and bulges | Arrows move, `+` `-` zoom |
 | `s` | The saw | ←→ turn the log, Enter saws it |
 | `o` | The boards, after the cut | Arrows scroll, `+` `-` zoom, `f` shows the other faces |
 | `g` | The tree's growth, after the cut | ←→ years, ↑↓ around, Space replays |
 
+On the bark and the ends, `]` and `[` go to the next clue and the one before. `1` to `9` chalk a reach
+in tenths, `0` chalks ten, `.` and `,` raise and lower it by 0.2, and `x` rubs it out. Only a clue takes
+chalk on an end.
+
 Tab turns the page, `hjkl` work as arrows, `?` explains the scars and `q` quits. After the cut, the
-bark tells you what each scar hid, the saw shows what every other angle would have given, and `n`
-brings the next log.
+bark tells you what each scar hid, the saw charts what your chalk promised above what each angle
+would really have given, and `n` brings the next log.
 
 On the boards, each knot has its branch's letter, and one that's too small or faint to see is marked
 `●`. Look for the same letter in the tree's growth to find the branch that made it.

@@ -14,8 +14,11 @@ const scale = [
   "   ▀██▀  (press 0)     ▜▛  as it's wide: 5   ▐  as tall: 2",
 ]
 
-const advice = "Roll the log, zoom in on each scar and chalk its reach with a digit. Check the "
-  + "ends for knots and bulging rings. Then go to the saw. A branch that lies along the cuts "
+const survey = "] and [ visit each clue. Chalk its reach with a digit, zoom in twice with +, and "
+  + "nudge with , and . until the chalk oval lies on the scar's rim. An end tells its knot's "
+  + "reach. The top line counts your progress."
+
+const advice = "The saw, on s, charts your forecast at every angle. A branch along the cuts "
   + "spoils a board or two, and one that crosses them spoils four."
 
 // Returns true when the player closes it.
@@ -32,6 +35,7 @@ pub fn show() -> Bool {
         for line in scale { ui.label(line) }
       })
 
+      ui.text(survey)
       ui.text(advice)
       ui.label("Press Enter to look at the log.", style: Style { bold: true })
       is_closed = ui.is_pressed(:enter)

@@ -148,6 +148,32 @@ test "the help fits a standard terminal, and takes every key until it's closed" 
   expect player.app == App { ..App(1), page: :saw }
 }
 
+test "the help explains the survey" {
+  var player = Player()
+  screen = player.press("?")
+  for phrase in ["] and [ visit", "with , and .", "oval", "charts", "spoils four."] {
+    expect screen.contains(phrase)
+  }
+}
+
+test "no line of the survey is cut short on 80 columns" (number: u32) {
+  var player = Player((80, 3), log: number)
+  steps = player.app.game.outside.clues.size
+  for _ in 0..steps {
+    screen = player.press("]4.")
+    expect not screen.contains("…")
+      and screen.contains("[ ] clues  1-9, 0 chalk  , . nudge  x rub out")
+  }
+
+  _ = player.press("xs\rb")
+  for _ in 0..steps {
+    screen = player.press("]")
+    expect not screen.contains("…")
+      and screen.contains("[ ] clues")
+      and not screen.contains("nudge")
+  }
+}
+
 test "q quits, even from the help" {
   var player = Player()
   _ = player.press(each("q", "?q"))

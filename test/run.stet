@@ -29,6 +29,8 @@ fn main() {
   wait_for(terminal, edit screen, "six door panels")
   terminal.add("\rl".bytes)
   wait_for(terminal, edit screen, "95 cm, 0°")
+  terminal.add("]5,".bytes)
+  wait_for(terminal, edit screen, "4.8")
   terminal.add("sll\r ".bytes)
   wait_for(terminal, edit screen, "The kitchen")
   terminal.add("q".bytes)
