@@ -57,7 +57,14 @@ at 40° only by rounding, and log 12 loses at 5° only by it.
   branch made. Each scar and knot carries its own branch's number.
 - The boards, and the yield at each angle, come from the same tree as that outside.
 - A round starts uncut, and only the cut opens the log. After that, neither the boards nor your
-  marks can change. The forecast depends only on your chalk and the trunk's shape.
+  marks can change.
+- There's exactly one clue for each branch, and they're in order from the butt and then by bearing.
+- Chalking, nudging or rubbing out one clue never changes another's mark, and no clue has two. The
+  count reaches its total just when every clue has one. Finding the clue at the pointer is only tested.
+- The forecast depends only on the trunk's shape and your marks. A clue's mark has that clue's
+  place and thickness. That the thickness comes from a scar's width alone is only tested.
+- The numbers that the chart is given are the forecast's panels at each angle, for the chalk as it now
+  stands.
 
 The proofs stop in three places:
 - **Floating point.** What's proved of a board holds for the branches once they've been turned to
@@ -87,7 +94,13 @@ The tests of pictures use generated logs. "In any colors" means 24-bit, 256, 16 
 - A branch has the same letter on just the boards that hold its wood, on its scar, and in the
   replay's last year from any side. At the first zoom, writing stands out from the picture behind it.
 - While the boards unroll, the count of doors adds up their panels from board 1 down.
+- `]` and `[` visit every clue once before they repeat.
+- On log 1, a chalk oval has the size that your guess gives it, lies on the rim when that's right, and
+  stands out from it in any colors.
+- The chart shows each of the sketch's counts, and picks out the current angle and the winning ones in
+  any colors. Each panel in the sketch is whole, with both its brackets.
 - The pointers stay on the screen, and any reach that an end tells can be chalked.
 - Before the cut, the pages look the same if the branches under the bark are taken away.
-- Reading every scar wins at least 36 of the first 40 logs.
+- Reading every scar to a whole tenth wins at least 36 of the first 40 logs. A full survey, with each
+  scar right to 0.2, wins at least 190 of the first 200.
 - How trees grow, the keys, and adding up the panels to see if you've won.

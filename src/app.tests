@@ -98,6 +98,11 @@ test "two clues in one end each take their own mark" {
   expect has_all(player.press("[7"), ["clue 17 of 18", "The top, 144°", " 2 of 18 chalked"])
 }
 
+test "a clue at the very edge of an end can be visited and chalked" {
+  var player = Player(log: 9984)
+  expect has_all(player.press("e[0"), [" clue ", "reach 10: a knot", " 1 of "])
+}
+
 test "the rest of an end takes no chalk, and a knot there points to its scar" {
   var player = Player(log: 3)
   _ = player.press("e5")

@@ -40,6 +40,11 @@ pub fn forecast(trunk: Trunk, marks: [Mark], angle: Angle) -> List<Board> {
 
 // How many panels the forecast has at each of the saw's angles.
 pub fn yields(trunk: Trunk, marks: [Mark]) -> List<Int> {
+  claim result.size == 36
+  claim every step in 0..36 {
+    result[step] == panel_count(forecast(trunk, marks, 5 * step))
+  }
+
   angles.map(angle => panel_count(forecast(trunk, marks, angle)))
 }
 

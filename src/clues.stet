@@ -80,7 +80,17 @@ pub fn radius_on(end: End, knot: Segment) -> F64 {
   F64(knot.radius.pow(2) - (knot.z - end.z).pow(2)).sqrt()
 }
 
+pub spec fn leaves_a_clue(branch: Branch) -> Bool {
+  0 <= branch.segments[branch.segments.size - 1].z <= log_length
+    or any segment in branch.segments { is_cut_by(:butt, segment) or is_cut_by(:top, segment) }
+}
+
 pub fn clue_of(trunk: Trunk, tree_age: Size, branch: Branch) -> Clue? {
+  claim (result is not none) == leaves_a_clue(branch)
+  claim if result is some(clue) {
+    any segment in branch.segments { segment.branch == clue.branch }
+  }
+
   if scar_of(trunk, tree_age, branch) is some(scar) {
     radius = scar.branch_radius()
     return Clue { branch: scar.branch, middle: :bark(scar.spot), spot: scar.spot, radius }

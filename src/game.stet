@@ -2,8 +2,8 @@
 // screen can give away what's inside.
 import ./board { Board }
 import ./chalk { Mark, Tenths }
-import ./clues { Place }
-import ./outside { Outside }
+import ./clues { Clue, Place }
+import ./outside { Outside, has_one_each }
 import ./sawmill { Angle, panel_count, saw }
 import ./tree { Tree, is_numbered }
 import ./yard { LogNumber }
@@ -25,7 +25,21 @@ pub type Game {
   claim identical(@outside, Outside.of(@tree))
   claim every branch in @tree.branches { @outside.shows(branch) }
   claim is_numbered(@tree.branches)
+  claim has_one_each(@outside.clues, @tree.branches)
   claim yard.wins_at_a_few_angles(yard.yields(@tree))
+
+  // A mark has the spot and thickness of its own clue, and no clue has two.
+  claim every mark in @marks { is_in_place(mark, @outside.clues) }
+  claim every i in 0..@marks.size {
+    every j in 0..i { @marks[i].clue is none or @marks[i].clue != @marks[j].clue }
+  }
+
+  // The chart is never stale.
+  claim if @promised is some(yields) {
+    yields.size == 36 and every step in 0..36 {
+      yields[step] == panel_count(chalk.forecast(@outside.trunk, @marks, 5 * step))
+    }
+  }
 
   // What's shown after the cut comes from the same tree.
   claim if @sawn is some(sawn) {
@@ -41,6 +55,18 @@ pub type Game {
   }
   claim every method { identical(@tree, old @tree) }
 
+pub spec fn is_in_place(mark: Mark, clues: [Clue]) -> Bool {
+  at = mark.clue else return mark.radius is none
+  at < clues.size and mark.spot == clues[at].spot and mark.radius == clues[at].radius
+}
+
+// Every clue but `changed` has the same chalk in both lists.
+pub spec fn keeps_other_clues(before: [Mark], after: [Mark], changed: Size?) -> Bool {
+  every mark: Mark {
+    if mark.clue is not none and mark.clue != changed { before.has(mark) == after.has(mark) }
+  }
+}
+
 pub fn Game.new(number: LogNumber) -> Game {
   claim result.sawn is none and result.marks.is_empty()
   claim result.number == number and identical(result.tree, yard.buy(number))
@@ -54,6 +80,10 @@ pub fn Game.new(number: LogNumber) -> Game {
 pub fn Game.chalk(edit self, place: Place, tenths: Tenths) {
   // A guess can't be changed once the answer is out.
   claim if @sawn is not none { @marks == old @marks }
+  claim keeps_other_clues(old @marks, @marks, @outside.clue_at(place))
+  claim if @sawn is none and @outside.clue_at(place) is some(at) {
+    any mark in @marks { mark.clue == at and mark.tenths == tenths }
+  }
 
   if @sawn is not none { return }
   @rub_out(place)
@@ -68,6 +98,10 @@ pub fn Game.chalk(edit self, place: Place, tenths: Tenths) {
 
 pub fn Game.rub_out(edit self, place: Place) {
   claim if @sawn is not none { @marks == old @marks }
+  claim keeps_other_clues(old @marks, @marks, @outside.clue_at(place))
+  claim if @sawn is none and @outside.clue_at(place) is some(at) {
+    every mark in @marks { mark.clue != at }
+  }
 
   if @sawn is none and @find_mark(place) is some(index) {
     _ = @marks.remove(index)
@@ -77,6 +111,8 @@ pub fn Game.rub_out(edit self, place: Place) {
 
 // Raises the reach of the mark at this place by 0.2 for each step, as far as a reach can go.
 pub fn Game.nudge(edit self, place: Place, steps: Int) {
+  claim keeps_other_clues(old @marks, @marks, @outside.clue_at(place))
+
   if @sawn is none and @find_mark(place) is some(index) {
     @marks[index].tenths = chalk.nudged(@marks[index].tenths, steps)
     @promised = none
@@ -94,7 +130,14 @@ fn Game.find_mark(self, place: Place) -> Size? {
   @marks.find(bare[try @outside.find_near(bare.map(mark => mark.spot), spot)])
 }
 
-pub fn Game.clues_chalked(self) -> Size { @marks.count(mark => mark.clue is not none) }
+pub fn Game.clues_chalked(self) -> Size {
+  claim (result == @outside.clues.size) == every at in 0..@outside.clues.size {
+    any mark in @marks { mark.clue == at }
+  }
+
+  has_mark = List.filled_by(@outside.clues.size, at => @marks.any(mark => mark.clue == at))
+  has_mark.count(each => each)
+}
 
 pub fn Game.forecast(self, angle: Angle) -> List<Board> {
   chalk.forecast(@outside.trunk, @marks, angle)
@@ -103,6 +146,9 @@ pub fn Game.forecast(self, angle: Angle) -> List<Board> {
 // The forecast's panels at every angle. It takes 36 cuts, which is too slow for each turn of the
 // log.
 pub fn Game.promised_yields(edit self) -> List<Int> {
+  claim @marks == old @marks and result.size == 36
+  claim every step in 0..36 { result[step] == panel_count(@forecast(5 * step)) }
+
   yields = @promised else chalk.yields(@outside.trunk, @marks)
   if @sawn is none { @promised = yields }
   yields

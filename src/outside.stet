@@ -1,7 +1,7 @@
 // All that can be seen of a log before it's sawn.
 import ./branch { Branch, Segment }
-import ./clues { Clue, Place, Scar, Spot, clue_of, is_cut_by, knots_on, scar_of }
-import ./tree { Tree }
+import ./clues { Clue, Place, Scar, Spot, clue_of, is_cut_by, knots_on, leaves_a_clue, scar_of }
+import ./tree { Tree, is_numbered }
 import ./trunk { Bearing, End, Point, Trunk, log_length, turn_between }
 
 // The rings bulge over a branch for this far along the log.
@@ -36,6 +36,16 @@ pub spec fn Outside.shows_on(self, end: End, branch: Branch) -> Bool {
   any segment in branch.segments { is_cut_by(end, segment) and @face(end).knots.has(segment) }
 }
 
+pub spec fn has_one_each(clues: [Clue], branches: [Branch]) -> Bool {
+  clues.size == branches.size and every index in 0..branches.size {
+    any clue in clues { clue.branch == index }
+  }
+}
+
+pub spec fn is_readable(tree: Tree) -> Bool {
+  is_numbered(tree.branches) and every branch in tree.branches { leaves_a_clue(branch) }
+}
+
 pub fn Outside.of(tree: Tree) -> Outside {
   claim identical(result.trunk, tree.trunk) and identical(result.rings, tree.rings)
 
@@ -63,6 +73,8 @@ pub fn Outside.of(tree: Tree) -> Outside {
     }
   }
 
+  claim if is_readable(tree) { has_one_each(result.clues, tree.branches) }
+
   Outside {
     trunk: tree.trunk,
     rings: tree.rings,
@@ -74,6 +86,9 @@ pub fn Outside.of(tree: Tree) -> Outside {
 }
 
 fn clues_in_order(tree: Tree) -> List<Clue> {
+  claim every i in 1..result.size { result[i - 1].spot <= result[i].spot }
+  claim if is_readable(tree) { has_one_each(result, tree.branches) }
+
   found = tree.branches.filter_map(branch => clue_of(tree.trunk, tree.age(), branch))
   found.sorted_by(clue => clue.spot)
 }
@@ -81,6 +96,10 @@ fn clues_in_order(tree: Tree) -> List<Clue> {
 fn end_face(tree: Tree, end: End) -> EndFace {
   claim every branch in tree.branches {
     every knot in knots_on(end, branch) { result.knots.has(knot) }
+  }
+
+  claim every knot in result.knots {
+    is_cut_by(end, knot) and any branch in tree.branches { branch.segments.has(knot) }
   }
 
   EndFace {
