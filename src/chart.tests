@@ -60,11 +60,6 @@ test "the chart follows every change to the chalk" (number: u32, changes: [u8; 5
   for change in changes {
     keys = ["b]0", "b2", "b.........", "b,,,,,,,,,", "bx", "e[9", "bll8"][change % 7]
     screen = player.press(keys + "s")
-    if player.app.game.marks.is_empty() {
-      expect not screen.contains("150° ")
-      continue
-    }
-
     counts = counts_in(screen, "chalk")
     expect counts == angles.map(angle => sawmill.panel_count(player.app.game.forecast(angle)))
     expect screen.contains("Saw at {5 * step}°: {counts[step]} panel")
