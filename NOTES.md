@@ -1,7 +1,10 @@
 # Notes
 
 ## Open questions
-None.
+- Should `u` take back the cut? "Undo with `u`" goes back a step at a time to the start of the round,
+  and the cut changes the round. But that would give a second cut to someone who has seen inside the
+  log, against rule 6, so the cut is final. The chalk before it is final too: marks can't change once
+  the answer is out, and reaching them would skip a step. So after the cut, `u` says "Nothing to undo."
 
 ## Rules that must always hold
 1. Every knot that I find belongs to a branch that grew in this tree, and I can follow it from board
@@ -20,6 +23,9 @@ None.
 11. Each number in my chart is the sketch's count at that angle, for the chalk as it now stands.
 12. The forecast depends on my chalk, the trunk's shape and the widths of the scars that I've chalked,
     and nothing else.
+13. After `u` takes a step back, every mark, the count and the chart are exactly as they were before
+    that step.
+14. Steps come back in the reverse of the order that I took them, and none is skipped.
 
 ## Other rules
 - The player is handed one log, and doesn't pick among several. A door takes one panel.
@@ -45,6 +51,13 @@ None.
 - The chalk oval is a line of Braille dots, with the bark showing behind them. In plain characters,
   they're dark on light where they're over a scar. It stays after the cut.
 - An end gives the reach in whole tenths. Beside the pith it says "under 1", since the key 0 chalks ten.
+- A step is one key that changed the chalk. Looking around isn't one, and nor is the digit that a mark
+  already has, a nudge past 0.6 or 10, or a key with no mark to work on. On bare bark, the same digit
+  from beside a mark moves it, so that's a step.
+- `u` opens the page where the step was taken, with the pointer where it was then. The zooms, the saw's
+  angle and the other page's pointer stay as they are. There's no redo, and no limit to the steps.
+- With no step to take back, "Nothing to undo." replaces the line above the keys until the next key,
+  even one that does nothing. Each log starts with no steps, and `u` does nothing while the help is open.
 - The saw's sketch assumes a branch of average slope under each mark, and of average thickness where
   there's no scar, so even true marks can be a little out.
 - A panel in the sketch takes only the columns that it wholly covers, so that a knot fits beside it.
