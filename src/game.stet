@@ -13,6 +13,10 @@ pub data Sawn { tree: Tree, angle: Angle, boards: List<Board>, yields: List<Int>
 
 pub fn Sawn.is_won(self) -> Bool { panel_count(@boards) >= yard.doors_needed }
 
+// A change to the chalk: where the player was pointing, and the marks before it. They're frozen
+// because the whole game is copied for every key.
+data Step { place: Place, before: Frozen<List<Mark>> }
+
 pub type Game {
   pub readonly number: LogNumber,
   pub readonly outside: Outside,
@@ -20,6 +24,7 @@ pub type Game {
   pub readonly sawn: Sawn? = none,
   tree: Tree,
   promised: List<Int>? = none,  // This is kept until the chalk changes.
+  steps: List<Step> = [],       // These can still be undone, and the latest is last.
 }
   // The pages are given the outside of this tree, and it has a clue to every branch.
   claim identical(@outside, Outside.of(@tree))
@@ -86,14 +91,20 @@ pub fn Game.chalk(edit self, place: Place, tenths: Tenths) {
   }
 
   if @sawn is not none { return }
-  @rub_out(place)
+  mark = @new_mark(place, tenths) else return
+  if @mark_at(place) != mark { @steps.push(@step_at(place)) }
+  if @find_mark(place) is some(index) { _ = @marks.remove(index) }
+  @marks.push(mark)
   @promised = none
+}
+
+fn Game.new_mark(self, place: Place, tenths: Tenths) -> Mark? {
   if @outside.clue_at(place) is some(at) {
     clue = @outside.clues[at]
-    @marks.push(Mark { spot: clue.spot, tenths, clue: at, radius: clue.radius })
-  } else if place is :bark(spot) {
-    @marks.push(Mark { spot, tenths })
+    return Mark { spot: clue.spot, tenths, clue: at, radius: clue.radius }
   }
+
+  if place is :bark(spot) { Mark { spot, tenths } } else { none }
 }
 
 pub fn Game.rub_out(edit self, place: Place) {
@@ -104,6 +115,7 @@ pub fn Game.rub_out(edit self, place: Place) {
   }
 
   if @sawn is none and @find_mark(place) is some(index) {
+    @steps.push(@step_at(place))
     _ = @marks.remove(index)
     @promised = none
   }
@@ -114,9 +126,21 @@ pub fn Game.nudge(edit self, place: Place, steps: Int) {
   claim keeps_other_clues(old @marks, @marks, @outside.clue_at(place))
 
   if @sawn is none and @find_mark(place) is some(index) {
-    @marks[index].tenths = chalk.nudged(@marks[index].tenths, steps)
+    tenths = chalk.nudged(@marks[index].tenths, steps)
+    if tenths != @marks[index].tenths { @steps.push(@step_at(place)) }
+    @marks[index].tenths = tenths
     @promised = none
   }
+}
+
+fn Game.step_at(self, place: Place) -> Step { Step { place, before: Frozen.of(@marks) } }
+
+// Takes back the latest step, if there is one, and returns the place where it was taken.
+pub fn Game.undo(edit self) -> Place? {
+  step = try @steps.pop()
+  @marks = step.before.value
+  @promised = none
+  step.place
 }
 
 pub fn Game.mark_at(self, place: Place) -> Mark? { @marks[try @find_mark(place)] }
@@ -173,4 +197,7 @@ pub fn Game.cut(edit self, angle: Angle) {
   if @sawn is not none { return }
   boards = saw(@tree.trunk, @tree.segments(), angle)
   @sawn = Sawn { tree: @tree, angle, boards, yields: yard.yields(@tree) }
+
+  // The answer is out, so neither the cut nor the chalk that led to it can be undone.
+  @steps.clear()
 }

@@ -109,3 +109,55 @@ test "the forecast ignores the scars' true reaches, and the clues with no chalk"
 
   expect real.forecast(angle) == altered.forecast(angle)
 }
+
+test "steps come back latest first, each with the place where it was taken" {
+  var game = Game(1)
+  spot = game.outside.scars[3].spot
+  (beside, knot) = (Place.bark(Spot { ..spot, z: spot.z + 20 }), game.outside.clues[18].middle)
+  game.chalk(:bark(spot), 3)
+  first = copy game.marks
+  game.chalk(knot, 7)
+  second = copy game.marks
+  game.nudge(beside, 1)
+  third = copy game.marks
+  game.rub_out(:bark(spot))
+
+  expect game.undo() == :bark(spot) and game.marks == third
+  expect game.undo() == beside and game.marks == second
+  expect game.undo() == knot and game.marks == first
+  expect game.undo() == :bark(spot) and game == Game(1)
+  expect game.undo() is none and game == Game(1)
+}
+
+test "what leaves every mark as it was isn't a step" {
+  var game = Game(1)
+  (scar, bare) = (game.outside.clues[3].middle, Place.bark(bare_spot(game)))
+  knot = game.outside.clues[18].middle
+  game.chalk(scar, 10)
+  game.chalk(bare, 0.6)
+
+  game.chalk(scar, 10)
+  game.chalk(bare, 0.6)
+  game.nudge(scar, 1)
+  game.nudge(bare, -1)
+  game.nudge(knot, 1)
+  game.rub_out(knot)
+  game.chalk(:end(:butt, game.outside.trunk.pith), 5)
+  expect game.undo() == bare and game.undo() == scar and game.undo() is none
+}
+
+test "the same digit from beside a mark on bare bark moves it, which is a step" {
+  var game = Game(1)
+  (spot, beside) = (Spot { z: 900, bearing: 0 }, Spot { z: 910, bearing: 0 })
+  game.chalk(:bark(spot), 5)
+  game.chalk(:bark(beside), 5)
+  expect game.undo() == :bark(beside) and game.marks == [Mark { spot, tenths: 5 }]
+}
+
+test "neither the cut nor the chalk before it can be undone" {
+  var game = Game(1)
+  game.chalk(game.outside.clues[3].middle, 5)
+  game.cut(40)
+  sawn = copy game
+  expect game.undo() is none and game == sawn
+}
