@@ -42,8 +42,14 @@ pub fn App.pointer(self) -> Place? {
   }
 }
 
-pub fn App.visit_clue(edit self, at: Size) {
-  match @game.outside.clues[at].middle {
+pub fn App.visit_clue(edit self, at: Size) { @point_at(@game.outside.clues[at].middle) }
+
+pub fn App.undo(edit self) {
+  if @game.undo() is some(place) { @point_at(place) }
+}
+
+fn App.point_at(edit self, place: Place) {
+  match place {
     :bark(spot) => {
       @page = :bark
       @bark.spot = spot

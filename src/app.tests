@@ -1,4 +1,4 @@
-import ./chalk
+import ./chalk { Mark }
 import ./clues { Spot }
 import ./player { Player }
 import ./sawmill { angles, panel_count }
@@ -173,6 +173,91 @@ test "each clue keeps its own mark, and the count follows them" (number: u32, ch
   }
 
   expect player.press("5]".repeat(clues.size)).contains(" {clues.size} of {clues.size} chalked")
+}
+
+test "u takes back a stray digit, and then each key that fitted the mark" {
+  var player = Player()
+  expect mark_shown(player.press("[[[[5,,")) == "4.6" and mark_shown(player.press("9")) == "9"
+  for mark in ["4.6", "4.8", "5", ""] { expect mark_shown(player.press("u")) == mark }
+  expect has_all(player.screen(), ["clue 6 of 19", " 0 of 19 chalked"])
+}
+
+test "u passes over looking around, and keys that changed nothing" {
+  var player = Player()
+  expect mark_shown(player.press("[[[[5]]]]0.0")) == "10"
+  expect player.press("]x,").contains("clue 11 of 19")
+  screen = player.press("u")
+  expect has_all(screen, ["clue 10 of 19", " 1 of 19 chalked"]) and mark_shown(screen) == ""
+  expect mark_shown(player.press("[[[[")) == "5" and player.screen().contains("clue 6 of 19")
+}
+
+test "u opens the page where the step was taken, and leaves the zooms" {
+  var player = Player()
+  expect player.press("e[2.\x7fb++").contains(" 0 of 19 chalked")
+  expect has_all(player.press("u"), ["clue 19 of 19", "The top", "2.2", " 1 of 19 chalked"])
+  expect player.app.page == :ends and player.app.ends.zoom == 0
+  expect player.press("b").contains("90 cm, 0°") and player.app.bark.zoom == 2
+}
+
+test "u brings back a mark on bare bark that another replaced" {
+  var player = Player()
+  _ = player.press("5+++l7]")
+  expect player.app.game.marks is [moved] and moved.spot.z == 910 and moved.tenths == 7
+  expect player.press("u").contains("91 cm, 0°")
+  expect player.app.game.marks is [mark] and mark.spot.z == 900 and mark.tenths == 5
+  expect player.press("u").contains("90 cm, 0°") and player.app.game.marks.is_empty()
+}
+
+test "a step that was taken back never returns" {
+  var player = Player()
+  expect mark_shown(player.press("[[[[5,,u")) == "4.8" and mark_shown(player.press("3")) == "3"
+  for mark in ["4.8", "5", "", ""] { expect mark_shown(player.press("u")) == mark }
+}
+
+test "u does nothing while the help is open" {
+  var player = Player()
+  expect player.press("[[[[5?") == player.press("u")
+  expect mark_shown(player.press("\r")) == "5" and mark_shown(player.press("u")) == ""
+}
+
+// What a player would have to remember of a step, in order to take it back by hand.
+data Recalled { page: Page, pointer: Place?, marks: List<Mark> }
+
+fn in_order(marks: [Mark]) -> List<Mark> {
+  marks.sorted_by(mark => (mark.spot, mark.clue is none, mark.clue else 0))
+}
+
+test "u takes back each key that changed a mark, latest first, and nothing else" (
+  number: u32,
+  choices: List<u8>,
+) {
+  var player = Player((80, 3), log: number), steps = List<Recalled>()
+  keys = "u0[5.]e,xl+b\x7f1hk-s\tu".char_list()
+  played = "5l5e[0" + choices.map(choice => "{keys[choice % keys.size]}").join("")
+  for key in (played + "u".repeat(played.size)).chars {
+    before = copy player.app
+    _ = player.press("{key}")
+    after = copy player.app
+    if key != 'u' {
+      if in_order(after.game.marks) != in_order(before.game.marks) {
+        steps.push(Recalled {
+          page: before.page,
+          pointer: before.pointer(),
+          marks: before.game.marks,
+        })
+      }
+    } else if steps.pop() is some(step) {
+      expect Recalled { page: after.page, pointer: after.pointer(), marks: after.game.marks }
+        == step
+      expect (after.bark.zoom, after.ends.zoom) == (before.bark.zoom, before.ends.zoom)
+      expect after.saw == before.saw
+      expect if step.page is :bark { after.ends == before.ends } else { after.bark == before.bark }
+    } else {
+      expect after == before
+    }
+  }
+
+  expect steps.is_empty() and player.app.game.marks.is_empty()
 }
 
 // Chalks every scar with its true reach, and each end's clue with the reach that the end tells.

@@ -33,6 +33,22 @@ test "a survey of log 1 points to its best cuts, and is charted above the truth 
   expect player.press("e]]]]]]").contains("branch F had a reach of 4.6. You chalked 4.6.")
 }
 
+test "u brings back the chart, and leaves the saw at its angle" {
+  var player = Player()
+  whole = player.press(survey_of_log_1 + "sllllllll")
+  without = counts_in(player.press("e[[[[[[[[[xs"), "chalk")
+  expect without[0] == 6 and without[8] == 8
+
+  bark = player.press("u")
+  expect bark.contains("clue 10 of 19") and bark.contains("19 of 19 chalked")
+  expect player.app.page == :bark
+    and player.app.game.mark_at(:bark(player.app.bark.spot))?.tenths == 10
+
+  saw = player.press("s")
+  counts = counts_in(saw, "chalk")
+  expect saw.contains("Saw at 40°") and counts[0] == 4 and counts[8] == 7 and saw == whole
+}
+
 test "with no chalk there's no chart, and after the cut its row says so" {
   var player = Player()
   expect not player.press("s").contains("150°")
@@ -58,7 +74,7 @@ test "the chart follows every change to the chalk" (number: u32, changes: [u8; 5
   player.app.saw.angle = 5 * step
   _ = player.press("]0]5s")
   for change in changes {
-    keys = ["b]0", "b2", "b.........", "b,,,,,,,,,", "bx", "e[9", "bll8"][change % 7]
+    keys = ["b]0", "b2", "b.........", "b,,,,,,,,,", "bx", "e[9", "bll8", "u"][change % 8]
     screen = player.press(keys + "s")
     counts = counts_in(screen, "chalk")
     expect counts == angles.map(angle => sawmill.panel_count(player.app.game.forecast(angle)))

@@ -26,6 +26,7 @@ pub fn show(edit app: App, edit easel: Easel) {
     if ui.is_pressed(:char('[')) { app.visit_clue(app.game.outside.clue_before(place)) }
   }
 
+  if ui.is_pressed(:char('u')) { app.undo() }
   if ui.is_pressed(:tab) { app.turn_page() }
   if app.game.sawn is not none and ui.is_pressed(:char('n')) { app.next_log() }
   if ui.is_pressed(:char('q')) { ui.quit() }
