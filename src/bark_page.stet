@@ -9,7 +9,7 @@ import ./bark
 import ./branch { letter }
 import ./chalk
 import ./clues { Scar, Spot }
-import ./controls { Zoom }
+import ./controls { Footer, Zoom }
 import ./easel { Easel }
 import ./game { Game }
 import ./outside { Outside }
@@ -35,7 +35,7 @@ table steps(zoom: Zoom) -> (Int, Int) {
   3 => (10, 2)
 }
 
-pub fn BarkPage.show(edit self, edit game: Game, edit easel: Easel) {
+pub fn BarkPage.show(edit self, edit game: Game, edit easel: Easel) -> Footer {
   @handle_keys(edit game)
   palette = easel.palette
   easel.show(frame => {
@@ -47,7 +47,7 @@ pub fn BarkPage.show(edit self, edit game: Game, edit easel: Easel) {
   })
 
   chalk_keys = if game.sawn is none { controls.chalk_keys } else { "" }
-  controls.footer(@note(game), "←→ along  ↑↓ around  +- zoom  [ ] clues  {chalk_keys}")
+  Footer { note: @note(game), keys: "←→ along  ↑↓ around  +- zoom  [ ] clues  {chalk_keys}" }
 }
 
 fn BarkPage.handle_keys(edit self, edit game: Game) {

@@ -4,7 +4,7 @@ import vectors { vec2 }
 import extra/term_ui as ui
 import extra/tui { Frame, Style }
 import ./board { Rect }
-import ./controls { Zoom }
+import ./controls { Footer, Zoom }
 import ./easel { Easel }
 import ./game { Sawn }
 import ./knot_labels { LaidBoard }
@@ -32,7 +32,7 @@ pub data BoardsPage {
   is_unrolling: Bool = true,
 }
 
-pub fn BoardsPage.show(edit self, sawn: Sawn, edit easel: Easel) {
+pub fn BoardsPage.show(edit self, sawn: Sawn, edit easel: Easel) -> Footer {
   if @is_unrolling and ui.every("unroll", unroll_period) {
     @focus.y -= unroll_step
     @is_unrolling = @focus.y > last_line
@@ -50,10 +50,10 @@ pub fn BoardsPage.show(edit self, sawn: Sawn, edit easel: Easel) {
 
   if @is_unrolling {
     tally(panel_count(sawn.boards.last_items(1 + nearest(-@focus.y / spacing))))
-    controls.footer("The boards come off the saw…", "Space skip")
+    Footer { note: "The boards come off the saw…", keys: "Space skip" }
   } else {
     tally(panel_count(sawn.boards))
-    controls.footer(verdict(sawn), "←→↑↓ scroll  +- zoom  f other faces  n next log")
+    Footer { note: verdict(sawn), keys: "←→↑↓ scroll  +- zoom  f other faces  n next log" }
   }
 }
 

@@ -55,7 +55,5 @@ pub fn name_clue(edit picture: Picture, outside: Outside, pointer: Place) {
   picture.write(picture.view.columns - name.size, 0, name, highlight, backdrop)
 }
 
-pub fn footer(note: Str, keys: Str) {
-  ui.label(" {note}")
-  ui.label(" {keys}", style: ui.theme().muted)
-}
+// What a page has to say in the last two lines of the screen.
+pub data Footer { note: Text, keys: Text }

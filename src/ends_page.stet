@@ -7,7 +7,7 @@ import extra/tui { Frame }
 import ./branch { Segment }
 import ./chalk
 import ./clues { Place, radius_on }
-import ./controls { Zoom }
+import ./controls { Footer, Zoom }
 import ./easel { Easel }
 import ./game { Game }
 import ./outside { Outside }
@@ -36,7 +36,7 @@ pub fn EndsPage.place(self) -> Place { :end(end_at(@focus), @focus - center_of(e
 
 pub fn EndsPage.point_at(edit self, end: End, point: Point) { @focus = center_of(end) + point }
 
-pub fn EndsPage.show(edit self, edit game: Game, edit easel: Easel) {
+pub fn EndsPage.show(edit self, edit game: Game, edit easel: Easel) -> Footer {
   step = vec2(F64(controls.sideways()), F64(controls.upward()))
   @focus = pointer_area.nearest_to(@focus + step * (36 / controls.magnification(@zoom)))
   controls.handle_zoom(edit @zoom)
@@ -56,7 +56,7 @@ pub fn EndsPage.show(edit self, edit game: Game, edit easel: Easel) {
 
   takes_chalk = game.sawn is none and outside.clue_at(@place()) is not none
   more_keys = if takes_chalk { controls.chalk_keys } else { "Home butt  End top" }
-  controls.footer(@note(outside), "←→↑↓ move  +- zoom  [ ] clues  {more_keys}")
+  Footer { note: @note(outside), keys: "←→↑↓ move  +- zoom  [ ] clues  {more_keys}" }
 }
 
 fn EndsPage.picture(self, outside: Outside, frame: Frame) -> Picture {

@@ -4,7 +4,7 @@ import vectors { vec2 }
 import extra/term_ui as ui
 import extra/tui { Frame }
 import ./branch { Branch, Segment, letter }
-import ./controls
+import ./controls { Footer }
 import ./easel { Easel }
 import ./paint { backdrop, blend, ease, lit, noise }
 import ./picture { Picture }
@@ -35,7 +35,7 @@ fn stage_in(year: Size, branch: Branch) -> Stage? {
   if segment.is_dead { :dead } else { :alive }
 }
 
-pub fn GrowthPage.show(edit self, tree: Tree, edit easel: Easel) {
+pub fn GrowthPage.show(edit self, tree: Tree, edit easel: Easel) -> Footer {
   last_year = tree.age() - 1
   if @is_playing and @year < last_year and ui.every("year", year_period) { @year += 1 }
   if ui.is_pressed(:char(' ')) { (@year, @is_playing) = (0, true) }
@@ -51,10 +51,10 @@ pub fn GrowthPage.show(edit self, tree: Tree, edit easel: Easel) {
     "{tree.branches.count(branch => stage_in(@year, branch) == stage)} {stage.name}"
   })
 
-  controls.footer(
-    "Year {@year + 1} of {tree.age()}. Branches: {counts.join(", ")}.",
-    "←→ year  ↑↓ around  Space replay  n next log",
-  )
+  Footer {
+    note: "Year {@year + 1} of {tree.age()}. Branches: {counts.join(", ")}.",
+    keys: "←→ year  ↑↓ around  Space replay  n next log",
+  }
 }
 
 // A branch as it's seen in one year. It's in the trunk from `root` to `tip`, and in the air from

@@ -2,12 +2,11 @@
 // sketched beside it. Before the cut the sketches come from the chalk, and after it from the tree.
 import shading { Rgb }
 import vectors { vec2 }
-import extra/term_ui as ui
 import extra/tui { Frame, Style }
 import ./board { Board, Rect }
 import ./branch { Segment }
 import ./chart { Row }
-import ./controls
+import ./controls { Footer }
 import ./easel { Easel }
 import ./game { Game, Sawn }
 import ./outside { Outside }
@@ -21,8 +20,7 @@ import ./yard { doors_needed }
 
 pub data SawPage { angle: Angle = 0 }
 
-// Returns true if the player starts the saw.
-pub fn SawPage.show(edit self, edit game: Game, edit easel: Easel) -> Bool {
+pub fn SawPage.show(edit self, edit game: Game, edit easel: Easel) -> Footer {
   steps = controls.sideways() + controls.upward() + 9 * controls.pages_upward()
   @angle = (@angle + angle_step * steps).floor_mod(180)
 
@@ -38,8 +36,7 @@ pub fn SawPage.show(edit self, edit game: Game, edit easel: Easel) -> Bool {
   panels = panel_count(boards).with_noun("panel", "panels")
   if game.sawn is some(sawn) {
     note = "At {@angle}° this log gives {panels}. You sawed it at {sawn.angle}°."
-    controls.footer(note, "←→ try another angle")
-    return false
+    return Footer { note, keys: "←→ try another angle" }
   }
 
   note = if game.marks.is_empty() {
@@ -48,8 +45,7 @@ pub fn SawPage.show(edit self, edit game: Game, edit easel: Easel) -> Bool {
     "Saw at {@angle}°: {panels}, if your chalk tells the whole story. You need six."
   }
 
-  controls.footer(note, "←→ turn the log  Enter saw it, once and for all")
-  ui.is_pressed(:enter)
+  Footer { note, keys: "←→ turn the log  Enter saw it, once and for all" }
 }
 
 fn SawPage.show_chart(self, edit game: Game) {

@@ -9,14 +9,18 @@ import ./help
 pub fn show(edit app: App, edit easel: Easel) {
   easel.watch_keys()
   header(app)
-  match app.page {
+  footer = match app.page {
     :bark => app.bark.show(edit app.game, edit easel)
     :ends => app.ends.show(edit app.game, edit easel)
-    :saw => if app.saw.show(edit app.game, edit easel) { app.cut() }
+    :saw => app.saw.show(edit app.game, edit easel)
     :boards => app.boards.show(app.sawn(), edit easel)
     :growth => app.growth.show(app.sawn().tree, edit easel)
   }
 
+  ui.label(" {footer.note}")
+  ui.label(" {footer.keys}", style: ui.theme().muted)
+
+  if app.page is :saw and app.game.sawn is none and ui.is_pressed(:enter) { app.cut() }
   for page in app.pages() {
     if ui.is_pressed(:char(page.key)) { app.page = page }
   }
