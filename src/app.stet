@@ -20,6 +20,7 @@ pub data App {
   game: Game,
   page: Page = :bark,
   is_help_open: Bool = false,
+  notice: Text? = none,  // This takes the place of the page's note until the next key.
   bark: BarkPage = BarkPage {},
   ends: EndsPage = EndsPage {},
   saw: SawPage = SawPage {},
@@ -45,7 +46,7 @@ pub fn App.pointer(self) -> Place? {
 pub fn App.visit_clue(edit self, at: Size) { @point_at(@game.outside.clues[at].middle) }
 
 pub fn App.undo(edit self) {
-  if @game.undo() is some(place) { @point_at(place) }
+  if @game.undo() is some(place) { @point_at(place) } else { @notice = "Nothing to undo." }
 }
 
 fn App.point_at(edit self, place: Place) {

@@ -175,11 +175,57 @@ test "each clue keeps its own mark, and the count follows them" (number: u32, ch
   expect player.press("5]".repeat(clues.size)).contains(" {clues.size} of {clues.size} chalked")
 }
 
+const nothing_to_undo = "Nothing to undo."
+
+// The line above the keys, on a standard terminal.
+fn note_in(screen: Str) -> Text { screen.lines()[22].trim() }
+
+test "on a fresh log, u says that there's nothing to undo" {
+  var player = Player()
+  expect note_in(player.press("u")) == nothing_to_undo
+  expect player.app.pointer() == :bark(Spot { z: 900, bearing: 0 })
+  expect note_in(player.press("]")).starts_with("98 cm, 66°: a live branch")
+}
+
+test "every page says so in place of its note until the next key, even one that does nothing" {
+  var player = Player()
+  before = player.press(each("b", "e", "s", "s\r ", "s\rgl"))
+  during = player.press("u")
+  expect note_in(during) == nothing_to_undo
+  for at, line in before.lines() { expect at == 22 or during.lines()[at] == line }
+  expect player.wait(200ms) == during and player.press("u") == during
+  expect player.press("z") == before
+}
+
+test "after the cut there's nothing to undo, on any page" {
+  var player = Player()
+  _ = player.press("e[2b[[[[5,s\r " + each("b", "e", "s", "o", "gl"))
+  before = copy player.app
+  expect note_in(player.press("u")) == nothing_to_undo
+  expect player.app == App { ..before, notice: nothing_to_undo }
+}
+
+test "the boards go on unrolling behind the message" {
+  var player = Player()
+  _ = player.press("5s\ru")
+  screen = player.wait(7s)
+  expect screen.contains("Board 8") and note_in(screen) == nothing_to_undo
+}
+
+test "the next log starts with nothing to undo, and has steps of its own" {
+  var player = Player()
+  screen = player.press("5s\rnu")
+  expect screen.contains("Log 2") and note_in(screen) == nothing_to_undo
+  expect note_in(player.press("5u")) != nothing_to_undo and player.app == App(2)
+}
+
 test "u takes back a stray digit, and then each key that fitted the mark" {
   var player = Player()
   expect mark_shown(player.press("[[[[5,,")) == "4.6" and mark_shown(player.press("9")) == "9"
   for mark in ["4.6", "4.8", "5", ""] { expect mark_shown(player.press("u")) == mark }
   expect has_all(player.screen(), ["clue 6 of 19", " 0 of 19 chalked"])
+  expect note_in(player.screen()) != nothing_to_undo
+    and note_in(player.press("u")) == nothing_to_undo
 }
 
 test "u passes over looking around, and keys that changed nothing" {
@@ -253,7 +299,7 @@ test "u takes back each key that changed a mark, latest first, and nothing else"
       expect after.saw == before.saw
       expect if step.page is :bark { after.ends == before.ends } else { after.bark == before.bark }
     } else {
-      expect after == before
+      expect after == App { ..before, notice: nothing_to_undo }
     }
   }
 

@@ -8,6 +8,11 @@ import ./help
 // This runs again after every key or timer, so the state may only change inside a handler.
 pub fn show(edit app: App, edit easel: Easel) {
   easel.watch_keys()
+  ui.intercept_keys(event => {
+    if event is :key(_, _) { app.notice = none }
+    false
+  })
+
   header(app)
   footer = match app.page {
     :bark => app.bark.show(edit app.game, edit easel)
@@ -17,7 +22,7 @@ pub fn show(edit app: App, edit easel: Easel) {
     :growth => app.growth.show(app.sawn().tree, edit easel)
   }
 
-  ui.label(" {footer.note}")
+  ui.label(" {app.notice else footer.note}")
   ui.label(" {footer.keys}", style: ui.theme().muted)
 
   if app.page is :saw and app.game.sawn is none and ui.is_pressed(:enter) { app.cut() }

@@ -31,7 +31,9 @@ fn main() {
   wait_for(terminal, edit screen, "95 cm, 0°")
   terminal.add("]5,".bytes)
   wait_for(terminal, edit screen, "4.8")
-  terminal.add("sll\r ".bytes)
+  terminal.add("uuu".bytes)
+  wait_for(terminal, edit screen, "Nothing to undo.")
+  terminal.add("5sll\r ".bytes)
   wait_for(terminal, edit screen, "The kitchen")
   terminal.add("q".bytes)
 
