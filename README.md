@@ -34,6 +34,10 @@ On the bark and the ends, `]` and `[` go to the next clue and the one before. `1
 in tenths, `0` chalks ten, `.` and `,` raise and lower it by 0.2, and `x` rubs it out. Only a clue takes
 chalk on an end.
 
+On any page, `u` undoes your last change to the chalk, and takes you to where you made it. Further
+presses go on back to the start of the round. There's no redo, and the cut is final: after it, there's
+nothing to undo.
+
 Tab turns the page, `hjkl` work as arrows, `?` explains the scars and `q` quits. After the cut, the
 bark tells you what each scar hid, the saw charts what your chalk promised above what each angle
 would really have given, and `n` brings the next log.

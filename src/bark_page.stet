@@ -46,8 +46,14 @@ pub fn BarkPage.show(edit self, edit game: Game, edit easel: Easel) -> Footer {
     picture
   })
 
-  chalk_keys = if game.sawn is none { controls.chalk_keys } else { "" }
-  Footer { note: @note(game), keys: "←→ along  ↑↓ around  +- zoom  [ ] clues  {chalk_keys}" }
+  // On 80 columns, the chalk's keys leave no room to name the two directions.
+  keys = if game.sawn is none {
+    "←→↑↓ move  +- zoom  [ ] clues  {controls.chalk_keys}"
+  } else {
+    "←→ along  ↑↓ around  +- zoom  [ ] clues"
+  }
+
+  Footer { note: @note(game), keys }
 }
 
 fn BarkPage.handle_keys(edit self, edit game: Game) {

@@ -19,7 +19,7 @@ pub fn handle_zoom(edit zoom: Zoom) {
   if is_either_pressed(:char('-'), '_') { zoom = max(zoom - 1, 0) }
 }
 
-pub const chalk_keys = "1-9, 0 chalk  , . nudge  x rub out"
+pub const chalk_keys = "1-9, 0 chalk  , . nudge  x rub out  u undo"
 
 pub fn handle_chalk(edit game: Game, pointer: Place) {
   for index, digit in "1234567890".char_list() {

@@ -16,7 +16,8 @@ const scale = [
 
 const survey = "] and [ visit each clue. Chalk its reach with a digit, zoom in twice with +, and "
   + "nudge with , and . until the chalk oval lies on the scar's rim. An end tells its knot's "
-  + "reach. The top line counts your progress."
+  + "reach. The top line counts your progress. Until the cut, u undoes your last change to the "
+  + "chalk, and further presses go on back."
 
 const advice = "The saw, on s, charts your forecast at every angle. A branch along the cuts "
   + "spoils a board or two, and one that crosses them spoils four."

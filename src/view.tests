@@ -151,7 +151,7 @@ test "the help fits a standard terminal, and takes every key until it's closed" 
 test "the help explains the survey" {
   var player = Player()
   screen = player.press("?")
-  for phrase in ["] and [ visit", "with , and .", "oval", "charts", "spoils four."] {
+  for phrase in ["] and [ visit", "with , and .", "oval", "u undoes", "charts", "spoils four."] {
     expect screen.contains(phrase)
   }
 }
@@ -162,7 +162,7 @@ test "no line of the survey is cut short on 80 columns" (number: u32) {
   for _ in 0..steps {
     screen = player.press("]4.")
     expect not screen.contains("…")
-      and screen.contains("[ ] clues  1-9, 0 chalk  , . nudge  x rub out")
+      and screen.contains("[ ] clues  1-9, 0 chalk  , . nudge  x rub out  u undo")
   }
 
   _ = player.press("xs\rb")
@@ -171,6 +171,7 @@ test "no line of the survey is cut short on 80 columns" (number: u32) {
     expect not screen.contains("…")
       and screen.contains("[ ] clues")
       and not screen.contains("nudge")
+      and not screen.contains("undo")
   }
 }
 
