@@ -69,6 +69,11 @@ at 40° only by rounding, and log 12 loses at 5° only by it.
   place and thickness. That the thickness comes from a scar's width alone is only tested.
 - The numbers that the chart is given are the forecast's panels at each angle, for the chalk as it now
   stands.
+- Chalking, nudging or rubbing out adds one step if it changes a mark, and none if it doesn't. Only
+  those and undoing can change a mark, and only undoing or the cut takes a step away.
+- Undoing takes back the latest step, and leaves the earlier ones in order. The marks, the count and the
+  forecast at every angle are then as they were before it. With no step, as at the start of a round
+  or after the cut, it changes nothing.
 
 The proofs stop in three places:
 - **Floating point.** What's proved of a board holds for the branches once they've been turned to
@@ -99,6 +104,8 @@ The tests of pictures use generated logs. "In any colors" means 24-bit, 256, 16 
   replay's last year from any side. At the first zoom, writing stands out from the picture behind it.
 - While the boards unroll, the count of doors adds up their panels from board 1 down.
 - `]` and `[` visit every clue once before they repeat.
+- `u` goes to the step's page and pointer, and leaves the zooms and the saw's angle. With no step, it
+  says so until the next key.
 - On log 1, a chalk oval has the size that your guess gives it, lies on the rim when that's right, and
   stands out from it in any colors.
 - The chart shows each of the sketch's counts, and picks out the current angle and the winning ones in

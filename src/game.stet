@@ -33,11 +33,9 @@ pub type Game {
   claim has_one_each(@outside.clues, @tree.branches)
   claim yard.wins_at_a_few_angles(yard.yields(@tree))
 
-  // A mark has the spot and thickness of its own clue, and no clue has two.
-  claim every mark in @marks { is_in_place(mark, @outside.clues) }
-  claim every i in 0..@marks.size {
-    every j in 0..i { @marks[i].clue is none or @marks[i].clue != @marks[j].clue }
-  }
+  // The marks are in place, and so are any that an undo would bring back.
+  claim are_in_place(@marks, @outside.clues)
+  claim every step in @steps { are_in_place(step.before.value, @outside.clues) }
 
   // The chart is never stale.
   claim if @promised is some(yields) {
@@ -59,10 +57,31 @@ pub type Game {
     if old @sawn is not none { identical(self, old self) }
   }
   claim every method { identical(@tree, old @tree) }
+  claim @sawn is none or @steps.is_empty()
+
+  // Nothing else changes the chalk behind the player's back, or adds or loses a step.
+  claim every method except [chalk, rub_out, nudge, undo] { @marks == old @marks }
+  claim every method except [chalk, rub_out, nudge, undo, cut] { identical(@steps, old @steps) }
 
 pub spec fn is_in_place(mark: Mark, clues: [Clue]) -> Bool {
   at = mark.clue else return mark.radius is none
   at < clues.size and mark.spot == clues[at].spot and mark.radius == clues[at].radius
+}
+
+// A mark has the spot and thickness of its own clue, and no clue has two.
+spec fn are_in_place(marks: [Mark], clues: [Clue]) -> Bool {
+  (every mark in marks { is_in_place(mark, clues) }) and every i in 0..marks.size {
+    every j in 0..i { marks[i].clue is none or marks[i].clue != marks[j].clue }
+  }
+}
+
+// There's one more step just if the marks have changed, other than in their order.
+pub spec fn records_step(before: Game, after: Game, place: Place) -> Bool {
+  if is_permutation(before.marks, after.marks) { return identical(after.steps, before.steps) }
+  last = after.steps.last() else return false
+  identical(after.steps[..after.steps.size - 1], before.steps[..])
+    and identical(last.place, place)
+    and last.before.value == before.marks
 }
 
 // Every clue but `changed` has the same chalk in both lists.
@@ -73,7 +92,7 @@ pub spec fn keeps_other_clues(before: [Mark], after: [Mark], changed: Size?) -> 
 }
 
 pub fn Game.new(number: LogNumber) -> Game {
-  claim result.sawn is none and result.marks.is_empty()
+  claim result.sawn is none and result.marks.is_empty() and result.steps.is_empty()
   claim result.number == number and identical(result.tree, yard.buy(number))
 
   tree = yard.buy(number)
@@ -90,12 +109,19 @@ pub fn Game.chalk(edit self, place: Place, tenths: Tenths) {
     any mark in @marks { mark.clue == at and mark.tenths == tenths }
   }
 
+  claim records_step(old self, self, place)
+
   if @sawn is not none { return }
   mark = @new_mark(place, tenths) else return
+  spec is_repeat = @mark_at(place) == mark
   if @mark_at(place) != mark { @steps.push(@step_at(place)) }
   if @find_mark(place) is some(index) { _ = @marks.remove(index) }
   @marks.push(mark)
   @promised = none
+
+  // Repeating a mark only moves it to the end of the list.
+  prove if is_repeat { is_permutation(old @marks, @marks) }
+  prove if not is_repeat { @marks.count_of(mark) == (old @marks).count_of(mark) + 1 }
 }
 
 fn Game.new_mark(self, place: Place, tenths: Tenths) -> Mark? {
@@ -114,6 +140,8 @@ pub fn Game.rub_out(edit self, place: Place) {
     every mark in @marks { mark.clue != at }
   }
 
+  claim records_step(old self, self, place)
+
   if @sawn is none and @find_mark(place) is some(index) {
     @steps.push(@step_at(place))
     _ = @marks.remove(index)
@@ -124,6 +152,7 @@ pub fn Game.rub_out(edit self, place: Place) {
 // Raises the reach of the mark at this place by 0.2 for each step, as far as a reach can go.
 pub fn Game.nudge(edit self, place: Place, steps: Int) {
   claim keeps_other_clues(old @marks, @marks, @outside.clue_at(place))
+  claim records_step(old self, self, place)
 
   if @sawn is none and @find_mark(place) is some(index) {
     tenths = chalk.nudged(@marks[index].tenths, steps)
@@ -137,10 +166,35 @@ fn Game.step_at(self, place: Place) -> Step { Step { place, before: Frozen.of(@m
 
 // Takes back the latest step, if there is one, and returns the place where it was taken.
 pub fn Game.undo(edit self) -> Place? {
+  claim if (old @steps).last() is some(last) {
+    result is some(place)
+      and identical(place, last.place)
+      and @marks == last.before.value
+      and identical(@steps[..], (old @steps)[..(old @steps).size - 1])
+  } else {
+    result is none and identical(self, old self)
+  }
+
   step = try @steps.pop()
   @marks = step.before.value
   @promised = none
   step.place
+}
+
+spec fn undone(game: Game) -> Game {
+  var after = copy game
+  _ = after.undo()
+  after
+}
+
+// After a step and an undo, the player has the same chalk, count and forecast as before, and the
+// same earlier steps to go back through.
+pub proof fn undo_restores(before: Game, after: Game, place: Place, angle: Angle) {
+  require identical(before.outside, after.outside), records_step(before, after, place)
+  require not is_permutation(before.marks, after.marks)
+  claim undone(after).marks == before.marks and identical(undone(after).steps, before.steps)
+  claim undone(after).clues_chalked() == before.clues_chalked()
+  claim undone(after).forecast(angle) == before.forecast(angle)
 }
 
 pub fn Game.mark_at(self, place: Place) -> Mark? { @marks[try @find_mark(place)] }
