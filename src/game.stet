@@ -149,13 +149,13 @@ pub fn Game.rub_out(edit self, place: Place) {
   }
 }
 
-// Raises the reach of the mark at this place by 0.2 for each step, as far as a reach can go.
-pub fn Game.nudge(edit self, place: Place, steps: Int) {
+// Raises the reach of the mark at this place by 0.2 for each notch, as far as a reach can go.
+pub fn Game.nudge(edit self, place: Place, notches: Int) {
   claim keeps_other_clues(old @marks, @marks, @outside.clue_at(place))
   claim records_step(old self, self, place)
 
   if @sawn is none and @find_mark(place) is some(index) {
-    tenths = chalk.nudged(@marks[index].tenths, steps)
+    tenths = chalk.nudged(@marks[index].tenths, notches)
     if tenths != @marks[index].tenths { @steps.push(@step_at(place)) }
     @marks[index].tenths = tenths
     @promised = none
