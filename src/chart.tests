@@ -54,6 +54,8 @@ test "with no chalk there's no chart, and after the cut its row says so" {
   expect not player.press("s").contains("150°")
   expect player.press("b5s").contains("150°")
   expect not player.press("bxs").contains("150°")
+  expect player.press("us").contains("150°")
+  expect not player.press("us").contains("150°")
   expect player.press("\rs").contains(" chalk none")
 }
 
@@ -76,6 +78,11 @@ test "the chart follows every change to the chalk" (number: u32, changes: [u8; 5
   for change in changes {
     keys = ["b]0", "b2", "b.........", "b,,,,,,,,,", "bx", "e[9", "bll8", "u"][change % 8]
     screen = player.press(keys + "s")
+    if player.app.game.marks.is_empty() {
+      expect not screen.contains("150°") and screen.contains("Chalk the scars on the bark")
+      continue
+    }
+
     counts = counts_in(screen, "chalk")
     expect counts == angles.map(angle => sawmill.panel_count(player.app.game.forecast(angle)))
     expect screen.contains("Saw at {5 * step}°: {counts[step]} panel")
