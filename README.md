@@ -51,42 +51,48 @@ that would have fitted with about a millimeter to spare. It decides about one cu
 at 40° only by rounding, and log 12 loses at 5° only by it.
 
 ## What's proved
+The boards:
 - Every panel that's counted is 60 by 30 cm, lies wholly inside the log and overlaps no other. The
   eight boards are 28 mm thick and 4 mm apart.
-- No branch passes through a panel, at any depth in its board. Every knot in a board is a piece of
-  one of the tree's branches, and every piece that reaches into a board is one of its knots.
-- No layout fits more panels between a board's round knots, if they run along the grain and sit on
-  whole millimeters. The log's radius is rounded down to a millimeter too.
-- The outside that the pages are given has a scar or an end knot for every branch, and none that no
-  branch made. Each scar and knot carries its own branch's number.
-- The boards, and the yield at each angle, come from the same tree as that outside.
+- No branch passes through a panel, at any depth in its board.
+- Every knot in a board is a piece of one of the tree's branches, and every piece that reaches into a
+  board is one of its knots.
+- No layout fits more panels on a board, if they run along the grain and sit on whole millimeters.
+
+The log:
+- Every branch leaves a scar in the bark or a knot in an end. Every scar and end knot comes from a
+  branch, and names the right one.
+- There's exactly one clue for each branch. That the clue is at its branch's scar or knot, and that
+  clues are numbered from the butt and then by bearing, are only tested.
+- The boards, and the panels that each angle would have given, come from the tree that you studied.
 - A round starts uncut, and only the cut opens the log. After that, neither the boards nor your
   marks can change.
-- There's exactly one clue for each branch, and they're in order from the butt and then by bearing.
+
+The chalk:
 - Chalking, nudging or rubbing out one clue never changes another's mark, and no clue has two. The
   count reaches its total just when every clue has one. Finding the clue at the pointer is only tested.
-- The forecast depends only on the trunk's shape and your marks. A clue's mark has that clue's
-  place and thickness. That the thickness comes from a scar's width alone is only tested.
-- The numbers that the chart is given are the forecast's panels at each angle, for the chalk as it now
-  stands.
-- Chalking, nudging or rubbing out adds one step if it changes a mark, and none if it doesn't. Only
-  those and undoing can change a mark, and only undoing or the cut takes a step away.
+- The saw's forecast depends only on the trunk's shape and your marks. A mark on a clue takes that
+  clue's place and thickness. That the thickness comes from a scar's width alone is only tested.
+- The forecast's count at every angle is always for the chalk as it now stands. How near it comes to
+  the real cut is only tested.
+- Chalking, nudging or rubbing out is one step to undo if it changes a mark, and none if it doesn't.
+  Only those and undoing can change a mark, and only undoing or the cut takes a step away.
 - Undoing takes back the latest step, and leaves the earlier ones in order. The marks, the count and the
   forecast at every angle are then as they were before it. With no step, as at the start of a round
   or after the cut, it changes nothing.
 
 The proofs stop in three places:
-- **Floating point.** What's proved of a board holds for the branches once they've been turned to
-  face the saw. Where the turning puts them, rounded to the millimeter, is only tested, and so are a
-  scar's size and reach.
+- **Measuring.** What's proved of the boards holds for the knots and the log's radius as the game has
+  rounded them, so a panel can really cut 0.7 mm into a knot. Where a knot ends up when the log is
+  turned to the saw is only tested, and so are a scar's size and reach.
 - **The screen.** Nothing is proved about what's drawn, or about the keys.
-- **Finishing.** They cover the calls that return, and don't rule out a panic or an endless search.
+- **Finishing.** The proofs don't rule out a crash, or a search for a log that never ends.
 
 ## What's checked as it runs
 - Each year's piece of a branch has to join the one before.
-- The yard grows trees until one has every branch reaching into the log, and makes six doors at three
-  neighboring angles and at most 8 of the 36. It's proved that the log in play passed that check.
-  That the yard finds such a tree is only tested.
+- The game grows trees until it has a fair one. Every branch has to reach into the log. Of the 36
+  angles, three in a row have to make six doors, and no more than eight may. It's proved that the log
+  in play meets that rule about angles. That the game finds such a tree is only tested.
 
 ## What's only tested
 The tests of pictures use generated logs. "In any colors" means 24-bit, 256, 16 or none.
