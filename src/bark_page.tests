@@ -1,4 +1,5 @@
 import ./branch { Branch }
+import ./player { Player }
 import ./screen { Screen, palettes }
 import ./yard
 
@@ -84,6 +85,34 @@ fn expect_faintest_scar_to_show(number: u32, zoom: Zoom) {
 
 test "the faintest scar shows at any zoom and in any colors" (number: u32, zoom: Zoom) {
   expect_faintest_scar_to_show(number, zoom)
+}
+
+// Just the cells between the two arrows.
+fn between_arrows(screen: Screen, page: BarkPage, game: Game) -> Screen {
+  var picture = Picture(screen.view, _ => backdrop)
+  page.add_marks(edit picture, game)
+  arrows = Screen(picture, :no_color)
+  (left, row) = screen.view.cell_of(arrows.places_of('▶')[0])
+  (right, _) = screen.view.cell_of(arrows.places_of('◀')[0])
+  Screen { ..screen, rows: [copy screen.rows[row][left + 1..right]] }
+}
+
+test "a faint scar at the very top shows between the arrows" {
+  (number, key, clue, place, palette) = each(
+    (1797, "[", 17, "179 cm, 185°", ColorSupport.true_color),
+    (150, "]", 17, "180 cm, 304°", ColorSupport.true_color),
+    (1340, "[", 19, "179 cm, 166°", ColorSupport.ansi256),
+  )
+  var player = Player(log: u32(number), palette: palette)
+  text = player.press("\x1b[F{key}")
+  expect text.contains("clue {clue} of") and text.contains(place)
+
+  (page, game) = (player.app.bark, player.app.game)
+  scar = game.outside.scar_at(page.spot) else panic("it isn't a scar")
+  others = game.outside.scars.filter(other => other != scar)
+  scarred = between_arrows(screen_of(page, game.outside, game.outside.scars, palette), page, game)
+  smooth = between_arrows(screen_of(page, game.outside, others, palette), page, game)
+  expect scarred.darker_than(smooth, by_at_least: 12).size >= 2
 }
 
 // How far a branch got from the pith to the bark, by a ruler.
