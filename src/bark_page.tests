@@ -97,22 +97,67 @@ fn between_arrows(screen: Screen, page: BarkPage, game: Game) -> Screen {
   Screen { ..screen, rows: [copy screen.rows[row][left + 1..right]] }
 }
 
+// Points at a scar, and compares the bark with how it would look if it only had the others.
+fn expect_scar_to_show(
+  game: Game,
+  scar: Scar,
+  others: [Scar],
+  zoom: Zoom,
+  size: (Int, Int) = (80, 21),
+) {
+  page = BarkPage { spot: scar.spot, zoom }
+  for palette in palettes {
+    screens = [others + [scar], copy others].map(scars => {
+      seen = Screen(page.picture(Outside { ..game.outside, scars }, Frame(size), palette), palette)
+
+      // A live stub's sawn face can be as light as the bark, so its rim counts too.
+      if scar.kind is :live_stub { seen } else { between_arrows(seen, page, game) }
+    })
+
+    (dark, light) = if has_shades(palette) { (0, 1) } else { (1, 0) }
+    expect screens[dark].darker_than(screens[light], by_at_least: 12).size >= 2
+  }
+}
+
 test "a faint scar at the very top shows between the arrows" {
-  (number, key, clue, place, palette) = each(
-    (1797, "[", 17, "179 cm, 185°", ColorSupport.true_color),
-    (150, "]", 17, "180 cm, 304°", ColorSupport.true_color),
-    (1340, "[", 19, "179 cm, 166°", ColorSupport.ansi256),
+  (number, key, clue, place) = each(
+    (1797, "[", 17, "179 cm, 185°"),
+    (150, "]", 17, "180 cm, 304°"),
+    (1340, "[", 19, "179 cm, 166°"),
   )
-  var player = Player(log: u32(number), palette: palette)
+  var player = Player(log: u32(number))
   text = player.press("\x1b[F{key}")
   expect text.contains("clue {clue} of") and text.contains(place)
 
-  (page, game) = (player.app.bark, player.app.game)
-  scar = game.outside.scar_at(page.spot) else panic("it isn't a scar")
-  others = game.outside.scars.filter(other => other != scar)
-  scarred = between_arrows(screen_of(page, game.outside, game.outside.scars, palette), page, game)
-  smooth = between_arrows(screen_of(page, game.outside, others, palette), page, game)
-  expect scarred.darker_than(smooth, by_at_least: 12).size >= 2
+  game = player.app.game
+  scar = game.outside.scar_at(player.app.bark.spot) else panic("it isn't a scar")
+  expect_scar_to_show(game, scar, game.outside.scars.filter(other => other != scar), zoom: 0)
+}
+
+test "a faint scar shows in 256 colors, where the nearest color to it is close to the bark's" {
+  (number, z, zoom) = each((54, 909, 0), (6318, 1650, 0), (7888, 713, 1), (1558, 1800, 1))
+  game = Game(u32(number))
+  scar = game.outside.scars.first_where(each => each.spot.z == z) else panic("there's no such scar")
+  expect_scar_to_show(game, scar, others: [], zoom: zoom)
+}
+
+test "any scar shows between the arrows at every zoom, however near it is to either end" (
+  number: u32,
+  pick: u8,
+  from_end: u8,
+  extra: (u8, u8),
+) {
+  set_time_limit(120s)
+  game = Game(number)
+  scars = game.outside.scars.sorted_by(scar => scar.reach)
+  scar = scars[pick % scars.size]
+  size = (80 + Int(extra.0 % 30), 21 + Int(extra.1 % 6))
+  for z in [Int(from_end % 30), scar.spot.z, 1800 - Int(from_end % 30)] {
+    moved = Scar { ..scar, spot: Spot { ..scar.spot, z } }
+    for zoom in 0..4 {
+      expect_scar_to_show(game, moved, others: [], zoom: zoom, size: size)
+    }
+  }
 }
 
 // How far a branch got from the pith to the bark, by a ruler.

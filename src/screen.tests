@@ -31,6 +31,7 @@ pub fn cells_of(frame: Frame, palette: ColorSupport) -> List<List<Cell>> {
     _ = terminal.push(tui.format_runs(row, palette))
     runs = terminal.row(0)
     var cells = runs.flat_map(run => run.text.char_list().map(glyph => cell_for(glyph, run.style)))
+    cells.retain(cell => cell.glyph != '\n')
     cells.grow_to(frame.columns, cell_for(' ', tui.Style {}))  // A row's last blanks have no run.
     cells
   })
