@@ -26,6 +26,7 @@
 13. After `u` takes a step back, every mark, the count and the chart are exactly as they were before
     that step.
 14. Steps come back in the reverse of the order that I took them, and none is skipped.
+15. Every scar shows when I point at it, wherever it is on the log.
 
 ## Other rules
 - The player is handed one log, and doesn't pick among several. A door takes one panel.
@@ -45,6 +46,8 @@
   trunk. The others are lettered once they're buried. No letter hides another.
 - Chalk goes on a scar from within 45 mm of its middle, or about 10 mm of its rim. Bare bark can be
   chalked too. On an end, the pointer has to be on the knot's own wood. That's also when it's at a clue.
+- A thin scar at an end is drawn up to a cell farther in, so that it shows. Its place doesn't change.
+  With 256 colors, faint scars are drawn darker than in 24-bit color.
 - An end's clue has its middle where the knot is widest, but always inside the bark. Its mark shows on
   that end alone, and is separate from any on the bark beside it.
 - On an end, the pointer's place among the clues is that end's distance and the pointer's bearing.

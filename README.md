@@ -97,8 +97,9 @@ The proofs stop in three places:
 ## What's only tested
 The tests of pictures use generated logs. "In any colors" means 24-bit, 256, 16 or none.
 - A knot carries on into the next board in the same place.
-- A log's faintest scar, and each end knot that's a branch's only clue, show on an 80 by 24 terminal
-  at every zoom, in any colors.
+- A scar shows when you point at it, at every zoom and in any colors, however near it is to an end.
+  That holds on terminals from 80 by 24 to 109 by 29.
+- Each end knot that's a branch's only clue shows on an 80 by 24 terminal at every zoom, in any colors.
 - At the closest zoom on a tall terminal, a scar's shape gives its branch's reach to within a tenth,
   in any colors. On 24 rows, the oldest scars are too tall to see whole at that zoom.
 - Every knot that a board holds shows there, as solid wood or as a mark, with its letter by it. That

@@ -1,4 +1,5 @@
 // The look of beech bark, which is smooth and gray, with patches of lichen among its scars.
+import colors { ColorSupport }
 import shading { Rgb, srgb }
 import ./clues { Scar }
 import ./paint { blend, ease, lit, noise }
@@ -12,13 +13,22 @@ const rotten_wood = srgb(0x4a2f1c)
 
 // `blur` is the size of a pixel. Lines are drawn at least that thick, so that none falls between
 // pixels, and finer texture is left out.
-pub fn color_at(trunk: Trunk, scars: [Scar], z: F64, bearing: F64, blur: F64) -> Rgb {
+pub fn color_at(
+  trunk: Trunk,
+  scars: [Scar],
+  z: F64,
+  bearing: F64,
+  blur: F64,
+  palette: ColorSupport = :true_color,
+) -> Rgb {
   var color = plain_bark(z + 997 * trunk.pith.x, bearing, blur)  // No two logs have the same pith.
   for scar in scars {
     along = z - F64(scar.spot.z)
     if along.abs() > 3 * scar.half_length + 2 * blur { continue }
     around = turn_between(F64(scar.spot.bearing), bearing).to_radians() * trunk.radius_at(z)
-    if around.abs() < 2.5 * scar.half_width() { color = scarred(color, scar, along, around, blur) }
+    if around.abs() < 2.5 * scar.half_width() {
+      color = scarred(color, scar, along, around, blur, palette)
+    }
   }
 
   color
@@ -39,10 +49,17 @@ fn wrapped_noise(x: F64, bearing: F64, bumps: F64) -> F64 {
 }
 
 // A scar is an oval seal, under a ridge whose ends droop toward the butt like a moustache.
-fn scarred(bark: Rgb, scar: Scar, along: F64, around: F64, blur: F64) -> Rgb {
+fn scarred(
+  bark: Rgb,
+  scar: Scar,
+  along: F64,
+  around: F64,
+  blur: F64,
+  palette: ColorSupport,
+) -> Rgb {
   sideways = around / scar.half_width()
   rough_along = along + 1.5 * noise(around / 9, F64(scar.spot.z))
-  strength = 0.36 + 0.64 * scar.reach
+  strength = darkness(scar, palette)
   line = max(2 + 3 * scar.reach, 0.7 * blur)
 
   ridge_z = scar.half_length * (1.6 - 1.1 * sideways.abs().pow(1.6))
@@ -63,4 +80,9 @@ fn scarred(bark: Rgb, scar: Scar, along: F64, around: F64, blur: F64) -> Rgb {
   rim = blend(bark, scar_dark, strength)
   seal = blend(lit(middle, 1 + 0.15 * rings), rim, ease(0.62, 0.78, outward))
   blend(ridged, seal, ease(1.08, 0.95, outward))
+}
+
+// With 256 colors a faint scar has to be darker, or it could be rounded to the color of the bark.
+fn darkness(scar: Scar, palette: ColorSupport) -> F64 {
+  if palette is :ansi256 { 0.65 + 0.35 * scar.reach } else { 0.36 + 0.64 * scar.reach }
 }

@@ -74,18 +74,27 @@ fn BarkPage.handle_keys(edit self, edit game: Game) {
 fn BarkPage.picture(self, outside: Outside, frame: Frame, palette: ColorSupport) -> Picture {
   scale = scale_to_fit(scene, frame) / controls.magnification(@zoom)
   view = Viewport(frame, scene, vec2(F64(@spot.z), 0.0), scale)
-  Picture(view, point => @color_at(outside, point, scale / 2, palette))
+  scars = outside.scars.map(scar => as_drawn(scar, view))
+  Picture(view, point => @color_at(outside.trunk, scars, point, scale / 2, palette))
+}
+
+// What's left of a thin scar at an end could fall between the last pixel and the end. So it's drawn
+// far enough in to reach a whole cell along the log. At the closer zooms, every scar already does.
+fn as_drawn(scar: Scar, view: Viewport) -> Scar {
+  inset = (view.scale - scar.half_length).ceil().to_int_clamped(0, log_length / 2)
+  Scar { ..scar, spot: Spot { ..scar.spot, z: scar.spot.z.clamp(inset, log_length - inset) } }
 }
 
 fn BarkPage.color_at(
   self,
-  outside: Outside,
+  trunk: Trunk,
+  scars: [Scar],
   point: Point,
   blur: F64,
   palette: ColorSupport,
 ) -> Rgb {
   if not 0 <= point.x <= F64(log_length) { return backdrop }
-  height = point.y / outside.trunk.radius_at(point.x)
+  height = point.y / trunk.radius_at(point.x)
   if height.abs() >= 1 {
     return if is_trestle(point) { trestle_brown } else { backdrop }
   }
@@ -95,11 +104,11 @@ fn BarkPage.color_at(
 
   // A handful of characters can't tell a faint scar from lichen, so they only show the scars.
   if not has_shades(palette) {
-    is_scar = outside.scars.any(scar => scar.covers(outside.trunk, point.x, bearing, blur / 2))
+    is_scar = scars.any(scar => scar.covers(trunk, point.x, bearing, blur / 2))
     return if is_scar { chalk_white } else { trestle_brown }
   }
 
-  color = bark.color_at(outside.trunk, outside.scars, point.x, bearing, blur)
+  color = bark.color_at(trunk, scars, point.x, bearing, blur, palette)
   lit(color, 0.22 + 0.9 * (tilt - 0.25).cos().powi(2))
 }
 
