@@ -58,6 +58,38 @@ test "Enter saws the log only at the saw, and only once" {
   expect player.press("s{left}\rs").contains("You sawed it at 175°")
 }
 
+fn question(angle: Angle) -> Text { "Saw at {angle}°? Press y to saw it, once and for all." }
+
+test "an Enter that repeats as it closes the help only asks" {
+  var player = Player()
+  expect player.press("s?\r\r\r\r\r").lines()[22].trim() == question(0)
+  expect player.app.game.sawn is none
+  expect player.press("y ").contains("4 of 6 doors") and player.app.page == :boards
+  expect player.press("u").contains("Nothing to undo.")
+}
+
+test "y saws only while the question is up, and any other key takes that away" {
+  var player = Player()
+  expect player.press("s") == player.press("y") and player.app == App { ..App(1), page: :saw }
+  expect player.press("{right.repeat(8)}\r").contains(question(40))
+  turned = player.press(right)
+  expect turned.contains("Saw at 45°") and not turned.contains("Press y")
+  expect player.press("y") == turned and player.press("\rbsy") == turned
+  expect player.app.game.sawn is none
+  expect player.press("\ry ").contains("6 of 6 doors, and 1 to spare")
+  expect player.app.sawn().angle == 45
+}
+
+test "asking isn't a step to undo" {
+  var player = Player()
+  expect player.press("[[[[5s\r").contains(question(0))
+  bark = player.press("u")
+  expect bark.contains("clue 6 of 19") and bark.contains(" 0 of 19 chalked")
+  expect player.app.page == :bark and player.app.game.marks.is_empty()
+  expect player.press("y") == bark and player.press("s") == player.press("y")
+  expect player.app.game.sawn is none
+}
+
 test "the boards unroll to the last one, and then the verdict comes" {
   var player = Player()
   first = player.press("s{right}\r")
