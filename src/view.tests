@@ -235,6 +235,30 @@ test "whatever keys are pressed, only Enter saws and only n undoes it" (
   }
 }
 
+test "the log is sawn only by a y that answers the question on the screen, at its angle" (
+  choices: List<u8>,
+) {
+  var player = Player((80, 3)), is_help_open = false  // There's no room for the slow picture.
+  keys = ["\r", "y", "l", "\r", "s", "?", "y", "b", "u", "5", "\t", "z", "Y", "\x19", " ", up]
+  _ = player.press("s")
+  var asked: Angle? = none
+  for choice in choices {
+    key = keys[choice % keys.size]
+    can_ask = player.app.page == :saw and not is_help_open
+    screen = player.press(key)
+    expect player.app.game.sawn?.angle == if key == "y" { asked } else { none }
+    if player.app.game.sawn is not none { return }
+
+    asked = if key == "\r" and can_ask { player.app.saw.angle } else { none }
+    is_help_open = if is_help_open { key is not "\r" | "?" | " " } else { key == "?" }
+    if asked is some(angle) {
+      expect screen.contains(question(angle)) and player.wait(200ms) == screen
+    } else {
+      expect not screen.contains("Press y")
+    }
+  }
+}
+
 test "every page can be drawn at any size" {
   var player = Player(each((0, 0), (1, 1), (1, 40), (200, 4), (3, 7), (35, 12), (130, 36)))
   for key in "5+++e+++s\r +++fsg?\rb".chars { _ = player.press("{key}") }
