@@ -1,11 +1,5 @@
 # Notes
 
-## Open questions
-- Should `u` take back the cut? "Undo with `u`" goes back a step at a time to the start of the round,
-  and the cut changes the round. But that would give a second cut to someone who has seen inside the
-  log, against rule 6, so the cut is final. The chalk before it is final too: marks can't change once
-  the answer is out, and reaching them would skip a step. So after the cut, `u` says "Nothing to undo."
-
 ## Rules that must always hold
 1. Every knot that I find belongs to a branch that grew in this tree, and I can follow it from board
    to board.
@@ -27,6 +21,7 @@
     that step.
 14. Steps come back in the reverse of the order that I took them, and none is skipped.
 15. Every scar shows when I point at it, wherever it is on the log.
+16. The log is sawn only by a `y` that answers the saw's question, and at the angle that it asked about.
 
 ## Other rules
 - The player is handed one log, and doesn't pick among several. A door takes one panel.
@@ -61,6 +56,8 @@
   angle and the other page's pointer stay as they are. There's no redo, and no limit to the steps.
 - With no step to take back, "Nothing to undo." replaces the line above the keys until the next key,
   even one that does nothing. Each log starts with no steps, and `u` does nothing while the help is open.
+- The saw's question replaces the line above the keys. Another Enter leaves it up, and any other key
+  takes it away and does its usual work, even `?` or a capital `Y`. Asking isn't a step.
 - The saw's sketch assumes a branch of average slope under each mark, and of average thickness where
   there's no scar, so even true marks can be a little out.
 - A panel in the sketch takes only the columns that it wholly covers, so that a knot fits beside it.

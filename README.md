@@ -26,7 +26,7 @@ Each branch leaves one clue: its scar, or its knot in an end if it has no scar. 
 |-|-|-|
 | `b` | The bark | ←→ along, ↑↓ around, `+` `-` zoom |
 | `e` | The ends, with rings, knots and bulges | Arrows move, `+` `-` zoom |
-| `s` | The saw | ←→ turn the log, Enter saws it |
+| `s` | The saw | ←→ turn the log, Enter asks to saw it, and `y` then saws it |
 | `o` | The boards, after the cut | Arrows scroll, `+` `-` zoom, `f` shows the other faces |
 | `g` | The tree's growth, after the cut | ←→ years, ↑↓ around, Space replays |
 
@@ -35,8 +35,8 @@ in tenths, `0` chalks ten, `.` and `,` raise and lower it by 0.2, and `x` rubs i
 chalk on an end.
 
 On any page, `u` undoes your last change to the chalk, and takes you to where you made it. Further
-presses go on back to the start of the round. There's no redo, and the cut is final: after it, there's
-nothing to undo.
+presses go on back to the start of the round. There's no redo, and the cut is final: `u` takes back
+neither it nor the chalk before it. So the saw asks first, and any key but `y` or Enter calls it off.
 
 Tab turns the page, `hjkl` work as arrows, `?` explains the scars and `q` quits. After the cut, the
 bark tells you what each scar hid, the saw charts what your chalk promised above what each angle
@@ -67,6 +67,9 @@ The log:
 - The boards, and the panels that each angle would have given, come from the tree that you studied.
 - A round starts uncut, and only the cut opens the log. After that, neither the boards nor your
   marks can change.
+- A yes to the saw's question cuts the log at the angle that it asked about. Any other answer, or a
+  yes with no question, leaves it uncut. That only `y` is a yes, and that no other key cuts, are only
+  tested.
 
 The chalk:
 - Chalking, nudging or rubbing out one clue never changes another's mark, and no clue has two. The

@@ -6,6 +6,7 @@ import ./ends_page { EndsPage }
 import ./game { Game, Sawn }
 import ./growth_page { GrowthPage }
 import ./saw_page { SawPage }
+import ./sawmill { Angle }
 import ./yard { LogNumber }
 
 pub table Page | key: Char | title: Str {
@@ -16,11 +17,21 @@ pub table Page | key: Char | title: Str {
   growth       | 'g'       | "growth"
 }
 
+// This takes the place of the page's note until the next key.
+pub type Notice = nothing_to_undo | saw_question(Angle)
+
+pub fn Notice.line(self) -> Text {
+  match self {
+    :nothing_to_undo => "Nothing to undo."
+    :saw_question(angle) => "Saw at {angle}°? Press y to saw it, once and for all."
+  }
+}
+
 pub data App {
   game: Game,
   page: Page = :bark,
   is_help_open: Bool = false,
-  notice: Text? = none,  // This takes the place of the page's note until the next key.
+  notice: Notice? = none,
   bark: BarkPage = BarkPage {},
   ends: EndsPage = EndsPage {},
   saw: SawPage = SawPage {},
@@ -46,7 +57,7 @@ pub fn App.pointer(self) -> Place? {
 pub fn App.visit_clue(edit self, at: Size) { @point_at(@game.outside.clues[at].middle) }
 
 pub fn App.undo(edit self) {
-  if @game.undo() is some(place) { @point_at(place) } else { @notice = "Nothing to undo." }
+  if @game.undo() is some(place) { @point_at(place) } else { @notice = :nothing_to_undo }
 }
 
 fn App.point_at(edit self, place: Place) {
@@ -62,9 +73,21 @@ fn App.point_at(edit self, place: Place) {
   }
 }
 
-pub fn App.cut(edit self) {
-  @game.cut(@saw.angle)
-  @page = :boards
+pub fn App.ask_to_cut(edit self) { @notice = :saw_question(@saw.angle) }
+
+// Every key takes the notice away, so only the next one can answer the saw's question.
+pub fn App.answer_notice(edit self, is_yes: Bool) {
+  claim @notice is none
+  claim if is_yes and old @game.sawn is none and old @notice is some(:saw_question(angle)) {
+    @game.sawn?.angle == angle
+  } else {
+    identical(@game.sawn, old @game.sawn)
+  }
+
+  if @notice.take() is some(:saw_question(angle)) and is_yes {
+    @game.cut(angle)
+    @page = :boards
+  }
 }
 
 pub fn App.next_log(edit self) { self = App(@game.number +% 1) }

@@ -14,7 +14,7 @@ test "from bare bark, the brackets go to the clues on each side" {
 
 test "the brackets open a clue's page at the zoom that it had, and wrap around" {
   var player = Player()
-  _ = player.press(each("", "s\r"))
+  _ = player.press(each("", "s\ry"))
   expect has_all(player.press("e+b+++" + "]".repeat(9)), ["clue 18 of 19", "165 cm, 4°"])
   expect has_all(player.press("]"), ["clue 19 of 19", "The top, 126°", "a knot"])
   expect player.app.page == :ends and player.app.ends.zoom == 1
@@ -82,7 +82,7 @@ test "until the cut, every page counts the clues that have chalk" {
   expect player.screen().contains(" 0 of 19 chalked")
   expect player.press("5").contains(" 0 of 19 chalked")
   for keys in ["]5", "6", "e", "s"] { expect player.press(keys).contains(" 1 of 19 chalked") }
-  for keys in ["\r", "b", "e", "s", "g"] { expect not player.press(keys).contains("19 chalked") }
+  for keys in ["\ry", "b", "e", "s", "g"] { expect not player.press(keys).contains("19 chalked") }
 }
 
 test "an end's clue takes chalk, which can be nudged and rubbed out" {
@@ -139,7 +139,7 @@ test "a mark on bare bark is nudged where it is" {
 
 test "after the cut, a scar's note has both reaches, and no key changes the chalk" {
   var player = Player()
-  expect player.press("e[2b[[[[5,s\rb").contains("branch F had a reach of 4.6. You chalked 4.8.")
+  expect player.press("e[2b[[[[5,s\ryb").contains("branch F had a reach of 4.6. You chalked 4.8.")
   marks = copy player.app.game.marks
   for key in "3x,.e3x,.".chars {
     _ = player.press("{key}")
@@ -189,7 +189,7 @@ test "on a fresh log, u says that there's nothing to undo" {
 
 test "every page says so in place of its note until the next key, even one that does nothing" {
   var player = Player()
-  before = player.press(each("b", "e", "s", "s\r ", "s\rgl"))
+  before = player.press(each("b", "e", "s", "s\ry ", "s\rygl"))
   during = player.press("u")
   expect note_in(during) == nothing_to_undo
   for at, line in before.lines() { expect at == 22 or during.lines()[at] == line }
@@ -199,22 +199,22 @@ test "every page says so in place of its note until the next key, even one that 
 
 test "after the cut there's nothing to undo, on any page" {
   var player = Player()
-  _ = player.press("e[2b[[[[5,s\r " + each("b", "e", "s", "o", "gl"))
+  _ = player.press("e[2b[[[[5,s\ry " + each("b", "e", "s", "o", "gl"))
   before = copy player.app
   expect note_in(player.press("u")) == nothing_to_undo
-  expect player.app == App { ..before, notice: nothing_to_undo }
+  expect player.app == App { ..before, notice: :nothing_to_undo }
 }
 
 test "the boards go on unrolling behind the message" {
   var player = Player()
-  _ = player.press("5s\ru")
+  _ = player.press("5s\ryu")
   screen = player.wait(7s)
   expect screen.contains("Board 8") and note_in(screen) == nothing_to_undo
 }
 
 test "the next log starts with nothing to undo, and has steps of its own" {
   var player = Player()
-  screen = player.press("5s\rnu")
+  screen = player.press("5s\rynu")
   expect screen.contains("Log 2") and note_in(screen) == nothing_to_undo
   expect note_in(player.press("5u")) != nothing_to_undo and player.app == App(2)
 }
@@ -299,7 +299,7 @@ test "u takes back each key that changed a mark, latest first, and nothing else"
       expect after.saw == before.saw
       expect if step.page is :bark { after.ends == before.ends } else { after.bark == before.bark }
     } else {
-      expect after == App { ..before, notice: nothing_to_undo }
+      expect after == App { ..before, notice: :nothing_to_undo }
     }
   }
 
@@ -333,8 +333,7 @@ test "a careful survey wins at least 190 of the first 200 logs" {
     chart = player.app.game.promised_yields()
     scores =
       List.filled_by(36, at => (chart[at], chart[(at + 35) % 36] + chart[(at + 1) % 36], -at))
-    player.app.saw.angle = angles[scores.find_max_by(score => score) else panic("there's no chart")]
-    player.app.cut()
+    player.app.game.cut(angles[scores.find_max_by(score => score) else panic("there's no chart")])
     if player.app.sawn().is_won() { wins += 1 }
   }
 

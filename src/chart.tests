@@ -24,7 +24,7 @@ test "a survey of log 1 points to its best cuts, and is charted above the truth 
   expect promised.size == 36 and promised[0] < 6
   for step, count in promised { expect count != promised.max() or 35 <= 5 * step <= 65 }
 
-  after = player.press("llllllll\rs")
+  after = player.press("llllllll\rys")
   expect after.contains("At 40° this log gives 7 panels") and counts_in(after, "chalk") == promised
   expect after.contains(
     " true  4 5 4 4 5 4 5 6 7 7 6 6 6 6 5 4 3 3 3 2 2 2 3 3 3 3 3 4 4 4 4 4 4 4 4 4"
@@ -56,7 +56,7 @@ test "with no chalk there's no chart, and after the cut its row says so" {
   expect not player.press("bxs").contains("150°")
   expect player.press("us").contains("150°")
   expect not player.press("us").contains("150°")
-  expect player.press("\rs").contains(" chalk none")
+  expect player.press("\rys").contains(" chalk none")
 }
 
 test "each number is the sketch's count at that angle, however large" {

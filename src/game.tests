@@ -59,7 +59,7 @@ test "until the cut, a log looks the same as one with no branches under its bark
     expect real.frame().runs() == hollow.frame().runs()
   }
 
-  expect real.press("\r ") != hollow.press("\r ")
+  expect real.press("\ry ") != hollow.press("\ry ")
 }
 
 test "chalk goes on a scar from 45 mm away, and no farther" {

@@ -45,7 +45,7 @@ pub fn SawPage.show(edit self, edit game: Game, edit easel: Easel) -> Footer {
     "Saw at {@angle}°: {panels}, if your chalk tells the whole story. You need six."
   }
 
-  Footer { note, keys: "←→ turn the log  Enter saw it, once and for all" }
+  Footer { note, keys: "←→ turn the log  Enter, then y, saw it once and for all" }
 }
 
 fn SawPage.show_chart(self, edit game: Game) {

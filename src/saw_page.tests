@@ -42,7 +42,7 @@ test "each sketch is level with its board, and has that board's panels and knots
 test "panels on neighboring boards have plain wood between them, in any colors" {
   palette = each(palettes)
   var player = Player(palette: palette)
-  lines = player.press("sllllllll\rs").lines()
+  lines = player.press("sllllllll\rys").lines()
   expect any row in 1..24 { lines[row - 1].contains("━]") and lines[row].contains("━]") }
 
   cells = cells_of(player.frame(), palette).flat_map(row => row)
@@ -67,7 +67,7 @@ test "a chalked branch turns with the log" (bearing: Bearing, angle: Angle) {
 
 test "after the cut, the chart and the note tell what each angle would have given" {
   var player = Player()
-  chart = player.press("s\rs").lines()[19]
+  chart = player.press("s\rys").lines()[19]
   yields = copy player.app.sawn().yields
   expect chart.words().filter_map(word => word.to_int()) == yields
   expect player.press("llllllll").contains("At 40° this log gives 7 panels. You sawed it at 0°.")

@@ -50,12 +50,12 @@ test "the saw's sketch follows the chalk as the log turns" {
   expect 1 <= along_cuts <= 3 and across_cuts >= 4
 }
 
-test "Enter saws the log only at the saw, and only once" {
+test "Enter and y saw the log only at the saw, and only once" {
   var player = Player()
-  _ = player.press("\re\r")
+  _ = player.press("\rye\ry")
   expect player.app.game.sawn is none
-  _ = player.press("s{left}\r")
-  expect player.press("s{left}\rs").contains("You sawed it at 175°")
+  _ = player.press("s{left}\ry")
+  expect player.press("s{left}\rys").contains("You sawed it at 175°")
 }
 
 fn question(angle: Angle) -> Text { "Saw at {angle}°? Press y to saw it, once and for all." }
@@ -71,6 +71,7 @@ test "an Enter that repeats as it closes the help only asks" {
 test "y saws only while the question is up, and any other key takes that away" {
   var player = Player()
   expect player.press("s") == player.press("y") and player.app == App { ..App(1), page: :saw }
+  expect player.screen().contains("Enter, then y, saw it")
   expect player.press("{right.repeat(8)}\r").contains(question(40))
   turned = player.press(right)
   expect turned.contains("Saw at 45°") and not turned.contains("Press y")
@@ -92,7 +93,7 @@ test "asking isn't a step to undo" {
 
 test "the boards unroll to the last one, and then the verdict comes" {
   var player = Player()
-  first = player.press("s{right}\r")
+  first = player.press("s{right}\ry")
   expect first.contains("Board 1") and not first.contains("kitchen")
   last = player.wait(7s)
   expect last.contains("Board 8") and last.contains("5 of 6 doors")
@@ -104,7 +105,7 @@ test "the boards unroll to the last one, and then the verdict comes" {
 fn counts_while_unrolling(size: (Int, Int), number: u32, angle: Angle) -> List<Text> {
   var player = Player(size, log: number), counts = List<Text>()
   player.app.saw.angle = angle
-  var screen = player.press("s\r")
+  var screen = player.press("s\ry")
   loop {
     tally = screen.lines().first_where(line => line.contains("of 6")) else panic("there's no count")
     counts.push(tally.replace("■", "").replace("□", "").trim())
@@ -137,7 +138,7 @@ test "the count of doors is always that of the boards unrolled so far" (number: 
 
 test "a good cut outlines six doors" {
   var player = Player((80, 100))
-  screen = player.press("s{right.repeat(8)}\r ")
+  screen = player.press("s{right.repeat(8)}\ry ")
   expect screen.contains("6 of 6 doors") and screen.contains("no sawyer could have done better")
   expect screen.count("┏") == 7 and screen.contains("and 1 to spare")
   for door in 1..=6 { expect screen.count(" door {door} ") == 1 }
@@ -148,13 +149,14 @@ test "the boards, the replay and the next log have to wait for the cut" {
   var player = Player()
   before = player.press("5")
   expect player.press("ogn") == before
-  expect player.press("s\rn").contains("Log 2")
+  expect player.press("s\ryn").contains("Log 2")
   expect player.app == App(2)
 }
 
 test "the replay runs through the years, and an arrow stops it" {
   var player = Player()
-  expect player.press("s\rg").contains("Year 1 of") and player.screen().contains("0 dead, 0 buried")
+  expect player.press("s\ryg").contains("Year 1 of")
+    and player.screen().contains("0 dead, 0 buried")
   expect player.wait(400ms).contains("Year 3 of")
   expect player.press(left).contains("Year 2 of") and player.wait(400ms).contains("Year 2 of")
 
@@ -168,7 +170,7 @@ test "a scar tells its true reach only after the cut" {
   var player = Player()
   before = player.press(right.repeat(2) + up.repeat(7) + "7")
   expect before.contains("a live branch") and not before.contains("had a reach")
-  expect player.press("s\rb3").contains("branch J had a reach of 10. You chalked 7.")
+  expect player.press("s\ryb3").contains("branch J had a reach of 10. You chalked 7.")
   expect player.press(right.repeat(3) + up.repeat(4)).contains("You didn't chalk it.")
 }
 
@@ -197,7 +199,7 @@ test "no line of the survey is cut short on 80 columns" (number: u32) {
       and screen.contains("[ ] clues  1-9, 0 chalk  , . nudge  x rub out  u undo")
   }
 
-  _ = player.press("xs\rb")
+  _ = player.press("xs\ryb")
   for _ in 0..steps {
     screen = player.press("]")
     expect not screen.contains("…")
@@ -213,22 +215,22 @@ test "q quits, even from the help" {
   expect player.session.has_quit()
 }
 
-test "whatever keys are pressed, only Enter saws and only n undoes it" (
+test "whatever keys are pressed, only y saws and only n undoes it" (
   choices: List<u8>,
   starts_sawn: Bool,
 ) {
   set_time_limit(120s)
   var player = Player((24, 8))
-  _ = player.press(if starts_sawn { "s\r" } else { "" })
+  _ = player.press(if starts_sawn { "s\ry" } else { "" })
   for choice in choices {
-    events = player.session.active_events()
+    events = player.session.active_events() + [:key(:char('y'), :plain)]
     event = events[choice % events.size]
     before = player.app.game.sawn?.angle
     player.session.send_event(event)
     _ = player.wait(50ms)
     after = player.app.game.sawn?.angle
     if after != before {
-      expect event == :key(if before is none { :enter } else { :char('n') }, :plain)
+      expect event == :key(if before is none { :char('y') } else { :char('n') }, :plain)
     }
 
     if after is none { expect player.app.page is :bark | :ends | :saw }
@@ -261,13 +263,13 @@ test "the log is sawn only by a y that answers the question on the screen, at it
 
 test "every page can be drawn at any size" {
   var player = Player(each((0, 0), (1, 1), (1, 40), (200, 4), (3, 7), (35, 12), (130, 36)))
-  for key in "5+++e+++s\r +++fsg?\rb".chars { _ = player.press("{key}") }
+  for key in "5+++e+++s\ry +++fsg?\rb".chars { _ = player.press("{key}") }
   expect player.app.game.sawn is not none and player.app.page == :bark
 }
 
 test "any log can be played to the end" (number: u32) {
   var player = Player((24, 8), log: number)
-  for keys in ["1", "e", "s", "\r", " ", "s", "b", "g", "l".repeat(3), "n"] {
+  for keys in ["1", "e", "s", "\ry", " ", "s", "b", "g", "l".repeat(3), "n"] {
     _ = player.press(keys)
   }
 
@@ -293,23 +295,23 @@ test "the keys reach every angle that the yard tried, and the saw cuts at the on
     expect player.press(right).contains("Saw at {5 * step % 180}°")
   }
 
-  _ = player.press("{right.repeat(7)}\r")
+  _ = player.press("{right.repeat(7)}\ry")
   expect player.app.sawn().angle == 35
 }
 
 test "a cut that just makes six doors wins, and is told of a better one" {
   var player = Player()
-  screen = player.press("s{right.repeat(7)}\r ")
+  screen = player.press("s{right.repeat(7)}\ry ")
   expect screen.contains("6 of 6 doors") and not screen.contains("to spare")
   expect screen.contains("The kitchen gets its doors. A cut at 40° would have given 7.")
 }
 
 test "rounding to the millimeter can win a cut, or lose one" {
   var lucky = Player(log: 6), unlucky = Player(log: 12)
-  won = lucky.press("s{right.repeat(8)}\r ")
+  won = lucky.press("s{right.repeat(8)}\ry ")
   expect won.contains("6 of 6 doors") and not won.contains("to spare")
   expect won.contains("The kitchen gets its doors")
-  lost = unlucky.press("s{right}\r ")
+  lost = unlucky.press("s{right}\ry ")
   expect lost.contains("5 of 6 doors") and lost.contains("curtains")
 }
 
@@ -320,7 +322,7 @@ test "with no colors, the bark is drawn flat, so that its scars stand out" {
 
 test "with no colors, the boards' knots stand out from their grain" {
   var player = Player(palette: :no_color)
-  screen = player.press("s\r ")
+  screen = player.press("s\ry ")
   expect screen.count("●") == 4 and screen.count("#") <= 4 and screen.contains("4 of 6 doors")
 }
 

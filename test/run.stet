@@ -33,7 +33,9 @@ fn main() {
   wait_for(terminal, edit screen, "4.8")
   terminal.add("uuu".bytes)
   wait_for(terminal, edit screen, "Nothing to undo.")
-  terminal.add("5sll\r ".bytes)
+  terminal.add("5sll\r\r".bytes)
+  wait_for(terminal, edit screen, "Saw at 10°? Press y")
+  terminal.add("y ".bytes)
   wait_for(terminal, edit screen, "The kitchen")
   terminal.add("q".bytes)
 
