@@ -33,6 +33,20 @@ test "a survey of log 1 points to its best cuts, and is charted above the truth 
   expect player.press("e]]]]]]").contains("branch F had a reach of 4.6. You chalked 4.6.")
 }
 
+test "a true survey of log 495 is out by three at 90°, and the saw says that it can be" {
+  var player = Player(log: 495)
+  survey = "e]7,]4]0]2]4,]0]4,,]3..]4,]2,,]0]2..]4,,]9..]0]3.."
+  screen = player.press(survey + "s" + "l".repeat(18))
+  expect screen.contains("16 of 16 chalked")
+  expect screen.contains("Saw at 90°: about 7 panels. Even true chalk can be out. You need six.")
+
+  // The widest run that's underlined is from 5° to 25°.
+  underlined = counts_in(screen, "chalk").map(count => if count >= 6 { "_" } else { "." }).join("")
+  expect underlined.starts_with("._____.") and not underlined[6..].contains("_____")
+  expect player.press("h".repeat(15) + "\rys").contains("At 15° this log gives 6 panels.")
+  expect player.press("l".repeat(15)).contains("At 90° this log gives 4 panels.")
+}
+
 test "u brings back the chart, and leaves the saw at its angle" {
   var player = Player()
   whole = player.press(survey_of_log_1 + "sllllllll")
