@@ -1,7 +1,7 @@
 import ./chalk { Mark }
 import ./clues { Spot }
 import ./player { Player }
-import ./sawmill { angles, panel_count }
+import ./sawmill { Angle, angles, panel_count }
 
 fn has_all(screen: Str, phrases: [Str]) -> Bool { phrases.all(phrase => screen.contains(phrase)) }
 
@@ -338,4 +338,49 @@ test "a careful survey wins at least 190 of the first 200 logs" {
   }
 
   expect wins >= 190
+}
+
+test "the saw never gives its forecast as exact, even after a perfect survey" (
+  number: u32,
+  angle: Angle,
+) {
+  var player = surveyed(number)
+  player.app.saw.angle = angle
+  player.session.resize((80, 24))
+  count = panel_count(player.app.game.forecast(angle))
+  panels = if count == 1 { "1 panel" } else { "{count} panels" }
+  expect note_in(player.press("s"))
+    == "Saw at {angle}°: about {panels}. Even true chalk can be out. You need six."
+}
+
+// The step in the middle of the widest run of underlined counts. The last is next to the first.
+fn advised_step(chart: [Int]) -> Int {
+  widths =
+    List.filled_by(36, from => (chart[from..] + chart).find_where(count => count < 6) else 36)
+  from = widths.find_max_by(width => width) else panic("there's no chart")
+  (from + widths[from] / 2) % 36
+}
+
+test "on true chalk, one underlined angle in twelve or so loses, but the advice seldom does" {
+  set_time_limit(120s)
+  var underlined = 0, losing = 0, logs_with_none = 0, advised_wins = 0
+  for number in 0..200 {
+    var game = surveyed(u32(number)).app.game
+    chart = game.promised_yields()
+    game.cut(0)
+    truth = game.sawn?.yields else panic("it wasn't sawn")
+    for step, count in chart {
+      expect (count - truth[step]).abs() <= 3
+      if count >= 6 { underlined += 1 }
+      if count >= 6 and truth[step] < 6 { losing += 1 }
+    }
+
+    if chart.all(count => count < 6) {
+      logs_with_none += 1
+    } else if truth[advised_step(chart)] >= 6 {
+      advised_wins += 1
+    }
+  }
+
+  expect 10 <= underlined / losing <= 14 and 1 <= logs_with_none <= 3 and advised_wins >= 195
 }

@@ -188,6 +188,9 @@ test "the help explains the survey" {
   for phrase in ["] and [ visit", "with , and .", "oval", "u undoes", "charts", "spoils four."] {
     expect screen.contains(phrase)
   }
+
+  expect screen.contains("the middle of the widest run of underlined angles")
+  expect screen.lines()[23].starts_with("╰") and not screen.contains("…")
 }
 
 test "no line of the survey is cut short on 80 columns" (number: u32) {
