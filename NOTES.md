@@ -59,7 +59,7 @@
 - The saw's question replaces the line above the keys. Another Enter leaves it up, and any other key
   takes it away and does its usual work, even `?` or a capital `Y`. Asking isn't a step.
 - The saw's sketch assumes a branch of average slope under each mark, and of average thickness where
-  there's no scar, so even true marks can be a little out.
+  there's no scar. So the saw says "about" of every forecast, and that even true chalk can be out.
 - A panel in the sketch takes only the columns that it wholly covers, so that a knot fits beside it.
 - The chart gives numbers over 9 in full, on two lines by turns if they'd touch. If a log is sawn with
   no chalk, the chalk's row says so.

@@ -19,8 +19,14 @@ Each branch leaves one clue: its scar, or its knot in an end if it has no scar. 
 2. On a scar, zoom in twice or more. A dotted oval shows the scar that your guess would make. Nudge the
    guess with `,` and `.` until the oval lies on the rim.
 3. When the top line says that every clue is chalked, or sooner if you dare, go to the saw. It charts
-   the panels that your chalk promises at every angle, and sketches the boards at this one. Six or
-   more are underlined. You get one cut.
+   the panels that your chalk forecasts at every angle, and sketches the boards at this one. Six or
+   more are underlined.
+4. Saw in the middle of the widest run of underlined angles. A run can go on from 175° to 0°. You get
+   one cut.
+
+The outside can't tell everything, so even true chalk can be out. After a perfect survey, about one
+underlined angle in twelve loses, a count can be out by three (or very rarely four), and a few logs
+underline none.
 
 | Key | Page | Keys there |
 |-|-|-|
@@ -39,7 +45,7 @@ presses go on back to the start of the round. There's no redo, and the cut is fi
 neither it nor the chalk before it. So the saw asks first, and any key but `y` or Enter calls it off.
 
 Tab turns the page, `hjkl` work as arrows, `?` explains the scars and `q` quits. After the cut, the
-bark tells you what each scar hid, the saw charts what your chalk promised above what each angle
+bark tells you what each scar hid, the saw charts what your chalk forecast above what each angle
 would really have given, and `n` brings the next log.
 
 On the boards, each knot has its branch's letter, and one that's too small or faint to see is marked
@@ -123,5 +129,6 @@ The tests of pictures use generated logs. "In any colors" means 24-bit, 256, 16 
 - The pointers stay on the screen, and any reach that an end tells can be chalked.
 - Before the cut, the pages look the same if the branches under the bark are taken away.
 - Reading every scar to a whole tenth wins at least 36 of the first 40 logs. A full survey, with each
-  scar right to 0.2, wins at least 190 of the first 200.
+  scar right to 0.2, wins at least 190 of the first 200. Sawing in the middle of the widest underlined
+  run wins at least 195. The forecast's limits above are tested on the same 200 logs.
 - How trees grow, the keys, and adding up the panels to see if you've won.

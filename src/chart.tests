@@ -20,7 +20,7 @@ test "a survey of log 1 points to its best cuts, and is charted above the truth 
   var player = Player()
   before = player.press(survey_of_log_1 + "s")
   promised = counts_in(before, "chalk")
-  expect before.contains("19 of 19 chalked") and not before.contains(" true ")
+  expect before.contains("19 of 19 chalked") and not before.contains("\n true ")
   expect promised.size == 36 and promised[0] < 6
   for step, count in promised { expect count != promised.max() or 35 <= 5 * step <= 65 }
 
@@ -45,6 +45,11 @@ test "a true survey of log 495 is out by three at 90°, and the saw says that it
   expect underlined.starts_with("._____.") and not underlined[6..].contains("_____")
   expect player.press("h".repeat(15) + "\rys").contains("At 15° this log gives 6 panels.")
   expect player.press("l".repeat(15)).contains("At 90° this log gives 4 panels.")
+}
+
+test "a forecast of one panel is in the singular" {
+  var player = Player(log: 3)
+  expect player.press("]0".repeat(16) + "s").contains("Saw at 0°: about 1 panel. Even true chalk")
 }
 
 test "u brings back the chart, and leaves the saw at its angle" {
@@ -80,7 +85,8 @@ test "each number is the sketch's count at that angle, however large" {
   expect counts.size == 36
   for step, count in counts {
     screen = player.press(if step == 0 { "" } else { "l" })
-    expect screen.count("━panel━") == count and screen.contains("Saw at {5 * step}°: {count} panel")
+    expect screen.count("━panel━") == count
+      and screen.contains("Saw at {5 * step}°: about {count} panel")
   }
 }
 
@@ -99,7 +105,7 @@ test "the chart follows every change to the chalk" (number: u32, changes: [u8; 5
 
     counts = counts_in(screen, "chalk")
     expect counts == angles.map(angle => sawmill.panel_count(player.app.game.forecast(angle)))
-    expect screen.contains("Saw at {5 * step}°: {counts[step]} panel")
+    expect screen.contains("Saw at {5 * step}°: about {counts[step]} panel")
   }
 }
 

@@ -16,11 +16,12 @@ const scale = [
 
 const survey = "] and [ visit each clue. Chalk its reach with a digit, zoom in twice with +, and "
   + "nudge with , and . until the chalk oval lies on the scar's rim. An end tells its knot's "
-  + "reach. The top line counts your progress. Until the cut, u undoes your last change to the "
-  + "chalk, and further presses go on back."
+  + "reach. The top line counts your progress. Until the cut, u undoes your changes to the "
+  + "chalk, one for each press."
 
 const advice = "The saw, on s, charts your forecast at every angle. A branch along the cuts "
-  + "spoils a board or two, and one that crosses them spoils four."
+  + "spoils a board or two, and one that crosses them spoils four.\n"
+  + "It's safest to saw in the middle of the widest run of underlined angles."
 
 // Returns true when the player closes it.
 pub fn show() -> Bool {

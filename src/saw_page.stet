@@ -42,7 +42,7 @@ pub fn SawPage.show(edit self, edit game: Game, edit easel: Easel) -> Footer {
   note = if game.marks.is_empty() {
     "Saw at {@angle}°. Chalk the scars on the bark, and their knots will show here."
   } else {
-    "Saw at {@angle}°: {panels}, if your chalk tells the whole story. You need six."
+    "Saw at {@angle}°: about {panels}. Even true chalk can be out. You need six."
   }
 
   Footer { note, keys: "←→ turn the log  Enter, then y, saw it once and for all" }
