@@ -1,6 +1,6 @@
 import ./branch { Branch }
 import ./player { Player }
-import ./screen { Screen, palettes }
+import ./screen { Screen, cells_of, palettes }
 import ./yard
 
 // The green of each cell's darker half, on a standard terminal.
@@ -297,4 +297,32 @@ test "an oval on the far side of the log doesn't show through it" {
   game.chalk(:bark(spot), 3)
   page = BarkPage { spot: Spot { ..spot, bearing: spot.bearing - 180 }, zoom: 2 }
   expect chalked_screen(page, game, :true_color).dots().is_empty()
+}
+
+// The words that are written on the log at the first zoom, on a standard terminal.
+fn words_on_log(edit player: Player) -> List<Text> {
+  rows = cells_of(player.frame(), player.easel.palette)[2..21].map(row => {
+    row[4..].map(cell => if cell.is_text { "{cell.glyph}" } else { " " }).join("")
+  })
+
+  rows.join(" ").replace("▶", " ▶ ").replace("◀", " ◀ ").words().map(word => "{word}").sorted()
+}
+
+test "marks on bare bark hide neither arrow, and don't run into each other" {
+  var player = Player(palette: each(palettes))
+  (keys, mark, count) = each(("h5ll5h", "5", 2), ("5,l5,l5,", "4.8", 3), ("[[[[5,,l", "4.6", 1))
+  _ = player.press(keys)
+  expect words_on_log(edit player) == List.filled(count, "{mark}") + ["▶", "◀"]
+}
+
+test "a clue's mark stays between the arrows, and makes way when one passes over it" {
+  var player = Player()
+  expect player.press("[[[[5,,").contains("▶4.6◀")
+  expect player.press("l").contains("60 cm, 341°")
+  expect words_on_log(edit player) == ["4.6", "▶", "◀"]
+  expect player.press("h").contains("▶4.6◀")
+  expect player.press("s\ryb").contains("▶ F ◀")
+  _ = player.press("l")
+  words = words_on_log(edit player)
+  expect words.has("F") and words.has("▶") and words.has("◀") and not words.has("4.6")
 }
