@@ -1,3 +1,4 @@
+import random
 import ./branch { Branch }
 import ./player { Player }
 import ./screen { Screen, cells_of, palettes }
@@ -325,4 +326,143 @@ test "a clue's mark stays between the arrows, and makes way when one passes over
   _ = player.press("l")
   words = words_on_log(edit player)
   expect words.has("F") and words.has("▶") and words.has("◀") and not words.has("4.6")
+}
+
+// A mark or a letter, by its first cell in the picture.
+data Written { text: Text, left: Int, row: Int }
+
+fn Written.end(self) -> Int { @left + @text.size }
+
+// Whatever is on blue or red paper. Two that run together are read as one.
+fn marks_in(frame: Frame) -> List<Written> {
+  var found = List<Written>()
+  for row, runs in frame.runs()[1..frame.rows - 2] {
+    var left = 0
+    for run in runs {
+      if run.style.background is :rgb(0x1f, 0x5f, 0xd0) | :rgb(0xb3, 0x26, 0x1e) {
+        found.push(Written { text: run.text, left, row })
+      }
+
+      left += run.text.char_count()
+    }
+  }
+
+  found
+}
+
+// Where each mark or letter in view would be if it were alone, and whether it has to be shown.
+fn marks_due(page: BarkPage, game: Game, view: Viewport) -> List<(Written, Bool)> {
+  var texts = List<(Text, Spot, Bool)>()
+  for mark in game.marks {
+    if mark.clue is none {
+      texts.push((chalk.written(mark.tenths), mark.spot, mark == game.mark_at(:bark(page.spot))))
+    }
+  }
+
+  for scar in game.outside.scars {
+    if game.sawn is not none {
+      texts.push((" {letter(scar.branch)} ", scar.spot, true))
+    } else if game.mark_at(:bark(scar.spot)) is some(mark) {
+      texts.push((chalk.written(mark.tenths), scar.spot, true))
+    }
+  }
+
+  texts.filter_map(((text, spot, is_needed)) => {
+    (column, row) = view.cell_of(try page.project(game.outside.trunk, spot.z, spot.bearing))
+    left = (column - text.size / 2).clamp(0, view.columns - text.size)
+    if view.has_cell(column, row) { (Written { text, left, row }, is_needed) } else { none }
+  })
+}
+
+// Reads the screen, and holds it against the chalk.
+fn expect_marks_to_be_legible(edit player: Player) {
+  frame = player.frame()
+  (page, game) = (player.app.bark, player.app.game)
+  view = page.picture(game.outside, Frame((frame.columns, frame.rows - 3)), :no_color).view
+  cells = cells_of(frame, :true_color)[1..]
+  (shown, due) = (marks_in(frame), marks_due(page, game, view))
+  expect frame.text().count("▶") == 1 and frame.text().count("◀") == 1
+
+  // Each is whole, is within two rows of its place, and runs into no other writing.
+  for seen in shown {
+    expect due.any(((home, _)) => is_near(seen, home))
+    for column in [seen.left - 1, seen.end()] {
+      beside = cells[seen.row].get(column) else continue
+      expect not beside.is_text or beside.glyph is '▶' | '◀' | '°' | ' '
+    }
+  }
+
+  // Other marks need a gap. The arrows, the clue's name and the scar at the pointer don't.
+  var taken = shown.map(seen => Written { ..seen, text: " {seen.text} ", left: seen.left - 1 })
+  for row in 0..view.rows {
+    for column, cell in cells[row] {
+      if cell.glyph is '▶' | '◀' { taken.push(Written { text: " ", left: column, row }) }
+    }
+  }
+
+  if game.outside.scar_at(page.spot) is some(scar) {
+    name = " clue {scar_number(game, scar)} of {game.outside.clues.size} "
+    taken.push(Written { text: name, left: view.columns - name.size, row: 0 })
+    drawn = as_drawn(scar, view).spot
+    point = page.project(game.outside.trunk, drawn.z, drawn.bearing) else panic("it's out of sight")
+    (column, row) = view.cell_of(point)
+    if game.sawn is none and game.mark_at(:bark(page.spot)) is none {
+      middle = Written { text: " ", left: column, row }
+      expect not shown.any(seen => overlap(seen, middle))
+      taken.push(middle)
+    }
+  }
+
+  // One moves only if it has to, and is left out only if it's on bare bark and has nowhere to go.
+  for (home, is_needed) in due {
+    if shown.has(home) { continue }
+    expect taken.any(other => overlap(home, other))
+    if shown.any(seen => is_near(seen, home)) { continue }
+    expect not is_needed
+    for row in max(home.row - 2, 0)..min(home.row + 3, view.rows) {
+      expect taken.any(other => overlap(Written { ..home, row }, other))
+    }
+  }
+}
+
+fn scar_number(game: Game, scar: Scar) -> Int {
+  1 + (game.outside.clue_at(:bark(scar.spot)) else panic("it isn't a clue"))
+}
+
+fn is_near(seen: Written, home: Written) -> Bool {
+  seen.text == home.text and seen.left == home.left and (seen.row - home.row).abs() <= 2
+}
+
+fn overlap(one: Written, other: Written) -> Bool {
+  one.row == other.row and one.left < other.end() and other.left < one.end()
+}
+
+test "however the bark is chalked, both arrows show, and each mark reads as it was chalked" (
+  number: u32,
+  seed: u32,
+  extra: (u8, u8),
+) {
+  set_time_limit(120s)
+  var player = Player((80 + extra.0 % 30, 24 + extra.1 % 6), log: number), rng = random.new(seed)
+  clues = copy player.app.game.outside.clues
+  for _ in 0..[10, 60, 300, 1000][rng.below(4)] {
+    spot = Spot { z: rng.below(1801), bearing: rng.below(360) }
+    player.app.game.chalk(:bark(spot), chalk.nudged(0.6, rng.below(48)))
+  }
+
+  for clue in clues {
+    if rng.chance(0.7) {
+      player.app.game.chalk(clue.middle, chalk.nudged(0.6, rng.below(48)))
+    } else {
+      player.app.game.rub_out(clue.middle)
+    }
+  }
+
+  // It looks from on or near a clue at each zoom, before the cut and after it.
+  for look in 0..8 {
+    if look == 4 { player.app.game.cut(0) }
+    player.app.bark = BarkPage { spot: clues[rng.below(clues.size)].spot, zoom: look % 4 }
+    _ = player.press(["", "", "h", "l", "k", "lj", "hhh", "\x1b[H", "\x1b[F"][rng.below(9)])
+    expect_marks_to_be_legible(edit player)
+  }
 }
