@@ -22,6 +22,7 @@
 14. Steps come back in the reverse of the order that I took them, and none is skipped.
 15. Every scar shows when I point at it, wherever it is on the log.
 16. The log is sawn only by a `y` that answers the saw's question, and at the angle that it asked about.
+17. On the bark, I can always see both arrows, and every mark that's shown reads as what I chalked.
 
 ## Other rules
 - The player is handed one log, and doesn't pick among several. A door takes one panel.
@@ -41,6 +42,14 @@
   trunk. The others are lettered once they're buried. No letter hides another.
 - Chalk goes on a scar from within 45 mm of its middle, or about 10 mm of its rim. Bare bark can be
   chalked too. On an end, the pointer has to be on the knot's own wood. That's also when it's at a clue.
+- A mark on the bark stays where it is unless it would touch another, or cover an arrow, the clue's name
+  or the middle of the unchalked scar at the pointer. It then moves up to two rows, and between the
+  arrows only as a last resort. The mark at the pointer chooses first, and then the clues'. A mark on
+  bare bark that finds no room is left out of the picture until there is some.
+- After the cut, a scar's letter takes its mark's place, and moves by the same rule. It's three cells
+  wide, so it may move where a single digit didn't.
+- At the side of the picture, a mark moves a column inward to stay whole, until its middle is out of
+  view. A ruler's number is left out where a mark would cover it or run into its digits.
 - A thin scar at an end is drawn up to a cell farther in, so that it shows. Its place doesn't change.
   With 256 colors, faint scars are drawn darker than in 24-bit color.
 - An end's clue has its middle where the knot is widest, but always inside the bark. Its mark shows on

@@ -126,6 +126,9 @@ The tests of pictures use generated logs. "In any colors" means 24-bit, 256, 16 
   stands out from it in any colors.
 - The chart shows each of the sketch's counts, and picks out the current angle and the winning ones in
   any colors. Each panel in the sketch is whole, with both its brackets.
+- However the bark is chalked, both arrows show, and each mark or letter that's shown is whole, clear of
+  the others and within two rows of its place. Only a mark on bare bark, away from the pointer, is ever
+  left out for lack of room. That holds on terminals from 80 by 24 to 109 by 29.
 - The pointers stay on the screen, and any reach that an end tells can be chalked.
 - Before the cut, the pages look the same if the branches under the bark are taken away.
 - Reading every scar to a whole tenth wins at least 36 of the first 40 logs. A full survey, with each

@@ -12,6 +12,7 @@ import ./clues { Scar, Spot }
 import ./controls { Footer, Zoom }
 import ./easel { Easel }
 import ./game { Game }
+import ./labels { Label, Layout, Span }
 import ./outside { Outside }
 import ./paint { backdrop, caption, chalk_blue, chalk_white, highlight, lit }
 import ./picture { Picture, has_shades }
@@ -40,8 +41,7 @@ pub fn BarkPage.show(edit self, edit game: Game, edit easel: Easel) -> Footer {
   palette = easel.palette
   easel.show(frame => {
     var picture = @picture(game.outside, frame, palette)
-    @add_rulers(edit picture, game.outside.trunk)
-    @add_marks(edit picture, game)
+    @add_writing(edit picture, game)
     controls.name_clue(edit picture, game.outside, :bark(@spot))
     picture
   })
@@ -123,17 +123,22 @@ fn BarkPage.project(self, trunk: Trunk, z: Int, bearing: Bearing) -> Point? {
   if facing.x < 0.2 { none } else { vec2(F64(z), facing.y * trunk.radius_at(F64(z))) }
 }
 
-fn BarkPage.add_rulers(self, edit picture: Picture, trunk: Trunk) {
+// A number is left out if a mark would cover part of it, or run into its digits.
+fn BarkPage.add_rulers(self, edit picture: Picture, trunk: Trunk, marks: Layout) {
   for bearing in 0..360 by 30 {
     point = @project(trunk, 0, bearing) else continue
-    picture.write(0, picture.view.cell_of(point).1, "{bearing}°".pad_start(4), caption, backdrop)
+    span = Span { left: 0, row: picture.view.cell_of(point).1, width: 4 }
+    if marks.covers(span) { continue }
+    picture.write(span.left, span.row, "{bearing}°".pad_start(span.width), caption, backdrop)
   }
 
   spacing = if picture.view.scale > 10 { 300 } else { 100 }
   for z in 0..=log_length by spacing {
     text = if z == 0 { "butt" } else if z == log_length { "top" } else { "{z / 10} cm" }
     (column, _) = picture.view.cell_of(vec2(F64(z), 0.0))
-    picture.write(column - text.size / 2, picture.view.rows - 1, text, caption, backdrop)
+    span = Span { left: column - text.size / 2, row: picture.view.rows - 1, width: text.size }
+    if marks.covers(span.with_gaps()) { continue }
+    picture.write(span.left, span.row, text, caption, backdrop)
   }
 }
 
@@ -154,30 +159,81 @@ fn BarkPage.add_oval(self, edit picture: Picture, trunk: Trunk, scar: Scar, reac
   }
 }
 
-fn BarkPage.add_marks(self, edit picture: Picture, game: Game) {
-  (column, row) = picture.view.cell_of(vec2(F64(@spot.z), 0.0))
-  gap = max(nearest(45 / picture.view.scale), 2)
-  picture.write(column - gap, row, "▶", highlight)
-  picture.write(column + gap, row, "◀", highlight)
-  for mark in game.marks {
-    if mark.clue is some(at) and game.outside.clues[at].middle is :end(_, _) { continue }
-    point = @project(game.outside.trunk, mark.spot.z, mark.spot.bearing) else continue
-    picture.label(point, chalk.written(mark.tenths), chalk_white, chalk_blue)
-  }
+fn BarkPage.add_writing(self, edit picture: Picture, game: Game) {
+  marks = @lay_out_marks(picture.view, game)
+  @add_rulers(edit picture, game.outside.trunk, marks)
+  marks.write(edit picture)
+  (left, right) = @arrows(picture.view)
+  picture.write(left.left, left.row, "▶", highlight)
+  picture.write(right.left, right.row, "◀", highlight)
 
   for scar in game.outside.scars {
     if @zoom >= oval_zoom and game.mark_at(:bark(scar.spot)) is some(mark) {
       @add_oval(edit picture, game.outside.trunk, scar, mark.reach())
     }
   }
+}
 
-  // After the cut, each scar gets the letter of its knots, in red if the player missed it.
-  if game.sawn is none { return }
+fn BarkPage.arrows(self, view: Viewport) -> (Span, Span) {
+  (column, row) = view.cell_of(vec2(F64(@spot.z), 0.0))
+  gap = max(nearest(45 / view.scale), 2)
+  (Span { left: column - gap, row }, Span { left: column + gap, row })
+}
+
+// The mark at the pointer and those on scars go first, so that only the rest can run out of room.
+fn BarkPage.lay_out_marks(self, view: Viewport, game: Game) -> Layout {
+  var first = List<Label>(), rest = List<Label>()
+  (pointed_scar, pointed_mark) = (game.outside.scar_at(@spot), game.mark_at(:bark(@spot)))
   for scar in game.outside.scars {
-    point = @project(game.outside.trunk, scar.spot.z, scar.spot.bearing) else continue
-    paper = if game.mark_at(:bark(scar.spot)) is none { missed_red } else { chalk_blue }
-    picture.label(point, " {letter(scar.branch)} ", chalk_white, paper)
+    label = @scar_label(view, game, scar) else continue
+    if scar == pointed_scar { first.insert(0, label) } else { first.push(label) }
   }
+
+  for mark in game.marks.filter(each => each.clue is none) {
+    point = @project(game.outside.trunk, mark.spot.z, mark.spot.bearing) else continue
+    label = Label.at(view, point, chalk.written(mark.tenths)) else continue
+    if mark == pointed_mark { first.insert(0, label) } else { rest.push(label) }
+  }
+
+  // A mark that moved in between the arrows would pass for the one at the pointer.
+  (left, right) = @arrows(view)
+  between = Span { ..left, width: right.left - left.left }
+  var layout = Layout(view, @kept_clear(view, game))
+  layout.add(first, avoided: rest.map(label => label.span.with_gaps()) + [between])
+  layout.add(rest, avoided: [between])
+  layout
+}
+
+// After the cut, a scar has its knots' letter in place of its mark, in red if the player missed it.
+fn BarkPage.scar_label(self, view: Viewport, game: Game, scar: Scar) -> Label? {
+  point = try @project(game.outside.trunk, scar.spot.z, scar.spot.bearing)
+  mark = game.mark_at(:bark(scar.spot))
+  if game.sawn is none {
+    return Label.at(view, point, chalk.written((try mark).tenths))
+  }
+
+  Label.at(
+    view,
+    point,
+    " {letter(scar.branch)} ",
+    if mark is none { missed_red } else { chalk_blue },
+  )
+}
+
+// The arrows, the clue's name, and the middle of the scar at the pointer, unless that has a label.
+fn BarkPage.kept_clear(self, view: Viewport, game: Game) -> List<Span> {
+  (left, right) = @arrows(view)
+  var kept: List<Span> = [left, right]
+  if controls.clue_name(view, game.outside, :bark(@spot)) is some((_, span)) { kept.push(span) }
+  if game.outside.scar_at(@spot) is some(scar) and @scar_label(view, game, scar) is none {
+    middle = as_drawn(scar, view).spot
+    if @project(game.outside.trunk, middle.z, middle.bearing) is some(point) {
+      (column, row) = view.cell_of(point)
+      kept.push(Span { left: column, row })
+    }
+  }
+
+  kept
 }
 
 fn BarkPage.note(self, game: Game) -> Text {

@@ -91,7 +91,7 @@ test "the faintest scar shows at any zoom and in any colors" (number: u32, zoom:
 // Just the cells between the two arrows.
 fn between_arrows(screen: Screen, page: BarkPage, game: Game) -> Screen {
   var picture = Picture(screen.view, _ => backdrop)
-  page.add_marks(edit picture, game)
+  page.add_writing(edit picture, game)
   arrows = Screen(picture, :no_color)
   (left, row) = screen.view.cell_of(arrows.places_of('▶')[0])
   (right, _) = screen.view.cell_of(arrows.places_of('◀')[0])
@@ -222,17 +222,17 @@ test "a scar rolls with the log, and its chalk and its branch's letter stay on i
 
   var picture = page.picture(game.outside, Frame((80, 21)), palette)
   game.chalk(:bark(scar.spot), 7)
-  page.add_marks(edit picture, game)
+  page.add_writing(edit picture, game)
   expect Screen(picture, palette).cell_at(place)?.glyph == '7'
 
   game.cut(0)
-  page.add_marks(edit picture, game)
+  page.add_writing(edit picture, game)
   expect Screen(picture, palette).cell_at(place)?.glyph == Char('A' + u8(scar.branch))
 }
 
 fn chalked_screen(page: BarkPage, game: Game, palette: ColorSupport) -> Screen {
   var picture = page.picture(game.outside, Frame((80, 21)), palette)
-  page.add_marks(edit picture, game)
+  page.add_writing(edit picture, game)
   Screen(picture, palette)
 }
 
@@ -388,7 +388,7 @@ fn expect_marks_to_be_legible(edit player: Player) {
     expect due.any(((home, _)) => is_near(seen, home))
     for column in [seen.left - 1, seen.end()] {
       beside = cells[seen.row].get(column) else continue
-      expect not beside.is_text or beside.glyph is '▶' | '◀' | '°' | ' '
+      expect not beside.is_text or beside.glyph is '▶' | '◀' | '°' | ' ' | '⠁'..='⣿'
     }
   }
 

@@ -4,9 +4,11 @@ import extra/tui { Key }
 import ./chalk
 import ./clues { Place }
 import ./game { Game }
+import ./labels { Span }
 import ./outside { Outside }
 import ./paint { backdrop, highlight }
 import ./picture { Picture }
+import ./viewport { Viewport }
 
 // Each level doubles the magnification.
 pub type Zoom = Int where 0 <= it <= max_zoom
@@ -50,9 +52,14 @@ fn is_either_pressed(key: Key, other: Char) -> Bool {
 
 // Says which clue the pointer is at, in the picture's top right corner.
 pub fn name_clue(edit picture: Picture, outside: Outside, pointer: Place) {
-  at = outside.clue_at(pointer) else return
+  (name, span) = clue_name(picture.view, outside, pointer) else return
+  picture.write(span.left, span.row, name, highlight, backdrop)
+}
+
+pub fn clue_name(view: Viewport, outside: Outside, pointer: Place) -> (Text, Span)? {
+  at = try outside.clue_at(pointer)
   name = " clue {at + 1} of {outside.clues.size} "
-  picture.write(picture.view.columns - name.size, 0, name, highlight, backdrop)
+  (name, Span { left: view.columns - name.size, row: 0, width: name.size })
 }
 
 // What a page has to say in the last two lines of the screen.
