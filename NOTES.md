@@ -48,8 +48,8 @@
   bare bark that finds no room is left out of the picture until there is some.
 - After the cut, a scar's letter takes its mark's place, and moves by the same rule. It's three cells
   wide, so it may move where a single digit didn't.
-- At the side of the picture, a mark moves a column inward to stay whole, until its middle is out of
-  view. A ruler's number is left out where a mark would cover it or run into its digits.
+- At the side of the picture, on the bark or an end, a mark moves a column inward to stay whole, until
+  its middle is out of view. A ruler's number is left out where a mark would cover it or run into it.
 - A thin scar at an end is drawn up to a cell farther in, so that it shows. Its place doesn't change.
   With 256 colors, faint scars are drawn darker than in 24-bit color.
 - An end's clue has its middle where the knot is widest, but always inside the bark. Its mark shows on

@@ -10,6 +10,7 @@ import ./clues { Place, radius_on }
 import ./controls { Footer, Zoom }
 import ./easel { Easel }
 import ./game { Game }
+import ./labels { Label, Layout, Span }
 import ./outside { Outside }
 import ./paint { backdrop, blend, caption, chalk_blue, chalk_white, ease, noise }
 import ./picture { Picture }
@@ -88,6 +89,7 @@ fn add_captions(edit picture: Picture, end: End) {
 // the side that's away from the captions, unless the pointer is there.
 fn EndsPage.add_marks(self, edit picture: Picture, game: Game) {
   pointer = picture.view.cell_of(@focus)
+  var marks = List<Label>()
   for mark in game.marks {
     at = mark.clue else continue
     :end(end, point) = game.outside.clues[at].middle else continue
@@ -95,8 +97,16 @@ fn EndsPage.add_marks(self, edit picture: Picture, game: Game) {
     inward = if point.y > 0 { 1 } else { -1 }
     is_taken = pointer.1 == row + inward and (pointer.0 - column).abs() <= 1
     beside = picture.view.middle_of(column, if is_taken { row - inward } else { row + inward })
-    picture.label(beside, chalk.written(mark.tenths), chalk_white, chalk_blue)
+    if Label.at(picture.view, beside, chalk.written(mark.tenths)) is some(label) {
+      marks.push(label)
+    }
   }
+
+  var kept: List<Span> = [Span { left: pointer.0, row: pointer.1 }]
+  if controls.clue_name(picture.view, game.outside, @place()) is some((_, span)) { kept.push(span) }
+  var layout = Layout(picture.view, kept)
+  layout.add(marks)
+  layout.write(edit picture)
 }
 
 // A knot that may not fill a cell can fade into the rings, or pass for the pith.

@@ -136,3 +136,22 @@ test "a mark shows by its knot and not on the bark, and the pointer never hides 
 
   expect player.press("b").lines()[1..22].join("") == bare_bark
 }
+
+test "an end's mark is whole at the side of the picture, until it's out of view" {
+  var player = Player()
+  _ = player.press("e[2.+++")
+  start = player.app.ends.focus
+  side = each(-1.0, 1.0)
+  var times_shown = 0
+  for away in 60..=74 {
+    player.app.ends.focus = start + vec2(side * F64(away), 0.0)
+    for run in player.frame().runs().flat_map(row => row) {
+      if run.style.background == :rgb(0x1f, 0x5f, 0xd0) and run.text != "+" {
+        expect run.text == "2.2"
+        times_shown += 1
+      }
+    }
+  }
+
+  expect 0 < times_shown < 15
+}
