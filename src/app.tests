@@ -384,3 +384,13 @@ test "on true chalk, one underlined angle in twelve or so loses, but the advice 
 
   expect 10 <= underlined / losing <= 14 and 1 <= logs_with_none <= 3 and advised_wins >= 195
 }
+
+test "Ctrl-H rubs out on the ends and on the bark, and doesn't move the pointer" {
+  var on_end = Player(), on_bark = Player()
+  expect on_end.press("e[2").contains(" 1 of 19 chalked")
+  expect on_end.press("\x08").contains(" 0 of 19 chalked")
+  expect on_end.press("u").contains(" 1 of 19 chalked") and on_end.app.game.marks[0].tenths == 2
+
+  expect on_bark.press("5\x08").contains("90 cm, 0°") and on_bark.app.game.marks.is_empty()
+  expect on_bark.press("5h").contains("85 cm, 0°") and on_bark.app.game.marks.size == 1
+}
