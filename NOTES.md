@@ -58,6 +58,7 @@
 - The chalk oval is a line of Braille dots, with the bark showing behind them. In plain characters,
   they're dark on light where they're over a scar. It stays after the cut.
 - An end gives the reach in whole tenths. Beside the pith it says "under 1", since the key 0 chalks ten.
+- Ctrl-H rubs out too, since some terminals send Backspace that way.
 - A step is one key that changed the chalk. Looking around isn't one, and nor is the digit that a mark
   already has, a nudge past 0.6 or 10, or a key with no mark to work on. On bare bark, the same digit
   from beside a mark moves it, so that's a step.

@@ -37,8 +37,8 @@ underline none.
 | `g` | The tree's growth, after the cut | ←→ years, ↑↓ around, Space replays |
 
 On the bark and the ends, `]` and `[` go to the next clue and the one before. `1` to `9` chalk a reach
-in tenths, `0` chalks ten, `.` and `,` raise and lower it by 0.2, and `x` rubs it out. Only a clue takes
-chalk on an end.
+in tenths, `0` chalks ten, `.` and `,` raise and lower it by 0.2, and `x` or Backspace rubs it out. Only
+a clue takes chalk on an end.
 
 On any page, `u` undoes your last change to the chalk, and takes you to where you made it. Further
 presses go on back to the start of the round. There's no redo, and the cut is final: `u` takes back

@@ -30,7 +30,12 @@ pub fn handle_chalk(edit game: Game, pointer: Place) {
 
   if ui.is_pressed(:char('.')) { game.nudge(pointer, 1) }
   if ui.is_pressed(:char(',')) { game.nudge(pointer, -1) }
-  if ui.is_pressed(:char('x')) or ui.is_pressed(:backspace) { game.rub_out(pointer) }
+  if ui.is_pressed(:char('x')) or is_backspace_pressed() { game.rub_out(pointer) }
+}
+
+// Some terminals send it as Ctrl-H.
+fn is_backspace_pressed() -> Bool {
+  ui.is_pressed(:backspace) or ui.is_pressed(:char('h'), mods: :ctrl)
 }
 
 // Each of these is 1 for right or up, -1 for left or down, and 0 if neither was pressed.

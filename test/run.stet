@@ -31,7 +31,9 @@ fn main() {
   wait_for(terminal, edit screen, "95 cm, 0°")
   terminal.add("]5,".bytes)
   wait_for(terminal, edit screen, "4.8")
-  terminal.add("uuu".bytes)
+  terminal.add("\x08".bytes)
+  wait_for(terminal, edit screen, " 0 of ")
+  terminal.add("uuuu".bytes)
   wait_for(terminal, edit screen, "Nothing to undo.")
   terminal.add("5sll\r\r".bytes)
   wait_for(terminal, edit screen, "Saw at 10°? Press y")
