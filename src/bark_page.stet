@@ -209,15 +209,11 @@ fn BarkPage.scar_label(self, view: Viewport, game: Game, scar: Scar) -> Label? {
   point = try @project(game.outside.trunk, scar.spot.z, scar.spot.bearing)
   mark = game.mark_at(:bark(scar.spot))
   if game.sawn is none {
-    return Label.at(view, point, chalk.written((try mark).tenths))
+    return Label.at(view, point, chalk.written(try mark?.tenths))
   }
 
-  Label.at(
-    view,
-    point,
-    " {letter(scar.branch)} ",
-    if mark is none { missed_red } else { chalk_blue },
-  )
+  paper = if mark is none { missed_red } else { chalk_blue }
+  Label.at(view, point, " {letter(scar.branch)} ", paper)
 }
 
 // The arrows, the clue's name, and the middle of the scar at the pointer, unless that has a label.
