@@ -1,9 +1,7 @@
 import ./chalk { Mark }
 import ./clues { Spot }
-import ./player { Player }
+import ./player { Player, has_all, note_in }
 import ./sawmill { Angle, angles, panel_count }
-
-fn has_all(screen: Str, phrases: [Str]) -> Bool { phrases.all(phrase => screen.contains(phrase)) }
 
 test "from bare bark, the brackets go to the clues on each side" {
   var forward = Player(), back = Player()
@@ -176,9 +174,6 @@ test "each clue keeps its own mark, and the count follows them" (number: u32, ch
 }
 
 const nothing_to_undo = "Nothing to undo."
-
-// The line above the keys, on a standard terminal.
-fn note_in(screen: Str) -> Text { screen.lines()[22].trim() }
 
 test "on a fresh log, u says that there's nothing to undo" {
   var player = Player()

@@ -1,6 +1,6 @@
 import random
 import ./branch { Branch }
-import ./player { Player }
+import ./player { Player, end_key, home_key, page_down, page_up }
 import ./screen { Screen, cells_of, palettes }
 import ./yard
 
@@ -37,6 +37,14 @@ test "the longest steps can land on every scar" (number: u32) {
 
     expect outside.scar_at(spot) == scar
   }
+}
+
+test "Page Up and Page Down roll the log a quarter turn, and Home and End go to its ends" {
+  var player = Player()
+  expect player.press(page_up).contains("90 cm, 90°")
+  expect player.press(page_down + page_down).contains("90 cm, 270°")
+  expect player.press(home_key).contains(" 0 cm, 270°")
+  expect player.press(end_key).contains("180 cm, 270°")
 }
 
 test "every scar shows on a terminal with no colors" (number: u32, pick: u8) {
@@ -127,7 +135,7 @@ test "a faint scar at the very top shows between the arrows" {
     (1340, "[", 19, "179 cm, 166°"),
   )
   var player = Player(log: u32(number))
-  text = player.press("\x1b[F{key}")
+  text = player.press("{end_key}{key}")
   expect text.contains("clue {clue} of") and text.contains(place)
 
   game = player.app.game
@@ -328,6 +336,19 @@ test "a clue's mark stays between the arrows, and makes way when one passes over
   expect words.has("F") and words.has("▶") and words.has("◀") and not words.has("4.6")
 }
 
+// The text on paper of this color, in alphabetical order.
+fn written_on(frame: Frame, paper: tui.Color) -> Text {
+  runs = frame.runs().flat_map(row => row.filter(run => run.style.background == paper))
+  runs.map(run => "{run.text.trim()}").sorted().join("")
+}
+
+test "after the cut, a scar's letter is on blue if it was chalked, and on red if it wasn't" {
+  var player = Player()
+  _ = player.press("[[[[5s\ryb")
+  expect written_on(player.frame(), :rgb(0x1f, 0x5f, 0xd0)) == "F"
+  expect written_on(player.frame(), :rgb(0xb3, 0x26, 0x1e)) == "ACILOR"
+}
+
 // A mark or a letter, by its first cell in the picture.
 data Written { text: Text, left: Int, row: Int }
 
@@ -462,7 +483,7 @@ test "however the bark is chalked, both arrows show, and each mark reads as it w
   for look in 0..8 {
     if look == 4 { player.app.game.cut(0) }
     player.app.bark = BarkPage { spot: clues[rng.below(clues.size)].spot, zoom: look % 4 }
-    _ = player.press(["", "", "h", "l", "k", "lj", "hhh", "\x1b[H", "\x1b[F"][rng.below(9)])
+    _ = player.press(["", "", "h", "l", "k", "lj", "hhh", home_key, end_key][rng.below(9)])
     expect_marks_to_be_legible(edit player)
   }
 }

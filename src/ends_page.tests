@@ -1,5 +1,5 @@
 import ./branch { Branch, Bud }
-import ./player { Player }
+import ./player { Player, end_key, home_key, note_in }
 import ./screen { Screen, palettes }
 import ./tree { Tree }
 import ./trunk { Bearing }
@@ -114,6 +114,15 @@ test "any reach that an end tells can be chalked, and is within a tenth of the t
 test "the pointer stays on the screen at the right edge" {
   var player = Player()
   expect player.press("e" + "l".repeat(40)).count("+") == 2  // The other is in the list of keys.
+}
+
+test "End goes to the middle of the top, and Home to that of the butt" {
+  var player = Player()
+  top = player.press("e{end_key}")
+  butt = player.press(home_key)
+  expect note_in(top) == "The top, 258°, reach 1: year 7, 6.3 mm."
+  expect note_in(butt) == "The butt, 258°, reach 1: year 4, 4.3 mm."
+  for screen in [top, butt] { expect screen.trim_end().ends_with("Home butt  End top") }
 }
 
 test "each end has all four bearings, whole and apart" {

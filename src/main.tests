@@ -44,3 +44,9 @@ test "--log chooses the log" {
   Stdin.after(2s, "q")
   expect main() == 0 and Stdout.out.contains("Log 4321")
 }
+
+test "--log refuses a number past the last log" {
+  Env.arguments = ["--log", "4294967296"]
+  expect main() == 2
+  expect Log.lines.any(line => line.contains("--log must be from 0 to 4294967295"))
+}

@@ -10,6 +10,17 @@ import ./game { Game, Sawn }
 import ./sawmill { Angle }
 import ./view
 
+// These keys, as a terminal sends them.
+pub const up = "\x1b[A"
+pub const down = "\x1b[B"
+pub const right = "\x1b[C"
+pub const left = "\x1b[D"
+pub const home_key = "\x1b[H"
+pub const end_key = "\x1b[F"
+pub const page_up = "\x1b[5~"
+pub const page_down = "\x1b[6~"
+pub const escape = "\x1b"
+
 pub data Player { app: App, session: ui.Session, easel: Easel }
 
 pub fn Player.new(
@@ -45,6 +56,13 @@ pub fn Player.wait(edit self, time: Duration) -> Text {
 
   @screen()
 }
+
+pub fn has_all(screen: Str, phrases: [Str]) -> Bool {
+  phrases.all(phrase => screen.contains(phrase))
+}
+
+// The line above the keys, on a standard terminal.
+pub fn note_in(screen: Str) -> Text { screen.lines()[22].trim() }
 
 pub fn sawn_log(number: u32, angle: Angle) -> Sawn {
   var game = Game(number)

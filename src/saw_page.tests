@@ -1,5 +1,5 @@
 import ./clues { Spot }
-import ./player { Player, knots_in_wood }
+import ./player { Player, down, knots_in_wood, page_down, page_up, up }
 import ./screen { Screen, cells_of, palettes }
 import ./trunk { Bearing, direction }
 
@@ -71,4 +71,12 @@ test "after the cut, the chart and the note tell what each angle would have give
   yields = copy player.app.sawn().yields
   expect chart.words().filter_map(word => word.to_int()) == yields
   expect player.press("llllllll").contains("At 40° this log gives 7 panels. You sawed it at 0°.")
+}
+
+test "↑ and ↓ turn the log by 5°, and Page Up and Page Down by 45°" {
+  var player = Player()
+  expect player.press("s{page_up}").contains("Saw at 45°")
+  expect player.press(up).contains("Saw at 50°")
+  expect player.press(page_down + page_down).contains("Saw at 140°")
+  expect player.press(down).contains("Saw at 135°")
 }

@@ -1,15 +1,11 @@
+import ./app { Page }
 import ./chalk { Mark }
 import ./clues { Spot }
 import ./controls { Zoom }
 import ./easel { paint_delay }
-import ./player { Player, sawn_log }
+import ./player { Player, down, escape, has_all, left, note_in, page_down, right, sawn_log, up }
 import ./sawmill { Angle }
 import ./screen { cells_of }
-
-const up = "\x1b[A"
-const down = "\x1b[B"
-const right = "\x1b[C"
-const left = "\x1b[D"
 
 test "the arrows go around the log for ever, and along it as far as its ends" {
   var player = Player()
@@ -22,6 +18,12 @@ test "zooming in makes the steps smaller" {
   var player = Player()
   expect player.press("+++++lk").contains("91 cm, 2°")
   expect player.press("-----lk").contains("96 cm, 12°")
+}
+
+test "= zooms as + does, and _ as - does" {
+  var player = Player()
+  expect player.press("=====lk").contains("91 cm, 2°")
+  expect player.press("_____lk").contains("96 cm, 12°")
 }
 
 test "a digit chalks the spot, 0 stands for ten, and x rubs it out" {
@@ -38,6 +40,20 @@ test "Tab and the pages' letters turn the pages, which keep their places" {
   expect player.press(right.repeat(17)).contains("The top, ")
   expect player.press("b").contains("95 cm, 0°")
   expect player.press("e").contains("The top, ")
+}
+
+test "Tab goes around three pages before the cut, and five after it" {
+  var player = Player()
+  for page in [Page.ends, :saw, :bark] {
+    _ = player.press("\t")
+    expect player.app.page == page
+  }
+
+  _ = player.press("s\ry {page_down}")
+  for page in [Page.growth, :bark, :ends, :saw, :boards] {
+    _ = player.press("\t")
+    expect player.app.page == page
+  }
 }
 
 test "the saw's sketch follows the chalk as the log turns" {
@@ -62,7 +78,7 @@ fn question(angle: Angle) -> Text { "Saw at {angle}°? Press y to saw it, once a
 
 test "an Enter that repeats as it closes the help only asks" {
   var player = Player()
-  expect player.press("s?\r\r\r\r\r").lines()[22].trim() == question(0)
+  expect note_in(player.press("s?\r\r\r\r\r")) == question(0)
   expect player.app.game.sawn is none
   expect player.press("y ").contains("4 of 6 doors") and player.app.page == :boards
   expect player.press("u").contains("Nothing to undo.")
@@ -91,6 +107,13 @@ test "asking isn't a step to undo" {
   expect player.app.game.sawn is none
 }
 
+test "Esc calls off the cut" {
+  var player = Player()
+  expect note_in(player.press("s\r{escape}")).starts_with("Saw at 0°. Chalk the scars")
+  _ = player.press("y")
+  expect player.app.game.sawn is none
+}
+
 test "the boards unroll to the last one, and then the verdict comes" {
   var player = Player()
   first = player.press("s{right}\ry")
@@ -99,6 +122,14 @@ test "the boards unroll to the last one, and then the verdict comes" {
   expect last.contains("Board 8") and last.contains("5 of 6 doors")
   expect last.contains("curtains. A cut at 40° would have given 7.")
   expect player.press(up) != last
+}
+
+test "Page Down scrolls on by a board" {
+  var player = Player()
+  for (keys, titles) in [("s\ry ", [1, 2]), ("{page_down}", [2, 3])] {
+    screen = player.press(keys)
+    for title in 1..=8 { expect screen.contains("Board {title}") == titles.has(title) }
+  }
 }
 
 // Each count of doors that's shown in turn, from the cut until the verdict.
@@ -180,6 +211,12 @@ test "the help fits a standard terminal, and takes every key until it's closed" 
   expect help_screen.contains("six door panels") and help_screen.contains("Press Enter")
   expect not player.press("l\r").contains("six door panels")
   expect player.app == App { ..App(1), page: :saw }
+}
+
+test "Esc closes the help" {
+  var player = Player()
+  expect not player.press("?{escape}").contains("six door panels")
+  expect player.press("l").contains("95 cm, 0°")
 }
 
 test "the help explains the survey" {
@@ -280,16 +317,21 @@ test "any log can be played to the end" (number: u32) {
   expect player.app.game.number == number +% 1
 }
 
+test "log 0 follows the last log" {
+  var player = Player(log: 4294967295)
+  expect has_all(player.press("s\ryn"), ["Log 0 ", " 0 of 18 chalked"])
+}
+
 test "the picture catches up with a burst of keys in one step" {
   var hurried = Player(), patient = Player()
   before = hurried.screen().lines()
   hurried.session.send_keys("kkk")
-  during = hurried.screen().lines()
-  expect during[..22] == before[..22] and during[22].contains("30°")
+  during = hurried.screen()
+  expect during.lines()[..22] == before[..22] and note_in(during).contains("30°")
 
   hurried.session.advance(paint_delay)
   for _ in 0..3 { _ = patient.press("k") }
-  expect hurried.screen() == patient.screen() and hurried.screen().lines() != during
+  expect hurried.screen() == patient.screen() and hurried.screen() != during
 }
 
 test "the keys reach every angle that the yard tried, and the saw cuts at the one that's shown" {
