@@ -7,12 +7,13 @@ import extra/term_ui as ui
 import extra/tui { Frame }
 import ./bark
 import ./branch { letter }
+import ./cells { Cell, Strip }
 import ./chalk
 import ./clues { Scar, Spot }
 import ./controls { Footer, Zoom }
 import ./easel { Easel }
 import ./game { Game }
-import ./labels { Label, Layout, Span }
+import ./labels { Label, Layout }
 import ./outside { Outside }
 import ./paint { backdrop, caption, chalk_blue, chalk_white, highlight, lit }
 import ./picture { Picture, has_shades }
@@ -127,18 +128,18 @@ fn BarkPage.project(self, trunk: Trunk, z: Int, bearing: Bearing) -> Point? {
 fn BarkPage.add_rulers(self, edit picture: Picture, trunk: Trunk, marks: Layout) {
   for bearing in 0..360 by 30 {
     point = @project(trunk, 0, bearing) else continue
-    span = Span { left: 0, row: picture.view.cell_of(point).1, width: 4 }
-    if marks.covers(span) { continue }
-    picture.write(span.left, span.row, "{bearing}°".pad_start(span.width), caption, backdrop)
+    strip = Strip { left: 0, row: picture.view.cell_of(point).row, width: 4 }
+    if marks.covers(strip) { continue }
+    picture.write(strip.first(), "{bearing}°".pad_start(strip.width), caption, backdrop)
   }
 
   spacing = if picture.view.scale > 10 { 300 } else { 100 }
   for z in 0..=log_length by spacing {
     text = if z == 0 { "butt" } else if z == log_length { "top" } else { "{z / 10} cm" }
-    (column, _) = picture.view.cell_of(vec2(F64(z), 0.0))
-    span = Span { left: column - text.size / 2, row: picture.view.rows - 1, width: text.size }
-    if marks.covers(span.with_gaps()) { continue }
-    picture.write(span.left, span.row, text, caption, backdrop)
+    column = picture.view.cell_of(vec2(F64(z), 0.0)).column
+    strip = Strip.centered(Cell(column, picture.view.rows - 1), text)
+    if marks.covers(strip.with_gaps()) { continue }
+    picture.write(strip.first(), text, caption, backdrop)
   }
 }
 
@@ -164,8 +165,8 @@ fn BarkPage.add_writing(self, edit picture: Picture, game: Game) {
   @add_rulers(edit picture, game.outside.trunk, marks)
   marks.write(edit picture)
   (left, right) = @arrows(picture.view)
-  picture.write(left.left, left.row, "▶", highlight)
-  picture.write(right.left, right.row, "◀", highlight)
+  picture.write(left, "▶", highlight)
+  picture.write(right, "◀", highlight)
 
   for scar in game.outside.scars {
     if @zoom >= oval_zoom and game.mark_at(:bark(scar.spot)) is some(mark) {
@@ -174,10 +175,10 @@ fn BarkPage.add_writing(self, edit picture: Picture, game: Game) {
   }
 }
 
-fn BarkPage.arrows(self, view: Viewport) -> (Span, Span) {
-  (column, row) = view.cell_of(vec2(F64(@spot.z), 0.0))
+fn BarkPage.arrows(self, view: Viewport) -> (Cell, Cell) {
+  pointer = view.cell_of(vec2(F64(@spot.z), 0.0))
   gap = max(nearest(45 / view.scale), 2)
-  (Span { left: column - gap, row }, Span { left: column + gap, row })
+  (Cell(pointer.column - gap, pointer.row), Cell(pointer.column + gap, pointer.row))
 }
 
 // The mark at the pointer and those on scars go first, so that only the rest can run out of room.
@@ -191,15 +192,15 @@ fn BarkPage.lay_out_marks(self, view: Viewport, game: Game) -> Layout {
 
   for mark in game.marks.filter(each => each.clue is none) {
     point = @project(game.outside.trunk, mark.spot.z, mark.spot.bearing) else continue
-    label = Label.at(view, point, chalk.written(mark.tenths)) else continue
+    label = Label.at(view, view.cell_of(point), chalk.written(mark.tenths)) else continue
     if mark == pointed_mark { first.insert(0, label) } else { rest.push(label) }
   }
 
   // A mark that moved in between the arrows would pass for the one at the pointer.
   (left, right) = @arrows(view)
-  between = Span { ..left, width: right.left - left.left }
+  between = Strip { ..Strip.of(left), width: right.column - left.column }
   var layout = Layout(view, @kept_clear(view, game))
-  layout.add(first, avoided: rest.map(label => label.span.with_gaps()) + [between])
+  layout.add(first, avoided: rest.map(label => label.strip.with_gaps()) + [between])
   layout.add(rest, avoided: [between])
   layout
 }
@@ -209,23 +210,22 @@ fn BarkPage.scar_label(self, view: Viewport, game: Game, scar: Scar) -> Label? {
   point = try @project(game.outside.trunk, scar.spot.z, scar.spot.bearing)
   mark = game.mark_at(:bark(scar.spot))
   if game.sawn is none {
-    return Label.at(view, point, chalk.written(try mark?.tenths))
+    return Label.at(view, view.cell_of(point), chalk.written(try mark?.tenths))
   }
 
   paper = if mark is none { missed_red } else { chalk_blue }
-  Label.at(view, point, " {letter(scar.branch)} ", paper)
+  Label.at(view, view.cell_of(point), " {letter(scar.branch)} ", paper)
 }
 
 // The arrows, the clue's name, and the middle of the scar at the pointer, unless that has a label.
-fn BarkPage.kept_clear(self, view: Viewport, game: Game) -> List<Span> {
+fn BarkPage.kept_clear(self, view: Viewport, game: Game) -> List<Strip> {
   (left, right) = @arrows(view)
-  var kept: List<Span> = [left, right]
-  if controls.clue_name(view, game.outside, :bark(@spot)) is some((_, span)) { kept.push(span) }
+  var kept: List<Strip> = [Strip.of(left), Strip.of(right)]
+  if controls.clue_name(view, game.outside, :bark(@spot)) is some((_, strip)) { kept.push(strip) }
   if game.outside.scar_at(@spot) is some(scar) and @scar_label(view, game, scar) is none {
     middle = as_drawn(scar, view).spot
     if @project(game.outside.trunk, middle.z, middle.bearing) is some(point) {
-      (column, row) = view.cell_of(point)
-      kept.push(Span { left: column, row })
+      kept.push(Strip.of(view.cell_of(point)))
     }
   }
 

@@ -101,8 +101,8 @@ fn between_arrows(screen: Screen, page: BarkPage, game: Game) -> Screen {
   var picture = Picture(screen.view, _ => backdrop)
   page.add_writing(edit picture, game)
   arrows = Screen(picture, :no_color)
-  (left, row) = screen.view.cell_of(arrows.places_of('▶')[0])
-  (right, _) = screen.view.cell_of(arrows.places_of('◀')[0])
+  Cell { column: left, row } = screen.view.cell_of(arrows.places_of('▶')[0])
+  right = screen.view.cell_of(arrows.places_of('◀')[0]).column
   Screen { ..screen, rows: [copy screen.rows[row][left + 1..right]] }
 }
 
@@ -389,9 +389,9 @@ fn marks_due(page: BarkPage, game: Game, view: Viewport) -> List<(Written, Bool)
   }
 
   texts.filter_map(((text, spot, is_needed)) => {
-    (column, row) = view.cell_of(try page.project(game.outside.trunk, spot.z, spot.bearing))
+    Cell { column, row } = view.cell_of(try page.project(game.outside.trunk, spot.z, spot.bearing))
     left = (column - text.size / 2).clamp(0, view.columns - text.size)
-    if view.has_cell(column, row) { (Written { text, left, row }, is_needed) } else { none }
+    if view.has_cell(Cell(column, row)) { (Written { text, left, row }, is_needed) } else { none }
   })
 }
 
@@ -426,7 +426,7 @@ fn expect_marks_to_be_legible(edit player: Player) {
     taken.push(Written { text: name, left: view.columns - name.size, row: 0 })
     drawn = as_drawn(scar, view).spot
     point = page.project(game.outside.trunk, drawn.z, drawn.bearing) else panic("it's out of sight")
-    (column, row) = view.cell_of(point)
+    Cell { column, row } = view.cell_of(point)
     if game.sawn is none and game.mark_at(:bark(page.spot)) is none {
       middle = Written { text: " ", left: column, row }
       expect not shown.any(seen => overlap(seen, middle))

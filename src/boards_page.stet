@@ -4,6 +4,7 @@ import vectors { vec2 }
 import extra/term_ui as ui
 import extra/tui { Frame, Style }
 import ./board { Rect }
+import ./cells { Cell }
 import ./controls { Footer, Zoom }
 import ./easel { Easel }
 import ./game { Sawn }
@@ -87,7 +88,7 @@ fn BoardsPage.picture(self, sawn: Sawn, frame: Frame, palette: ColorSupport) -> 
   for index, board in boards {
     line = -spacing * F64(index)
     title = "Board {index + 1}{if @is_flipped { ", underside" } else { "" }}"
-    picture.write(1, view.cell_of(vec2(0.0, line + 270)).1, title, caption)
+    picture.write(Cell(1, view.cell_of(vec2(0.0, line + 270)).row), title, caption)
     for panel in board.panels {
       panels += 1
       outline(
@@ -113,17 +114,17 @@ fn outline(edit picture: Picture, panel: Rect, line: F64, title: Str) {
   top_left = vec2(F64(panel.along.from), line + F64(panel.across.to))
   bottom_right = vec2(F64(panel.along.to), line + F64(panel.across.from))
   inset = vec2(0.5, -1.0) * picture.view.scale
-  (left, top) = picture.view.cell_of(top_left + inset)
-  (right, bottom) = picture.view.cell_of(bottom_right - inset)
+  Cell { column: left, row: top } = picture.view.cell_of(top_left + inset)
+  Cell { column: right, row: bottom } = picture.view.cell_of(bottom_right - inset)
   for row in top + 1..bottom {
-    picture.write(left, row, "┃", panel_green)
-    picture.write(right, row, "┃", panel_green)
+    picture.write(Cell(left, row), "┃", panel_green)
+    picture.write(Cell(right, row), "┃", panel_green)
   }
 
   rail = "━".repeat(max(right - left - 1, 0))
-  picture.write(left, top, "┏{rail}┓", panel_green)
-  picture.write(left, bottom, "┗{rail}┛", panel_green)
-  picture.label(top_left.mix(bottom_right, 0.5), title, chalk_white, panel_green)
+  picture.write(Cell(left, top), "┏{rail}┓", panel_green)
+  picture.write(Cell(left, bottom), "┗{rail}┛", panel_green)
+  picture.write_centered(top_left.mix(bottom_right, 0.5), title, chalk_white, panel_green)
 }
 
 fn tally(panels: Int) {

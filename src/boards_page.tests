@@ -4,7 +4,7 @@ import ./branch { Segment }
 import ./picture { has_shades }
 import ./player { knots_in_wood, sawn_log }
 import ./sawmill { Angle, faces }
-import ./screen { Cell, Screen, palettes }
+import ./screen { SeenCell, Screen, palettes }
 import ./trunk { End }
 
 // The whole scroll fits in this, in cells that are 16 by 31 mm.
@@ -181,9 +181,9 @@ test "a letter that falls off the edge of its board can be read against the dark
 }
 
 // The cells across the middle of the board with this number in its title, between two lengths.
-fn Screen.middle_of(self, title: Int, from: Int, to: Int) -> List<Cell> {
-  (left, top) = @view.cell_of(place_of(8 - title, from, 80))
-  (right, bottom) = @view.cell_of(place_of(8 - title, to, -80))
+fn Screen.middle_of(self, title: Int, from: Int, to: Int) -> List<SeenCell> {
+  Cell { column: left, row: top } = @view.cell_of(place_of(8 - title, from, 80))
+  Cell { column: right, row: bottom } = @view.cell_of(place_of(8 - title, to, -80))
   @rows[top..bottom + 1].flat_map(row => row[left..right + 1].filter(cell => not cell.is_text))
 }
 
@@ -244,7 +244,7 @@ fn Disc.reaches(self, view: Viewport, place: Point, cells: Int = 0) -> Bool {
 }
 
 // Each cell of the screen, after the point that's in its middle.
-fn Screen.cells(self) -> List<(Point, Cell)> {
+fn Screen.cells(self) -> List<(Point, SeenCell)> {
   List.filled_by(@view.columns * @view.rows, index => {
     (column, row) = (index % @view.columns, index / @view.columns)
     (@view.point_at(F64(column) + 0.5, F64(row) + 0.5), @rows[row][column])
@@ -306,13 +306,13 @@ test "clear wood still has a grain, at every zoom and in any colors" {
   }
 }
 
-fn is_mark(cell: Cell) -> Bool {
+fn is_mark(cell: SeenCell) -> Bool {
   cell.glyph == '●' and (cell.ink - cell.quarters[0]).abs() >= 90
 }
 
 // Whether at least half of a cell has a knot's full color, or it has one of the densest characters.
 // A dead knot's rim is darker than the bark, but lighter than the backdrop.
-fn is_knot_wood(cell: Cell, palette: ColorSupport) -> Bool {
+fn is_knot_wood(cell: SeenCell, palette: ColorSupport) -> Bool {
   if not has_shades(palette) { return cell.glyph is '#' | '%' | '@' }
   lightest = if cell.has_dark_brown { 110 } else { 60 }
   not cell.is_text and cell.quarters.count(lightness => 24 < lightness <= lightest) >= 2
@@ -493,7 +493,7 @@ test "a mark stands on an outline when there's no other room" {
   sawn.boards[4] = Board(sawn.tree.trunk.butt_radius, faces(4), [knot])
   seen = BoardsPage { focus: place_of(4, 900, 0) }.seen(sawn, (80, 20))
   expect_knots_show(sawn, :true_color, seen)
-  (column, row) = seen.view.cell_of(place_of(4, knot.z, knot.x))
+  Cell { column, row } = seen.view.cell_of(place_of(4, knot.z, knot.x))
   expect seen.rows[row - 1..row + 2].map(cells => cells[column].glyph) == ['┃', '●', '┃']
 }
 

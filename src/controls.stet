@@ -1,10 +1,10 @@
 // The keys and the captions that the pages share.
 import extra/term_ui as ui
 import extra/tui { Key }
+import ./cells { Strip }
 import ./chalk
 import ./clues { Place }
 import ./game { Game }
-import ./labels { Span }
 import ./outside { Outside }
 import ./paint { backdrop, highlight }
 import ./picture { Picture }
@@ -57,14 +57,14 @@ fn is_either_pressed(key: Key, other: Char) -> Bool {
 
 // Says which clue the pointer is at, in the picture's top right corner.
 pub fn name_clue(edit picture: Picture, outside: Outside, pointer: Place) {
-  (name, span) = clue_name(picture.view, outside, pointer) else return
-  picture.write(span.left, span.row, name, highlight, backdrop)
+  (name, strip) = clue_name(picture.view, outside, pointer) else return
+  picture.write(strip.first(), name, highlight, backdrop)
 }
 
-pub fn clue_name(view: Viewport, outside: Outside, pointer: Place) -> (Text, Span)? {
+pub fn clue_name(view: Viewport, outside: Outside, pointer: Place) -> (Text, Strip)? {
   at = try outside.clue_at(pointer)
   name = " clue {at + 1} of {outside.clues.size} "
-  (name, Span { left: view.columns - name.size, row: 0, width: name.size })
+  (name, Strip { left: view.columns - name.size, row: 0, width: name.size })
 }
 
 // What a page has to say in the last two lines of the screen.

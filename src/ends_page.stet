@@ -5,12 +5,13 @@ import vectors { vec2 }
 import extra/term_ui as ui
 import extra/tui { Frame }
 import ./branch { Segment }
+import ./cells { Cell, Strip }
 import ./chalk
 import ./clues { Place, radius_on }
 import ./controls { Footer, Zoom }
 import ./easel { Easel }
 import ./game { Game }
-import ./labels { Label, Layout, Span }
+import ./labels { Label, Layout }
 import ./outside { Outside }
 import ./paint { backdrop, blend, caption, chalk_blue, chalk_white, ease, noise }
 import ./picture { Picture }
@@ -51,7 +52,7 @@ pub fn EndsPage.show(edit self, edit game: Game, edit easel: Easel) -> Footer {
     for end in End.all { add_captions(edit picture, end) }
     @add_marks(edit picture, game)
     controls.name_clue(edit picture, outside, @place())
-    picture.label(@focus, "+", chalk_white, chalk_blue)
+    picture.write_centered(@focus, "+", chalk_white, chalk_blue)
     picture
   })
 
@@ -72,11 +73,11 @@ fn EndsPage.picture(self, outside: Outside, frame: Frame) -> Picture {
 }
 
 fn add_captions(edit picture: Picture, end: End) {
-  picture.label(center_of(end) + vec2(-205.0, 225.0), end.name, caption)
+  picture.write_centered(center_of(end) + vec2(-205.0, 225.0), end.name, caption)
   for bearing in 0..360 by 90 {
     // On 80 columns, a centered 180° would run off the screen, or into the other end's 0°.
     shift = vec2(if bearing == 180 { picture.view.scale } else { 0.0 }, 0.0)
-    picture.label(
+    picture.write_centered(
       center_of(end) + direction(bearing) * 250 + shift,
       "{bearing}°",
       caption,
@@ -93,17 +94,20 @@ fn EndsPage.add_marks(self, edit picture: Picture, game: Game) {
   for mark in game.marks {
     at = mark.clue else continue
     :end(end, point) = game.outside.clues[at].middle else continue
-    (column, row) = picture.view.cell_of(center_of(end) + point)
+    knot = picture.view.cell_of(center_of(end) + point)
     inward = if point.y > 0 { 1 } else { -1 }
-    is_taken = pointer.1 == row + inward and (pointer.0 - column).abs() <= 1
-    beside = picture.view.middle_of(column, if is_taken { row - inward } else { row + inward })
+    is_taken = pointer.row == knot.row + inward and (pointer.column - knot.column).abs() <= 1
+    beside = Cell(knot.column, if is_taken { knot.row - inward } else { knot.row + inward })
     if Label.at(picture.view, beside, chalk.written(mark.tenths)) is some(label) {
       marks.push(label)
     }
   }
 
-  var kept: List<Span> = [Span { left: pointer.0, row: pointer.1 }]
-  if controls.clue_name(picture.view, game.outside, @place()) is some((_, span)) { kept.push(span) }
+  var kept: List<Strip> = [Strip.of(pointer)]
+  if controls.clue_name(picture.view, game.outside, @place()) is some((_, strip)) {
+    kept.push(strip)
+  }
+
   var layout = Layout(picture.view, kept)
   layout.add(marks)
   layout.write(edit picture)
@@ -114,7 +118,7 @@ fn dot_small_knots(edit picture: Picture, outside: Outside, end: End) {
   for segments in outside.face(end).knots.chunks_by(segment => segment.branch) {
     widest = segments.max_by(segment => radius_on(end, segment)) else panic("a chunk is empty")
     if radius_on(end, widest) < 2 * picture.view.scale {
-      picture.label(center_of(end) + widest.center(), "●", wood.dead_knot)
+      picture.write_centered(center_of(end) + widest.center(), "●", wood.dead_knot)
     }
   }
 }

@@ -139,7 +139,7 @@ test "a mark shows by its knot and not on the bark, and the pointer never hides 
   for keys in ["", "j", "kk"] {
     rows = player.press(keys).lines()[1..].map(line => line.char_list())
     view = player.app.ends.picture(player.app.game.outside, Frame((80, 21))).view
-    (column, row) = view.cell_of(center_of(:top) + only_clues(yard.buy(1))[0].center())
+    Cell { column, row } = view.cell_of(center_of(:top) + only_clues(yard.buy(1))[0].center())
     expect rows[row - 1][column] == '7' or rows[row + 1][column] == '7'
   }
 

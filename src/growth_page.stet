@@ -4,6 +4,7 @@ import vectors { vec2 }
 import extra/term_ui as ui
 import extra/tui { Frame }
 import ./branch { Branch, Segment, letter }
+import ./cells { Cell, Strip }
 import ./controls { Footer }
 import ./easel { Easel }
 import ./paint { backdrop, blend, ease, lit, noise }
@@ -101,12 +102,22 @@ fn GrowthPage.picture(self, tree: Tree, frame: Frame) -> Picture {
   for branch in tree.branches {
     limb = @limb(branch) else continue
     is_never_buried = branch.end_year() == tree.age()
-    if limb.stage is :buried or is_never_buried {
-      picture.label_nearby(limb.tip, letter(limb.branch), wood.dead_knot)
-    }
+    if limb.stage is :buried or is_never_buried { add_letter(edit picture, limb) }
   }
 
   picture
+}
+
+// A letter goes on its branch's tip, or up to two columns aside if that keeps it off the others.
+fn add_letter(edit picture: Picture, limb: Limb) {
+  text = letter(limb.branch)
+  on_tip = Strip.centered(picture.view.cell_of(limb.tip), text)
+  nearby = [0, -1, 1, -2, 2].map(shift => Strip { ..on_tip, left: on_tip.left + shift })
+  free = nearby.first_where(strip => {
+    every column in strip.left..=strip.right() { picture.text_at(Cell(column, strip.row)) is none }
+  })
+
+  picture.write((free else on_tip).first(), text, ink: none, paper: wood.dead_knot)
 }
 
 fn Limb.over(self, behind: Rgb, point: Point, blur: F64) -> Rgb {

@@ -2,6 +2,7 @@
 import vectors { vec2 }
 import ./board { Board, Rect }
 import ./branch
+import ./cells { Cell, Strip }
 import ./paint { pencil }
 import ./picture { Picture }
 import ./plank { Knot, Plank, darkest_grain }
@@ -16,17 +17,12 @@ const max_shift = 2
 // A board as it lies in the scene, with its center line at the height `line`.
 pub data LaidBoard { board: read Board, plank: read Plank, trunk: Trunk, line: F64 }
 
-// Some neighboring cells of one row.
-data Run { left: Int, right: Int, row: Int }
-
-fn Run.of(cell: (Int, Int)) -> Run { Run { left: cell.0, right: cell.0, row: cell.1 } }
-
 // What a mark or a letter may be written over, from the first choice to the last.
 type Room = clear | outline | knot
 
 // This goes on after all the boards' titles and outlines, so that it can keep off them.
 pub fn LaidBoard.label_knots(self, edit picture: Picture) {
-  var shown = List<(Size, Run)>(), too_small = List<(Size, Run)>()
+  var shown = List<(Size, Strip)>(), too_small = List<(Size, Strip)>()
   for knot in @plank.knots {
     held = knot.segments.filter(segment => @board.holds(segment))
     index = held.first()?.branch else continue
@@ -35,25 +31,25 @@ pub fn LaidBoard.label_knots(self, edit picture: Picture) {
     // Only what's in view counts, since a long knot's middle may be off the screen.
     in_view = held
       .map(segment => picture.view.cell_of(@to_scene(@plank.wood_near(@trunk, segment))))
-      .filter(((column, row)) => picture.view.has_cell(column, row))
+      .filter(cell => picture.view.has_cell(cell))
     middle = in_view.get(in_view.size / 2) else solid.get(solid.size / 2) else continue
     if solid.size >= min_solid_halves {
-      shown.push((index, run_near(solid, middle.1)))
+      shown.push((index, strip_near(solid, middle.row)))
     } else {
-      too_small.push((index, Run.of(middle)))
+      too_small.push((index, Strip.of(middle)))
     }
   }
 
   for (index, place) in too_small {
-    (column, row) = @room_near(picture, place, avoided: [])
-    picture.write(column, row, "●", pencil, darkest_grain)
-    shown.push((index, Run.of((column, row))))
+    cell = @room_near(picture, place, avoided: [])
+    picture.write(cell, "●", pencil, darkest_grain)
+    shown.push((index, Strip.of(cell)))
   }
 
   // A branch has the same letter in every board, so that it can be followed through them.
   for (index, place) in shown {
-    (column, row) = @room_near(picture, place, avoided: @plank.knots)
-    picture.write(column, row, branch.letter(index), ink: none)
+    cell = @room_near(picture, place, avoided: @plank.knots)
+    picture.write(cell, branch.letter(index), ink: none)
   }
 }
 
@@ -61,69 +57,61 @@ fn LaidBoard.to_scene(self, point: Point) -> Point { point + vec2(0.0, @line) }
 fn LaidBoard.to_board(self, point: Point) -> Point { point - vec2(0.0, @line) }
 
 // The cell of each upper or lower half that a knot fills, where there's no writing.
-fn LaidBoard.solid_halves(self, picture: Picture, knot: Knot) -> List<(Int, Int)> {
+fn LaidBoard.solid_halves(self, picture: Picture, knot: Knot) -> List<Cell> {
   (view, bounds) = (picture.view, knot.bounds())
-  (left, bottom) = view.cell_of(@to_scene(bounds.low))
-  (right, top) = view.cell_of(@to_scene(bounds.high))
-  var solid = List<(Int, Int)>()
+  Cell { column: left, row: bottom } = view.cell_of(@to_scene(bounds.low))
+  Cell { column: right, row: top } = view.cell_of(@to_scene(bounds.high))
+  var solid = List<Cell>()
   for row in max(top, 0)..min(bottom + 1, view.rows) {
     for column in max(left, 0)..min(right + 1, view.columns) {
-      solid.grow_by(@halves_filled_by(knot, picture, column, row), (column, row))
+      cell = Cell(column, row)
+      solid.grow_by(@halves_filled_by(knot, picture, cell), cell)
     }
   }
 
   solid
 }
 
-fn LaidBoard.halves_filled_by(self, knot: Knot, picture: Picture, column: Int, row: Int) -> Size {
-  picture.filled_halves(column, row, point => @plank.shows(@trunk, knot, @to_board(point)))
+fn LaidBoard.halves_filled_by(self, knot: Knot, picture: Picture, cell: Cell) -> Size {
+  picture.filled_halves(cell, point => @plank.shows(@trunk, knot, @to_board(point)))
 }
 
-// The row of these cells that's nearest to `wanted`.
-fn run_near(cells: [(Int, Int)], wanted: Int) -> Run {
-  var run = Run.of(cells.min_by(cell => (cell.1 - wanted).abs()) else panic("there are no cells"))
-  for (column, row) in cells {
-    if row == run.row {
-      run = Run { left: min(run.left, column), right: max(run.right, column), row }
-    }
-  }
-
-  run
+// The stretch of these cells in the row that's nearest to `wanted_row`.
+fn strip_near(cells: [Cell], wanted_row: Int) -> Strip {
+  nearest = cells.min_by(cell => (cell.row - wanted_row).abs()) else panic("there are no cells")
+  columns = cells.filter(cell => cell.row == nearest.row).map(cell => cell.column).sorted()
+  Strip { left: columns[0], row: nearest.row, width: columns[columns.size - 1] - columns[0] + 1 }
 }
 
-// The best cell to write in, on or around a run. Only a tiny screen can have no room at all.
-fn LaidBoard.room_near(self, picture: Picture, run: Run, avoided: [Knot]) -> (Int, Int) {
-  var choices = List<(Room, Int, Int)>()
-  for row in run.row - max_shift..=run.row + max_shift {
-    for column in run.left - max_shift..=run.right + max_shift {
-      room = @room_at(picture, column, row, avoided) else continue
-      choices.push((room, column, row))
+// The best cell to write in, on or around a strip. Only a tiny screen can have no room at all.
+fn LaidBoard.room_near(self, picture: Picture, strip: Strip, avoided: [Knot]) -> Cell {
+  var choices = List<(Room, Cell)>()
+  for row in strip.row - max_shift..=strip.row + max_shift {
+    for column in strip.left - max_shift..=strip.right() + max_shift {
+      cell = Cell(column, row)
+      if @room_at(picture, cell, avoided) is some(room) { choices.push((room, cell)) }
     }
   }
 
   // A row counts as a little more than two columns, and a tie goes to the right.
-  best = choices.min_by(((room, column, row)) => {
-    sideways = column - column.clamp(run.left, run.right)
-    (Int(room), sideways.pow(2) + 5 * (row - run.row).pow(2), -column)
+  best = choices.min_by(((room, cell)) => {
+    sideways = cell.column - cell.column.clamp(strip.left, strip.right())
+    (Int(room), sideways.pow(2) + 5 * (cell.row - strip.row).pow(2), -cell.column)
   })
 
-  if best is some((_, column, row)) { (column, row) } else { (run.left, run.row) }
+  if best is some((_, cell)) { cell } else { strip.first() }
 }
 
 // There's no room off the screen, inside a panel, or on any writing but an outline's sides.
-fn LaidBoard.room_at(self, picture: Picture, column: Int, row: Int, avoided: [Knot]) -> Room? {
-  if not picture.view.has_cell(column, row) { return none }
-  if picture.text_at(column, row) is some(glyph) {
+fn LaidBoard.room_at(self, picture: Picture, cell: Cell, avoided: [Knot]) -> Room? {
+  if not picture.view.has_cell(cell) { return none }
+  if picture.text_at(cell) is some(glyph) {
     return if glyph is '┃' | '━' { :outline } else { none }
   }
 
-  point = @to_board(picture.view.middle_of(column, row))
+  point = @to_board(picture.view.middle_of(cell))
   if @board.panels.any(panel => is_inside(panel, point)) { return none }
-  if avoided.any(knot => @halves_filled_by(knot, picture, column, row) > 0) {
-    :knot
-  } else {
-    :clear
-  }
+  if avoided.any(knot => @halves_filled_by(knot, picture, cell) > 0) { :knot } else { :clear }
 }
 
 fn is_inside(panel: Rect, point: Point) -> Bool {

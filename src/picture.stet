@@ -2,6 +2,7 @@
 import colors { ColorSupport }
 import shading { Rgb, black }
 import extra/tui { Color, Frame, Style }
+import ./cells { Cell, Strip }
 import ./paint { chalk_white, pencil }
 import ./trunk { Point }
 import ./viewport { Viewport }
@@ -15,14 +16,15 @@ const ramp = "  .:-=+*#%@".char_list()
 // The bit for each dot of a Braille glyph, by its row and column.
 const braille_dots: [[u8; 2]; 4] = [[1, 8], [2, 16], [4, 32], [64, 128]]
 
-data Cell { glyph: Char, ink: Rgb, paper: Rgb, average: Rgb, is_text: Bool = false, dots: u8 = 0 }
+// What one cell shows.
+data Tile { glyph: Char, ink: Rgb, paper: Rgb, average: Rgb, is_text: Bool = false, dots: u8 = 0 }
 
-pub type Picture { pub readonly view: Viewport, cells: List<Cell> }
+pub type Picture { pub readonly view: Viewport, tiles: List<Tile> }
 
 pub fn Picture.new(view: Viewport, color_at: fn(Point) -> Rgb) -> Picture {
   // A quarter is tall, so it takes two samples, unless the screen is fine enough not to need them.
   is_fine = view.columns > 120 and view.rows > 30
-  cells = List.filled_by(view.columns * view.rows, index => {
+  tiles = List.filled_by(view.columns * view.rows, index => {
     (column, row) = (index % view.columns, index / view.columns)
     var quarters = [black; 4]
     for at in 0..4 {
@@ -34,14 +36,14 @@ pub fn Picture.new(view: Viewport, color_at: fn(Point) -> Rgb) -> Picture {
       }
     }
 
-    cell_for(quarters)
+    tile_for(quarters)
   })
 
-  Picture { view, cells }
+  Picture { view, tiles }
 }
 
 // The lighter quarters get the ink, and the darker ones the paper.
-fn cell_for(quarters: [Rgb; 4]) -> Cell {
+fn tile_for(quarters: [Rgb; 4]) -> Tile {
   average = (quarters[0] + quarters[1] + quarters[2] + quarters[3]) * 0.25
   var mask = 0, inked = 0, ink = average, paper = average
   for at, color in quarters {
@@ -54,19 +56,22 @@ fn cell_for(quarters: [Rgb; 4]) -> Cell {
     }
   }
 
-  Cell { glyph: blocks[mask], ink, paper, average }
+  Tile { glyph: blocks[mask], ink, paper, average }
 }
 
 fn brightness(color: Rgb) -> F32 { 0.21 * color.r + 0.72 * color.g + 0.07 * color.b }
 
+fn Picture.index_of(self, cell: Cell) -> Int { cell.row * @view.columns + cell.column }
+
 // Writes over the scene, on `paper` if that's given. With no `ink`, it picks one that shows there.
 // What falls outside the picture is left out.
-pub fn Picture.write(edit self, column: Int, row: Int, text: Str, ink: Rgb?, paper: Rgb? = none) {
+pub fn Picture.write(edit self, first: Cell, text: Str, ink: Rgb?, paper: Rgb? = none) {
   for offset, glyph in text.char_list() {
-    if @view.has_cell(column + offset, row) {
-      edit cell = @cells[row * @view.columns + column + offset]
-      behind = paper else cell.average
-      cell = Cell { ..cell, glyph, ink: ink else ink_for(behind), paper: behind, is_text: true }
+    cell = Cell(first.column + offset, first.row)
+    if @view.has_cell(cell) {
+      edit tile = @tiles[@index_of(cell)]
+      behind = paper else tile.average
+      tile = Tile { ..tile, glyph, ink: ink else ink_for(behind), paper: behind, is_text: true }
     }
   }
 }
@@ -75,47 +80,33 @@ fn ink_for(paper: Rgb) -> Rgb {
   if brightness(paper.to_srgb()) > 0.5 { pencil } else { chalk_white }
 }
 
-// Writes text that's centered on a point of the scene.
-pub fn Picture.label(edit self, point: Point, text: Str, ink: Rgb, paper: Rgb? = none) {
-  (column, row) = @view.cell_of(point)
-  @write(column - text.char_count() / 2, row, text, ink, paper)
-}
-
-// Like `label`, but picks its own ink, and moves up to two columns aside if that keeps it off other
-// writing.
-pub fn Picture.label_nearby(edit self, point: Point, text: Str, paper: Rgb? = none) {
-  (column, row) = @view.cell_of(point)
-  left = column - text.char_count() / 2
-  shifts = [0, -1, 1, -2, 2]
-  shift = shifts.first_where(each => {
-    every offset in 0..text.char_count() { @text_at(left + each + offset, row) is none }
-  })
-
-  @write(left + (shift else 0), row, text, ink: none, paper: paper)
+pub fn Picture.write_centered(edit self, point: Point, text: Str, ink: Rgb, paper: Rgb? = none) {
+  @write(Strip.centered(@view.cell_of(point), text).first(), text, ink, paper)
 }
 
 // Puts a dot of chalk at a point of the scene. A cell has room for eight, and writing hides them.
 pub fn Picture.dot(edit self, point: Point) {
-  (column, row) = @view.cell_of(point)
-  if not @view.has_cell(column, row) { return }
-  inside = (point - @view.point_at(F64(column), F64(row))) * (2 / @view.scale)
+  cell = @view.cell_of(point)
+  if not @view.has_cell(cell) { return }
+  inside = (point - @view.point_at(F64(cell.column), F64(cell.row))) * (2 / @view.scale)
   dot = braille_dots[(-inside.y).to_int_clamped(0, 3)][inside.x.to_int_clamped(0, 1)]
-  @cells[row * @view.columns + column].dots |= dot
+  @tiles[@index_of(cell)].dots |= dot
 }
 
-pub fn Picture.text_at(self, column: Int, row: Int) -> Char? {
-  if not @view.has_cell(column, row) { return none }
-  cell = @cells[row * @view.columns + column]
-  if cell.is_text { cell.glyph } else { none }
+pub fn Picture.text_at(self, cell: Cell) -> Char? {
+  if not @view.has_cell(cell) { return none }
+  tile = @tiles[@index_of(cell)]
+  if tile.is_text { tile.glyph } else { none }
 }
 
 // How many of a cell's upper and lower halves show nothing but a shape, which takes all of their
 // samples. Writing hides both.
-pub fn Picture.filled_halves(self, column: Int, row: Int, is_in_shape: fn(Point) -> Bool) -> Size {
-  if @text_at(column, row) is not none { return 0 }
+pub fn Picture.filled_halves(self, cell: Cell, is_in_shape: fn(Point) -> Bool) -> Size {
+  if @text_at(cell) is not none { return 0 }
+  (column, row) = (F64(cell.column), F64(cell.row))
   samples = [(0.25, 0.125), (0.75, 0.125), (0.25, 0.375), (0.75, 0.375)]
   [0.0, 0.5].count(top => {
-    samples.all(((x, y)) => is_in_shape(@view.point_at(F64(column) + x, F64(row) + top + y)))
+    samples.all(((x, y)) => is_in_shape(@view.point_at(column + x, row + top + y)))
   })
 }
 
@@ -124,22 +115,22 @@ pub fn has_shades(palette: ColorSupport) -> Bool { palette is :true_color | :ans
 pub fn Picture.draw(self, edit frame: Frame, palette: ColorSupport) {
   for row in 0..@view.rows {
     for column in 0..@view.columns {
-      cell = @cells[row * @view.columns + column]
-      if cell.dots > 0 and not cell.is_text {
-        glyph = Char.of(0x2800 + u32(cell.dots)) else panic("Braille has every set of dots")
-        frame.put(column, row, "{glyph}", dots_style(cell.average, palette))
+      tile = @tiles[@index_of(Cell(column, row))]
+      if tile.dots > 0 and not tile.is_text {
+        glyph = Char.of(0x2800 + u32(tile.dots)) else panic("Braille has every set of dots")
+        frame.put(column, row, "{glyph}", dots_style(tile.average, palette))
       } else if has_shades(palette) {
         style = Style {
-          color: terminal_color(cell.ink, palette),
-          background: terminal_color(cell.paper, palette),
-          bold: cell.is_text,
+          color: terminal_color(tile.ink, palette),
+          background: terminal_color(tile.paper, palette),
+          bold: tile.is_text,
         }
 
-        frame.put(column, row, "{cell.glyph}", style)
-      } else if cell.is_text {
-        frame.put(column, row, "{cell.glyph}", Style { reverse: true })
+        frame.put(column, row, "{tile.glyph}", style)
+      } else if tile.is_text {
+        frame.put(column, row, "{tile.glyph}", Style { reverse: true })
       } else {
-        level = F64(brightness(cell.average.to_srgb())) * F64(ramp.size)
+        level = F64(brightness(tile.average.to_srgb())) * F64(ramp.size)
         frame.put(column, row, "{ramp[level.to_int_clamped(0, ramp.size - 1)]}", Style {})
       }
     }

@@ -25,9 +25,9 @@ test "with few colors, lighter cells get denser characters" {
 
 test "text is clipped at the picture's edges" {
   var picture = rectangle()
-  picture.write(-1, 0, "ab", white)
-  picture.write(3, 0, "cd", white)
-  picture.write(0, 2, "ef", white)
+  picture.write(Cell(-1, 0), "ab", white)
+  picture.write(Cell(3, 0), "cd", white)
+  picture.write(Cell(0, 2), "ef", white)
   expect drawn(picture, :true_color).text().lines() == ["b▄▄c", "▝▀▀▘"]
 }
 

@@ -5,6 +5,7 @@ import vectors { vec2 }
 import extra/tui { Frame, Style }
 import ./board { Board, Rect }
 import ./branch { Segment }
+import ./cells { Cell }
 import ./chart { Row }
 import ./controls { Footer }
 import ./easel { Easel }
@@ -72,17 +73,17 @@ fn SawPage.picture(self, game: Game, boards: [Board], frame: Frame) -> Picture {
   left = 32 * rows_each + 2
   sketch = Sketch { left, width: max(frame.columns - left - 2, 1), ink }
   shows_panels = game.sawn is not none or game.marks.size > 0
-  (_, middle) = view.cell_of(vec2(0.0, scale))
+  middle = view.cell_of(vec2(0.0, scale)).row
   for index, board in boards {
     row = middle - (index - board_count / 2) * rows_each - rows_each / 2
-    picture.write(left - 2, row, "{board_count - index}", caption)
+    picture.write(Cell(left - 2, row), "{board_count - index}", caption)
     knots = board.knots.filter(knot => board.holds(knot))
     sketch.draw(edit picture, row, knots, if shows_panels { board.panels } else { [] })
   }
 
   below = middle + board_count / 2 * rows_each + 1
-  picture.write(left, below, "butt", caption)
-  picture.write(left + sketch.width - 3, below, "top", caption)
+  picture.write(Cell(left, below), "butt", caption)
+  picture.write(Cell(left + sketch.width - 3, below), "top", caption)
   picture
 }
 
@@ -128,7 +129,7 @@ data Sketch { left: Int, width: Int, ink: Rgb }
 fn Sketch.column_of(self, z: Int) -> Int { @left + z * @width / log_length }
 
 fn Sketch.draw(self, edit picture: Picture, row: Int, knots: [Segment], panels: [Rect]) {
-  picture.write(@left, row, "▁".repeat(@width), wood.late_wood, wood.early_wood)
+  picture.write(Cell(@left, row), "▁".repeat(@width), wood.late_wood, wood.early_wood)
   for panel in panels {
     // A panel takes just the columns that it wholly covers, so no knot can land on a bracket.
     from = @left + (panel.along.from * @width).ceil_div(log_length)
@@ -136,14 +137,14 @@ fn Sketch.draw(self, edit picture: Picture, row: Int, knots: [Segment], panels: 
     inside = "panel".pad_start((room + 5) / 2).pad_end(room).first_bytes(room)
 
     // It's a bar with wood above and below, since a filled row would run into the next board's.
-    picture.write(from, row, "[{inside.replace(" ", "━")}]", panel_green, wood.early_wood)
+    picture.write(Cell(from, row), "[{inside.replace(" ", "━")}]", panel_green, wood.early_wood)
   }
 
   // Knots that a panel passes beside are left out.
   for knot in knots {
     z = knot.z.clamp(0, log_length - 1)
     if panels.all(panel => panel.along.distance_to(z) > 0) {
-      picture.write(@column_of(z), row, "●", @ink, wood.early_wood)
+      picture.write(Cell(@column_of(z), row), "●", @ink, wood.early_wood)
     }
   }
 }

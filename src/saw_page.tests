@@ -16,7 +16,7 @@ test "each sketch is level with its board, and has that board's panels and knots
   boards = game.sawn?.boards else panic("it wasn't sawn")
   seen = Screen(SawPage { angle }.picture(game, boards, Frame((80, 21))), :true_color)
   for index, board in boards {
-    (_, row) = seen.view.cell_of(vec2(0.0, F64(board.through.from + 14)))
+    row = seen.view.cell_of(vec2(0.0, F64(board.through.from + 14))).row
     glyphs = seen.rows[row].map(cell => cell.glyph)
     expect "{glyphs[32]}" == "{8 - index}"
     expect glyphs.count(glyph => glyph == 'p') == board.panels.size

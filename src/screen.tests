@@ -8,7 +8,7 @@ import ./viewport { Viewport }
 pub const palettes: List<ColorSupport> = [:true_color, :ansi256, :ansi16, :no_color]
 
 // `ink` and `quarters`, which start at the top left, are lightnesses from 0 to 255.
-pub data Cell {
+pub data SeenCell {
   glyph: Char,
   ink: Int,
   quarters: [Int; 4],
@@ -16,7 +16,7 @@ pub data Cell {
   has_dark_brown: Bool = false,
 }
 
-pub data Screen { view: Viewport, rows: List<List<Cell>> }
+pub data Screen { view: Viewport, rows: List<List<SeenCell>> }
 
 pub fn Screen.new(picture: Picture, palette: ColorSupport) -> Screen {
   var frame = Frame((picture.view.columns, picture.view.rows))
@@ -24,7 +24,7 @@ pub fn Screen.new(picture: Picture, palette: ColorSupport) -> Screen {
   Screen { view: picture.view, rows: cells_of(frame, palette) }
 }
 
-pub fn cells_of(frame: Frame, palette: ColorSupport) -> List<List<Cell>> {
+pub fn cells_of(frame: Frame, palette: ColorSupport) -> List<List<SeenCell>> {
   frame.runs().map(row => {
     // A terminal for each row is much quicker than one for them all.
     var terminal = Pane.new(frame.columns, 1, 0)
@@ -37,19 +37,24 @@ pub fn cells_of(frame: Frame, palette: ColorSupport) -> List<List<Cell>> {
   })
 }
 
-pub fn Screen.cell_at(self, point: Point) -> Cell? {
-  (column, row) = @view.cell_of(point)
-  (try @rows.get(row)).get(column)
+pub fn Screen.cell_at(self, point: Point) -> SeenCell? {
+  cell = @view.cell_of(point)
+  (try @rows.get(cell.row)).get(cell.column)
 }
 
 const blocks = " ▘▝▀▖▌▞▛▗▚▐▜▄▙▟█".char_list()
 const by_density = " .:-=+*#%@".char_list()
 
-fn cell_for(glyph: Char, style: tui.Style) -> Cell {
+fn cell_for(glyph: Char, style: tui.Style) -> SeenCell {
   is_text = style.bold or style.reverse
   if style.background is :usual {
     shade = if style.reverse { 255 } else { (by_density.find(glyph) else 0) * 255 / 9 }
-    return Cell { glyph, ink: if style.reverse { 0 } else { 255 }, quarters: [shade; 4], is_text }
+    return SeenCell {
+      glyph,
+      ink: if style.reverse { 0 } else { 255 },
+      quarters: [shade; 4],
+      is_text,
+    }
   }
 
   mask = blocks.find(glyph) else 0
@@ -60,7 +65,7 @@ fn cell_for(glyph: Char, style: tui.Style) -> Cell {
   }
 
   has_dark_brown = is_dark_brown(style.background) or (mask > 0 and is_dark_brown(style.color))
-  Cell { glyph, ink, quarters, is_text, has_dark_brown }
+  SeenCell { glyph, ink, quarters, is_text, has_dark_brown }
 }
 
 fn lightness(color: Color) -> Int {

@@ -2,6 +2,7 @@
 // a cell is taken to be twice as tall as it's wide.
 import vectors { vec2 }
 import extra/tui { Frame }
+import ./cells { Cell }
 import ./trunk { Point, nearest }
 
 pub data Area { low: Point, high: Point }
@@ -28,18 +29,21 @@ pub fn Viewport.point_at(self, column: F64, row: F64) -> Point {
   @center + vec2(column - F64(@columns) / 2, F64(@rows) - 2 * row) * @scale
 }
 
-pub fn Viewport.middle_of(self, column: Int, row: Int) -> Point {
-  @point_at(F64(column) + 0.5, F64(row) + 0.5)
+pub fn Viewport.middle_of(self, cell: Cell) -> Point {
+  @point_at(F64(cell.column) + 0.5, F64(cell.row) + 0.5)
 }
 
-pub fn Viewport.has_cell(self, column: Int, row: Int) -> Bool {
-  0 <= column < @columns and 0 <= row < @rows
+pub fn Viewport.has_cell(self, cell: Cell) -> Bool {
+  0 <= cell.column < @columns and 0 <= cell.row < @rows
 }
 
-// The column and row that a point falls in, which may be off the screen.
-pub fn Viewport.cell_of(self, point: Point) -> (Int, Int) {
+// The cell that a point falls in, which may be off the screen.
+pub fn Viewport.cell_of(self, point: Point) -> Cell {
   offset = (point - @center) * (1 / @scale)
-  (nearest((offset.x + F64(@columns) / 2).floor()), nearest(((F64(@rows) - offset.y) / 2).floor()))
+  Cell {
+    column: nearest((offset.x + F64(@columns) / 2).floor()),
+    row: nearest(((F64(@rows) - offset.y) / 2).floor()),
+  }
 }
 
 test "the view follows the focus as far as the scene's edge" {
@@ -52,5 +56,5 @@ test "the view follows the focus as far as the scene's edge" {
 
 test "the middle of a cell is in that cell" (column: u8, row: u8) {
   view = Viewport { columns: 81, rows: 19, center: vec2(900.0, -40.0), scale: 12.5 }
-  expect view.cell_of(view.point_at(F64(column) + 0.5, F64(row) + 0.5)) == (Int(column), Int(row))
+  expect view.cell_of(view.point_at(F64(column) + 0.5, F64(row) + 0.5)) == Cell(column, row)
 }
