@@ -43,7 +43,6 @@ pub fn BarkPage.show(edit self, edit game: Game, edit easel: Easel) -> Footer {
   easel.show(frame => {
     var picture = @picture(game.outside, frame, palette)
     @add_writing(edit picture, game)
-    controls.name_clue(edit picture, game.outside, :bark(@spot))
     picture
   })
 
@@ -129,7 +128,7 @@ fn BarkPage.add_rulers(self, edit picture: Picture, trunk: Trunk, marks: Layout)
   for bearing in 0..360 by 30 {
     point = @project(trunk, 0, bearing) else continue
     strip = Strip { left: 0, row: picture.view.cell_of(point).row, width: 4 }
-    if marks.covers(strip) { continue }
+    if marks.has_placed_on(strip) { continue }
     picture.write(strip.first(), "{bearing}°".pad_start(strip.width), caption, backdrop)
   }
 
@@ -138,7 +137,7 @@ fn BarkPage.add_rulers(self, edit picture: Picture, trunk: Trunk, marks: Layout)
     text = if z == 0 { "butt" } else if z == log_length { "top" } else { "{z / 10} cm" }
     column = picture.view.cell_of(vec2(F64(z), 0.0)).column
     strip = Strip.centered(Cell(column, picture.view.rows - 1), text)
-    if marks.covers(strip.with_gaps()) { continue }
+    if marks.has_placed_on(strip.with_gaps()) { continue }
     picture.write(strip.first(), text, caption, backdrop)
   }
 }
@@ -164,9 +163,6 @@ fn BarkPage.add_writing(self, edit picture: Picture, game: Game) {
   marks = @lay_out_marks(picture.view, game)
   @add_rulers(edit picture, game.outside.trunk, marks)
   marks.write(edit picture)
-  (left, right) = @arrows(picture.view)
-  picture.write(left, "▶", highlight)
-  picture.write(right, "◀", highlight)
 
   for scar in game.outside.scars {
     if @zoom >= oval_zoom and game.mark_at(:bark(scar.spot)) is some(mark) {
@@ -192,16 +188,20 @@ fn BarkPage.lay_out_marks(self, view: Viewport, game: Game) -> Layout {
 
   for mark in game.marks.filter(each => each.clue is none) {
     point = @project(game.outside.trunk, mark.spot.z, mark.spot.bearing) else continue
-    label = Label.at(view, view.cell_of(point), chalk.written(mark.tenths)) else continue
+    label = Label.chalked(view, view.cell_of(point), chalk.written(mark.tenths)) else continue
     if mark == pointed_mark { first.insert(0, label) } else { rest.push(label) }
   }
 
   // A mark that moved in between the arrows would pass for the one at the pointer.
   (left, right) = @arrows(view)
   between = Strip { ..Strip.of(left), width: right.column - left.column }
-  var layout = Layout(view, @kept_clear(view, game))
-  layout.add(first, avoided: rest.map(label => label.strip.with_gaps()) + [between])
-  layout.add(rest, avoided: [between])
+  var layout = Layout(view)
+  layout.pin(Label { text: "▶", strip: Strip.of(left), ink: highlight })
+  layout.pin(Label { text: "◀", strip: Strip.of(right), ink: highlight })
+  controls.name_clue(edit layout, game.outside, :bark(@spot))
+  if @unlabeled_middle(view, game) is some(cell) { layout.keep_clear(Strip.of(cell)) }
+  layout.place(first, avoided: rest.map(label => label.strip.with_gaps()) + [between])
+  layout.place(rest, avoided: [between])
   layout
 }
 
@@ -210,26 +210,19 @@ fn BarkPage.scar_label(self, view: Viewport, game: Game, scar: Scar) -> Label? {
   point = try @project(game.outside.trunk, scar.spot.z, scar.spot.bearing)
   mark = game.mark_at(:bark(scar.spot))
   if game.sawn is none {
-    return Label.at(view, view.cell_of(point), chalk.written(try mark?.tenths))
+    return Label.chalked(view, view.cell_of(point), chalk.written(try mark?.tenths))
   }
 
   paper = if mark is none { missed_red } else { chalk_blue }
-  Label.at(view, view.cell_of(point), " {letter(scar.branch)} ", paper)
+  Label.chalked(view, view.cell_of(point), " {letter(scar.branch)} ", paper)
 }
 
-// The arrows, the clue's name, and the middle of the scar at the pointer, unless that has a label.
-fn BarkPage.kept_clear(self, view: Viewport, game: Game) -> List<Strip> {
-  (left, right) = @arrows(view)
-  var kept: List<Strip> = [Strip.of(left), Strip.of(right)]
-  if controls.clue_name(view, game.outside, :bark(@spot)) is some((_, strip)) { kept.push(strip) }
-  if game.outside.scar_at(@spot) is some(scar) and @scar_label(view, game, scar) is none {
-    middle = as_drawn(scar, view).spot
-    if @project(game.outside.trunk, middle.z, middle.bearing) is some(point) {
-      kept.push(Strip.of(view.cell_of(point)))
-    }
-  }
-
-  kept
+// The middle of the scar at the pointer, unless that has a label.
+fn BarkPage.unlabeled_middle(self, view: Viewport, game: Game) -> Cell? {
+  scar = try game.outside.scar_at(@spot)
+  if @scar_label(view, game, scar) is not none { return none }
+  middle = as_drawn(scar, view).spot
+  view.cell_of(try @project(game.outside.trunk, middle.z, middle.bearing))
 }
 
 fn BarkPage.note(self, game: Game) -> Text {

@@ -5,10 +5,9 @@ import ./cells { Strip }
 import ./chalk
 import ./clues { Place }
 import ./game { Game }
+import ./labels { Label, Layout }
 import ./outside { Outside }
 import ./paint { backdrop, highlight }
-import ./picture { Picture }
-import ./viewport { Viewport }
 
 // Each level doubles the magnification.
 pub type Zoom = Int where 0 <= it <= max_zoom
@@ -56,15 +55,11 @@ fn is_either_pressed(key: Key, other: Char) -> Bool {
 }
 
 // Says which clue the pointer is at, in the picture's top right corner.
-pub fn name_clue(edit picture: Picture, outside: Outside, pointer: Place) {
-  (name, strip) = clue_name(picture.view, outside, pointer) else return
-  picture.write(strip.first(), name, highlight, backdrop)
-}
-
-pub fn clue_name(view: Viewport, outside: Outside, pointer: Place) -> (Text, Strip)? {
-  at = try outside.clue_at(pointer)
-  name = " clue {at + 1} of {outside.clues.size} "
-  (name, Strip { left: view.columns - name.size, row: 0, width: name.size })
+pub fn name_clue(edit layout: Layout, outside: Outside, pointer: Place) {
+  at = outside.clue_at(pointer) else return
+  text = " clue {at + 1} of {outside.clues.size} "
+  strip = Strip { left: layout.view.columns - text.size, row: 0, width: text.size }
+  layout.pin(Label { text, strip, ink: highlight, paper: backdrop })
 }
 
 // What a page has to say in the last two lines of the screen.

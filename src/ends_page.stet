@@ -6,7 +6,7 @@ import extra/term_ui as ui
 import extra/tui { Frame }
 import ./branch { Segment }
 import ./cells { Cell, Strip }
-import ./chalk
+import ./chalk { Mark }
 import ./clues { Place, radius_on }
 import ./controls { Footer, Zoom }
 import ./easel { Easel }
@@ -50,9 +50,7 @@ pub fn EndsPage.show(edit self, edit game: Game, edit easel: Easel) -> Footer {
   easel.show(frame => {
     var picture = @picture(outside, frame)
     for end in End.all { add_captions(edit picture, end) }
-    @add_marks(edit picture, game)
-    controls.name_clue(edit picture, outside, @place())
-    picture.write_centered(@focus, "+", chalk_white, chalk_blue)
+    @lay_out_marks(picture.view, game).write(edit picture)
     picture
   })
 
@@ -86,31 +84,24 @@ fn add_captions(edit picture: Picture, end: End) {
   }
 }
 
+fn EndsPage.lay_out_marks(self, view: Viewport, game: Game) -> Layout {
+  pointer = view.cell_of(@focus)
+  var layout = Layout(view)
+  controls.name_clue(edit layout, game.outside, @place())
+  layout.pin(Label { text: "+", strip: Strip.of(pointer), ink: chalk_white, paper: chalk_blue })
+  layout.place(game.marks.filter_map(mark => mark_label(view, game.outside, mark, pointer)))
+  layout
+}
+
 // A mark goes in the row next to its knot's middle, so that it doesn't hide a small knot. It takes
 // the side that's away from the captions, unless the pointer is there.
-fn EndsPage.add_marks(self, edit picture: Picture, game: Game) {
-  pointer = picture.view.cell_of(@focus)
-  var marks = List<Label>()
-  for mark in game.marks {
-    at = mark.clue else continue
-    :end(end, point) = game.outside.clues[at].middle else continue
-    knot = picture.view.cell_of(center_of(end) + point)
-    inward = if point.y > 0 { 1 } else { -1 }
-    is_taken = pointer.row == knot.row + inward and (pointer.column - knot.column).abs() <= 1
-    beside = Cell(knot.column, if is_taken { knot.row - inward } else { knot.row + inward })
-    if Label.at(picture.view, beside, chalk.written(mark.tenths)) is some(label) {
-      marks.push(label)
-    }
-  }
-
-  var kept: List<Strip> = [Strip.of(pointer)]
-  if controls.clue_name(picture.view, game.outside, @place()) is some((_, strip)) {
-    kept.push(strip)
-  }
-
-  var layout = Layout(picture.view, kept)
-  layout.add(marks)
-  layout.write(edit picture)
+fn mark_label(view: Viewport, outside: Outside, mark: Mark, pointer: Cell) -> Label? {
+  :end(end, point) = outside.clues[try mark.clue].middle else return none
+  knot = view.cell_of(center_of(end) + point)
+  inward = if point.y > 0 { 1 } else { -1 }
+  is_taken = pointer.row == knot.row + inward and (pointer.column - knot.column).abs() <= 1
+  row = if is_taken { knot.row - inward } else { knot.row + inward }
+  Label.chalked(view, Cell(knot.column, row), chalk.written(mark.tenths))
 }
 
 // A knot that may not fill a cell can fade into the rings, or pass for the pith.

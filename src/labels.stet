@@ -8,24 +8,38 @@ import ./viewport { Viewport }
 // The rows that a label may move by, from the first choice to the last.
 const shifts = [-1, 1, -2, 2]
 
-pub data Label { text: Text, strip: Strip, paper: Rgb }
+// With no `paper`, the scene shows behind the text.
+pub data Label { text: Text, strip: Strip, ink: Rgb, paper: Rgb? = none }
 
-// Centers text on a cell, if that's in view, or as nearly as keeps it whole.
-pub fn Label.at(view: Viewport, middle: Cell, text: Str, paper: Rgb = chalk_blue) -> Label? {
+// Centers chalk-white text on a cell, if that's in view, or as nearly as keeps it whole.
+pub fn Label.chalked(view: Viewport, middle: Cell, text: Str, paper: Rgb = chalk_blue) -> Label? {
   strip = Strip.centered(middle, text)
   if not view.has_cell(middle) or strip.width > view.columns { return none }
   left = strip.left.clamp(0, view.columns - strip.width)
-  Label { text, strip: Strip { ..strip, left }, paper }
+  Label { text, strip: Strip { ..strip, left }, ink: chalk_white, paper }
 }
 
-// No label covers any of `kept`, or touches another.
-pub type Layout { view: Viewport, kept: List<Strip>, placed: List<Label> = [] }
+// None of the `placed` labels touches another, or covers any of `kept_clear`.
+pub type Layout {
+  pub readonly view: Viewport,
+  placed: List<Label> = [],
+  pinned: List<Label> = [],
+  kept_clear: List<Strip> = [],
+}
 
-pub fn Layout.new(view: Viewport, take kept: List<Strip>) -> Layout { Layout { view, kept } }
+pub fn Layout.new(view: Viewport) -> Layout { Layout { view } }
+
+// Adds writing that never moves, such as a pointer. Labels that are placed later keep off it.
+pub fn Layout.pin(edit self, take label: Label) {
+  @keep_clear(label.strip)
+  @pinned.push(label)
+}
+
+pub fn Layout.keep_clear(edit self, strip: Strip) { @kept_clear.push(strip) }
 
 // Each label that can stay where it is does, with the earlier one first. The rest then move to a
 // nearby row, and off `avoided` if they can. One that finds no room is left out.
-pub fn Layout.add(edit self, labels: [Label], avoided: [Strip] = []) {
+pub fn Layout.place(edit self, labels: [Label], avoided: [Strip] = []) {
   var crowded = List<Label>()
   for label in labels {
     if @has_room(label.strip) { @placed.push(label) } else { crowded.push(label) }
@@ -41,16 +55,16 @@ pub fn Layout.add(edit self, labels: [Label], avoided: [Strip] = []) {
 
 fn Layout.has_room(self, strip: Strip) -> Bool {
   @view.has_cell(strip.first())
-    and not @kept.any(other => other.overlaps(strip))
-    and not @covers(strip.with_gaps())
+    and not @kept_clear.any(other => other.overlaps(strip))
+    and not @has_placed_on(strip.with_gaps())
 }
 
-pub fn Layout.covers(self, strip: Strip) -> Bool {
+pub fn Layout.has_placed_on(self, strip: Strip) -> Bool {
   @placed.any(label => label.strip.overlaps(strip))
 }
 
 pub fn Layout.write(self, edit picture: Picture) {
-  for label in @placed {
-    picture.write(label.strip.first(), label.text, chalk_white, label.paper)
+  for label in @placed + @pinned {
+    picture.write(label.strip.first(), label.text, label.ink, label.paper)
   }
 }
