@@ -3,6 +3,7 @@ import colors { ColorSupport }
 import shading { Rgb, srgb }
 import ./clues { Scar }
 import ./paint { blend, ease, lit, noise }
+import ./picture { has_shades }
 import ./trunk { Trunk, turn_between }
 
 const bark_gray = srgb(0x9c9485)
@@ -11,17 +12,41 @@ const scar_dark = srgb(0x2a2622)
 const cut_wood = srgb(0xdcb584)
 const rotten_wood = srgb(0x4a2f1c)
 
-// `blur` is the size of a pixel. Lines are drawn at least that thick, so that none falls between
-// pixels, and finer texture is left out.
+// With no shades, these are drawn as the thinnest character and the densest.
+const plain_bark = srgb(0x4b3826)
+const plain_scar = srgb(0xf6f6f0)
+
+// `tilt` is how far the bark faces above the eye, in radians. `blur` is the size of a pixel. Lines
+// are drawn at least that thick, so that none falls between pixels, and finer texture is left out.
 pub fn color_at(
   trunk: Trunk,
   scars: [Scar],
   z: F64,
   bearing: F64,
+  tilt: F64,
   blur: F64,
-  palette: ColorSupport = :true_color,
+  palette: ColorSupport,
 ) -> Rgb {
-  var color = plain_bark(z + 997 * trunk.pith.x, bearing, blur)  // No two logs have the same pith.
+  // A handful of characters can't tell a faint scar from lichen, so they only show the scars.
+  if not has_shades(palette) {
+    is_scar = scars.any(scar => scar.covers(trunk, z, bearing, blur / 2))
+    return if is_scar { plain_scar } else { plain_bark }
+  }
+
+  light = 0.22 + 0.9 * (tilt - 0.25).cos().powi(2)
+  lit(unlit_color(trunk, scars, z, bearing, blur, palette), light)
+}
+
+fn unlit_color(
+  trunk: Trunk,
+  scars: [Scar],
+  z: F64,
+  bearing: F64,
+  blur: F64,
+  palette: ColorSupport,
+) -> Rgb {
+  // No two logs have the same pith, so no two have the same bark.
+  var color = smooth_bark(z + 997 * trunk.pith.x, bearing, blur)
   for scar in scars {
     along = z - F64(scar.spot.z)
     if along.abs() > 3 * scar.half_length + 2 * blur { continue }
@@ -34,7 +59,7 @@ pub fn color_at(
   color
 }
 
-fn plain_bark(z: F64, bearing: F64, blur: F64) -> Rgb {
+fn smooth_bark(z: F64, bearing: F64, blur: F64) -> Rgb {
   mottle = 0.12 * wrapped_noise(z / 90, bearing, 9) + 0.13 * wrapped_noise(z / 22, bearing, 26)
   wrinkles = 0.13 * wrapped_noise(z / 6, bearing, 90) * ease(12, 3, blur)
   lichen = wrapped_noise(z / 130 + 50, bearing, 11) + 0.35 * wrapped_noise(z / 19, bearing, 70)

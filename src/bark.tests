@@ -8,7 +8,9 @@ const plain_trunk = Trunk { butt_radius: 210, pith: vec2(0.0, 0.0) }
 // The share of the bark's light that's left, this far along and around from a scar's middle.
 fn light_at(scar: Scar, along: F64, around: F64) -> F32 {
   (z, bearing) = (1000 + along, F64(scar.spot.bearing) + (around / 200).to_degrees())
-  color_at(plain_trunk, [scar], z, bearing, 1).g / color_at(plain_trunk, [], z, bearing, 1).g
+  with_scar = color_at(plain_trunk, [scar], z, bearing, tilt: 0, blur: 1, palette: :true_color)
+  without = color_at(plain_trunk, [], z, bearing, tilt: 0, blur: 1, palette: :true_color)
+  with_scar.g / without.g
 }
 
 test "a scar's dark rim is an oval whose length over its width is its reach" (

@@ -15,8 +15,8 @@ import ./easel { Easel }
 import ./game { Game }
 import ./labels { Label, Layout }
 import ./outside { Outside }
-import ./paint { backdrop, caption, chalk_blue, chalk_white, highlight, lit }
-import ./picture { Picture, has_shades }
+import ./paint { backdrop, caption, chalk_blue, highlight }
+import ./picture { Picture }
 import ./trunk { Bearing, Point, Trunk, direction, log_length, nearest }
 import ./viewport { Area, Viewport, scale_to_fit }
 
@@ -101,15 +101,7 @@ fn BarkPage.color_at(
 
   tilt = height.asin()
   bearing = F64(@spot.bearing) + tilt.to_degrees()
-
-  // A handful of characters can't tell a faint scar from lichen, so they only show the scars.
-  if not has_shades(palette) {
-    is_scar = scars.any(scar => scar.covers(trunk, point.x, bearing, blur / 2))
-    return if is_scar { chalk_white } else { trestle_brown }
-  }
-
-  color = bark.color_at(trunk, scars, point.x, bearing, blur, palette)
-  lit(color, 0.22 + 0.9 * (tilt - 0.25).cos().powi(2))
+  bark.color_at(trunk, scars, point.x, bearing, tilt, blur, palette)
 }
 
 fn is_trestle(point: Point) -> Bool {

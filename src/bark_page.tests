@@ -1,5 +1,6 @@
 import random
 import ./branch { Branch }
+import ./picture { has_shades }
 import ./player { Player, end_key, home_key, page_down, page_up }
 import ./screen { Screen, cells_of, palettes }
 import ./yard
