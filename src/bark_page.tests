@@ -1,14 +1,23 @@
 import random
+import vectors { vec2 }
 import ./branch { Branch }
+import ./cells { Cell }
+import ./outside { Outside }
+import ./paint { backdrop }
 import ./picture { has_shades }
 import ./player { Player, end_key, home_key, page_down, page_up }
 import ./screen { Screen, cells_of, palettes }
+import ./trunk { Point, Trunk, direction, nearest }
 import ./yard
+
+fn BarkPage.scene(self, outside: Outside, frame: Frame) -> BarkScene {
+  BarkScene(outside, @spot, @zoom, frame)
+}
 
 // The green of each cell's darker half, on a standard terminal.
 fn shades(page: BarkPage, outside: Outside) -> List<Int> {
   var frame = Frame((80, 21))
-  page.picture(outside, frame, :true_color).draw(edit frame, :true_color)
+  page.scene(outside, frame).picture(:true_color).draw(edit frame, :true_color)
   frame.runs().flat_map(row => row.flat_map(run => {
     :rgb(_, green, _) = run.style.background else panic("a cell has no color")
     List.filled(run.text.char_count(), Int(green))
@@ -54,7 +63,7 @@ test "every scar shows on a terminal with no colors" (number: u32, pick: u8) {
   others = outside.scars.filter(other => other != scar)
   screens = [outside, Outside { ..outside, scars: others }].map(log => {
     var frame = Frame((80, 21))
-    BarkPage { spot: scar.spot }.picture(log, frame, :no_color).draw(edit frame, :no_color)
+    BarkPage { spot: scar.spot }.scene(log, frame).picture(:no_color).draw(edit frame, :no_color)
     frame.text()
   })
 
@@ -76,7 +85,7 @@ fn screen_of(
   palette: ColorSupport,
   rows: Size = 21,
 ) -> Screen {
-  Screen(page.picture(Outside { ..outside, scars }, Frame((80, rows)), palette), palette)
+  Screen(page.scene(Outside { ..outside, scars }, Frame((80, rows))).picture(palette), palette)
 }
 
 fn expect_faintest_scar_to_show(number: u32, zoom: Zoom) {
@@ -99,8 +108,9 @@ test "the faintest scar shows at any zoom and in any colors" (number: u32, zoom:
 
 // Just the cells between the two arrows.
 fn between_arrows(screen: Screen, page: BarkPage, game: Game) -> Screen {
-  var picture = Picture(screen.view, _ => backdrop)
-  page.add_writing(edit picture, game)
+  scene = page.scene(game.outside, Frame((screen.view.columns, screen.view.rows)))
+  var picture = Picture(scene.view, _ => backdrop)
+  bark_marks.lay_out(scene, game).write(edit picture)
   arrows = Screen(picture, :no_color)
   Cell { column: left, row } = screen.view.cell_of(arrows.places_of('▶')[0])
   right = screen.view.cell_of(arrows.places_of('◀')[0]).column
@@ -118,7 +128,8 @@ fn expect_scar_to_show(
   page = BarkPage { spot: scar.spot, zoom }
   for palette in palettes {
     screens = [others + [scar], copy others].map(scars => {
-      seen = Screen(page.picture(Outside { ..game.outside, scars }, Frame(size), palette), palette)
+      seen =
+        Screen(page.scene(Outside { ..game.outside, scars }, Frame(size)).picture(palette), palette)
 
       // A live stub's sawn face can be as light as the bark, so its rim counts too.
       if scar.kind is :live_stub { seen } else { between_arrows(seen, page, game) }
@@ -229,20 +240,15 @@ test "a scar rolls with the log, and its chalk and its branch's letter stay on i
   // A cell is 6 by 13 mm here.
   expect (middle_of(oval_of(page, game.outside, scar, palette)) - place).length() < 13
 
-  var picture = page.picture(game.outside, Frame((80, 21)), palette)
   game.chalk(:bark(scar.spot), 7)
-  page.add_writing(edit picture, game)
-  expect Screen(picture, palette).cell_at(place)?.glyph == '7'
+  expect chalked_screen(page, game, palette).cell_at(place)?.glyph == '7'
 
   game.cut(0)
-  page.add_writing(edit picture, game)
-  expect Screen(picture, palette).cell_at(place)?.glyph == Char('A' + u8(scar.branch))
+  expect chalked_screen(page, game, palette).cell_at(place)?.glyph == Char('A' + u8(scar.branch))
 }
 
 fn chalked_screen(page: BarkPage, game: Game, palette: ColorSupport) -> Screen {
-  var picture = page.picture(game.outside, Frame((80, 21)), palette)
-  page.add_writing(edit picture, game)
-  Screen(picture, palette)
+  Screen(page.picture(game, Frame((80, 21)), palette), palette)
 }
 
 fn extent(values: [F64]) -> F64 {
@@ -373,7 +379,8 @@ fn marks_in(frame: Frame) -> List<Written> {
 }
 
 // Where each mark or letter in view would be if it were alone, and whether it has to be shown.
-fn marks_due(page: BarkPage, game: Game, view: Viewport) -> List<(Written, Bool)> {
+fn marks_due(page: BarkPage, game: Game, scene: BarkScene) -> List<(Written, Bool)> {
+  view = scene.view
   var texts = List<(Text, Spot, Bool)>()
   for mark in game.marks {
     if mark.clue is none {
@@ -390,7 +397,7 @@ fn marks_due(page: BarkPage, game: Game, view: Viewport) -> List<(Written, Bool)
   }
 
   texts.filter_map(((text, spot, is_needed)) => {
-    Cell { column, row } = view.cell_of(try page.project(game.outside.trunk, spot.z, spot.bearing))
+    Cell { column, row } = try scene.cell_of(spot)
     left = (column - text.size / 2).clamp(0, view.columns - text.size)
     if view.has_cell(Cell(column, row)) { (Written { text, left, row }, is_needed) } else { none }
   })
@@ -400,9 +407,10 @@ fn marks_due(page: BarkPage, game: Game, view: Viewport) -> List<(Written, Bool)
 fn expect_marks_to_be_legible(edit player: Player) {
   frame = player.frame()
   (page, game) = (player.app.bark, player.app.game)
-  view = page.picture(game.outside, Frame((frame.columns, frame.rows - 3)), :no_color).view
+  scene = page.scene(game.outside, Frame((frame.columns, frame.rows - 3)))
+  view = scene.view
   cells = cells_of(frame, :true_color)[1..]
-  (shown, due) = (marks_in(frame), marks_due(page, game, view))
+  (shown, due) = (marks_in(frame), marks_due(page, game, scene))
   expect frame.text().count("▶") == 1 and frame.text().count("◀") == 1
 
   // Each is whole, is within two rows of its place, and runs into no other writing.
@@ -425,9 +433,7 @@ fn expect_marks_to_be_legible(edit player: Player) {
   if game.outside.scar_at(page.spot) is some(scar) {
     name = " clue {scar_number(game, scar)} of {game.outside.clues.size} "
     taken.push(Written { text: name, left: view.columns - name.size, row: 0 })
-    drawn = as_drawn(scar, view).spot
-    point = page.project(game.outside.trunk, drawn.z, drawn.bearing) else panic("it's out of sight")
-    Cell { column, row } = view.cell_of(point)
+    Cell { column, row } = scene.drawn_middle(scar) else panic("it's out of sight")
     if game.sawn is none and game.mark_at(:bark(page.spot)) is none {
       middle = Written { text: " ", left: column, row }
       expect not shown.any(seen => overlap(seen, middle))
