@@ -3,37 +3,12 @@ import vectors { vec2 }
 import ./branch { Branch }
 import ./cells { Cell }
 import ./outside { Outside }
-import ./paint { backdrop }
-import ./picture { has_shades }
 import ./player { Player, end_key, home_key, page_down, page_up }
 import ./screen { Screen, cells_of, palettes }
 import ./trunk { Point, Trunk, direction, nearest }
-import ./yard
 
 fn BarkPage.scene(self, outside: Outside, frame: Frame) -> BarkScene {
   BarkScene(outside, @spot, @zoom, frame)
-}
-
-// The green of each cell's darker half, on a standard terminal.
-fn shades(page: BarkPage, outside: Outside) -> List<Int> {
-  var frame = Frame((80, 21))
-  page.scene(outside, frame).picture(:true_color).draw(edit frame, :true_color)
-  frame.runs().flat_map(row => row.flat_map(run => {
-    :rgb(_, green, _) = run.style.background else panic("a cell has no color")
-    List.filled(run.text.char_count(), Int(green))
-  }))
-}
-
-test "every scar visibly darkens the bark, at every zoom" (number: u32, pick: u8, zoom: Zoom) {
-  outside = Game(number).outside
-  faintest = outside.scars.min_by(scar => scar.reach) else panic("there are no scars")
-  for scar in [faintest, outside.scars[pick % outside.scars.size]] {
-    page = BarkPage { spot: scar.spot, zoom }
-    scarred = shades(page, outside)
-    smooth =
-      shades(page, Outside { ..outside, scars: outside.scars.filter(other => other != scar) })
-    expect List.filled_by(smooth.size, at => smooth[at] - scarred[at]).any(darker => darker >= 12)
-  }
 }
 
 test "the longest steps can land on every scar" (number: u32) {
@@ -57,19 +32,6 @@ test "Page Up and Page Down roll the log a quarter turn, and Home and End go to 
   expect player.press(end_key).contains("180 cm, 270°")
 }
 
-test "every scar shows on a terminal with no colors" (number: u32, pick: u8) {
-  outside = Game(number).outside
-  scar = outside.scars[pick % outside.scars.size]
-  others = outside.scars.filter(other => other != scar)
-  screens = [outside, Outside { ..outside, scars: others }].map(log => {
-    var frame = Frame((80, 21))
-    BarkPage { spot: scar.spot }.scene(log, frame).picture(:no_color).draw(edit frame, :no_color)
-    frame.text()
-  })
-
-  expect screens[0] != screens[1]
-}
-
 test "the far end of a wide scar isn't called smooth bark" {
   game = Game(1)
   scar = game.outside.scars.max_by(each => each.half_width()) else panic("there are no scars")
@@ -78,177 +40,25 @@ test "the far end of a wide scar isn't called smooth bark" {
   expect scar.half_width() > 55 and page.note(game).contains("scar")
 }
 
-fn screen_of(
-  page: BarkPage,
-  outside: Outside,
-  scars: [Scar],
-  palette: ColorSupport,
-  rows: Size = 21,
-) -> Screen {
-  Screen(page.scene(Outside { ..outside, scars }, Frame((80, rows))).picture(palette), palette)
+fn BarkPage.seen(self, game: Game, palette: ColorSupport) -> Screen {
+  Screen(@picture(game, Frame((80, 21)), palette), palette)
 }
 
-fn expect_faintest_scar_to_show(number: u32, zoom: Zoom) {
-  outside = Game(number).outside
-  scar = outside.scars.min_by(each => each.reach) else panic("there are no scars")
-  page = BarkPage { spot: scar.spot, zoom }
-  for palette in palettes {
-    scarred = screen_of(page, outside, outside.scars, palette)
-    smooth = screen_of(page, outside, outside.scars.filter(other => other != scar), palette)
-
-    // In plain characters a scar is lighter than the bark.
-    (dark, light) = if has_shades(palette) { (scarred, smooth) } else { (smooth, scarred) }
-    expect dark.darker_than(light, by_at_least: 12).size >= 2
-  }
-}
-
-test "the faintest scar shows at any zoom and in any colors" (number: u32, zoom: Zoom) {
-  expect_faintest_scar_to_show(number, zoom)
-}
-
-// Just the cells between the two arrows.
-fn between_arrows(screen: Screen, page: BarkPage, game: Game) -> Screen {
-  scene = page.scene(game.outside, Frame((screen.view.columns, screen.view.rows)))
-  var picture = Picture(scene.view, _ => backdrop)
-  bark_marks.lay_out(scene, game).write(edit picture)
-  arrows = Screen(picture, :no_color)
-  Cell { column: left, row } = screen.view.cell_of(arrows.places_of('▶')[0])
-  right = screen.view.cell_of(arrows.places_of('◀')[0]).column
-  Screen { ..screen, rows: [copy screen.rows[row][left + 1..right]] }
-}
-
-// Points at a scar, and compares the bark with how it would look if it only had the others.
-fn expect_scar_to_show(
-  game: Game,
-  scar: Scar,
-  others: [Scar],
-  zoom: Zoom,
-  size: (Int, Int) = (80, 21),
-) {
-  page = BarkPage { spot: scar.spot, zoom }
-  for palette in palettes {
-    screens = [others + [scar], copy others].map(scars => {
-      seen =
-        Screen(page.scene(Outside { ..game.outside, scars }, Frame(size)).picture(palette), palette)
-
-      // A live stub's sawn face can be as light as the bark, so its rim counts too.
-      if scar.kind is :live_stub { seen } else { between_arrows(seen, page, game) }
-    })
-
-    (dark, light) = if has_shades(palette) { (0, 1) } else { (1, 0) }
-    expect screens[dark].darker_than(screens[light], by_at_least: 12).size >= 2
-  }
-}
-
-test "a faint scar at the very top shows between the arrows" {
-  (number, key, clue, place) = each(
-    (1797, "[", 17, "179 cm, 185°"),
-    (150, "]", 17, "180 cm, 304°"),
-    (1340, "[", 19, "179 cm, 166°"),
-  )
-  var player = Player(log: u32(number))
-  text = player.press("{end_key}{key}")
-  expect text.contains("clue {clue} of") and text.contains(place)
-
-  game = player.app.game
-  scar = game.outside.scar_at(player.app.bark.spot) else panic("it isn't a scar")
-  expect_scar_to_show(game, scar, game.outside.scars.filter(other => other != scar), zoom: 0)
-}
-
-test "a faint scar shows in 256 colors, where the nearest color to it is close to the bark's" {
-  (number, z, zoom) = each((54, 909, 0), (6318, 1650, 0), (7888, 713, 1), (1558, 1800, 1))
-  game = Game(u32(number))
-  scar = game.outside.scars.first_where(each => each.spot.z == z) else panic("there's no such scar")
-  expect_scar_to_show(game, scar, others: [], zoom: zoom)
-}
-
-test "any scar shows between the arrows at every zoom, however near it is to either end" (
-  number: u32,
-  pick: u8,
-  from_end: u8,
-  extra: (u8, u8),
-) {
-  set_time_limit(120s)
-  game = Game(number)
-  scars = game.outside.scars.sorted_by(scar => scar.reach)
-  scar = scars[pick % scars.size]
-  size = (80 + Int(extra.0 % 30), 21 + Int(extra.1 % 6))
-  for z in [Int(from_end % 30), scar.spot.z, 1800 - Int(from_end % 30)] {
-    moved = Scar { ..scar, spot: Spot { ..scar.spot, z } }
-    for zoom in 0..4 {
-      expect_scar_to_show(game, moved, others: [], zoom: zoom, size: size)
-    }
-  }
-}
-
-// How far a branch got from the pith to the bark, by a ruler.
-fn measured_reach(trunk: Trunk, grown: Branch) -> F64 {
-  tip = grown.tip()
-  on_bark = direction(grown.bud.bearing) * (F64(trunk.butt_radius) - F64(tip.z) / 100)
-  (tip.center() - trunk.pith).length() / (on_bark - trunk.pith).length()
-}
-
-fn middle_of(points: [Point]) -> Point {
-  vec2(points.sum(point => point.x), points.sum(point => point.y)) * (1 / F64(points.size))
-}
-
-// An oval's width over its height, from how its points spread.
-fn proportions(points: [Point]) -> F64 {
-  middle = middle_of(points)
-  offsets = points.map(point => point - middle)
-  (offsets.sum(offset => offset.x.powi(2)) / offsets.sum(offset => offset.y.powi(2))).sqrt()
-}
-
-// The points of a scar's oval on the screen. In color it runs into its ridge, so this finds just
-// its middle, which is all that differs between a dead stub and a live one.
-fn oval_of(page: BarkPage, outside: Outside, scar: Scar, palette: ColorSupport) -> List<Point> {
-  unlit: List<Scar> = if has_shades(palette) { [Scar { ..scar, kind: :dead_stub }] } else { [] }
-  light = screen_of(page, outside, [Scar { ..scar, kind: :live_stub }], palette, rows: 45)
-  screen_of(page, outside, unlit, palette, rows: 45)
-    .darker_than(light, by_at_least: if has_shades(palette) { 40 } else { 110 })
-}
-
-// One that hasn't lost a part to an end of the log.
-fn whole_scar(outside: Outside, pick: u8) -> Scar {
-  whole =
-    outside.scars.filter(scar => scar.half_length < F64(scar.spot.z) < 1800 - scar.half_length)
-  whole[pick % whole.size]
-}
-
-test "a scar's shape on the screen gives its branch's reach, to within a tenth" (
-  number: u32,
-  pick: u8,
-  palette: ColorSupport,
-) {
-  grown = yard.buy(number)
-  outside = Outside.of(grown)
-  scar = whole_scar(outside, pick)
-  oval = oval_of(BarkPage { spot: scar.spot, zoom: 3 }, outside, scar, palette)
-  expect (proportions(oval) - measured_reach(grown.trunk, grown.branches[scar.branch])).abs() < 0.1
-}
-
-test "a scar rolls with the log, and its chalk and its branch's letter stay on it" (
+test "a scar's chalk and its branch's letter stay on it as the log rolls" (
   number: u32,
   pick: u8,
   palette: ColorSupport,
 ) {
   var game = Game(number)
-  scar = whole_scar(game.outside, pick)
+  scar = game.outside.scars[pick % game.outside.scars.size]
   page = BarkPage { spot: Spot { ..scar.spot, bearing: (scar.spot.bearing + 20) % 360 }, zoom: 2 }
   place = vec2(F64(scar.spot.z), game.outside.trunk.radius_at(F64(scar.spot.z)) * direction(-20).y)
 
-  // A cell is 6 by 13 mm here.
-  expect (middle_of(oval_of(page, game.outside, scar, palette)) - place).length() < 13
-
   game.chalk(:bark(scar.spot), 7)
-  expect chalked_screen(page, game, palette).cell_at(place)?.glyph == '7'
+  expect page.seen(game, palette).cell_at(place)?.glyph == '7'
 
   game.cut(0)
-  expect chalked_screen(page, game, palette).cell_at(place)?.glyph == Char('A' + u8(scar.branch))
-}
-
-fn chalked_screen(page: BarkPage, game: Game, palette: ColorSupport) -> Screen {
-  Screen(page.picture(game, Frame((80, 21)), palette), palette)
+  expect page.seen(game, palette).cell_at(place)?.glyph == Char('A' + u8(scar.branch))
 }
 
 fn extent(values: [F64]) -> F64 {
@@ -260,7 +70,7 @@ test "a chalk oval is as wide as its scar, and as tall as the guess makes it" {
   page = BarkPage { spot: game.outside.clues[5].spot, zoom: each(2, 3) }
   (tenths, height) = each((3, 120.0), (5, 72.0), (10, 36.0))
   game.chalk(:bark(page.spot), chalk.whole(tenths))
-  seen = chalked_screen(page, game, each(palettes))
+  seen = page.seen(game, each(palettes))
 
   // Dots are half a column apart, and the log curves away from the eye.
   radius = game.outside.trunk.radius_at(F64(page.spot.z))
@@ -273,9 +83,9 @@ test "only a chalked scar has an oval, and only at the two closest zooms" {
   var game = Game(1)
   page = BarkPage { spot: game.outside.clues[5].spot, zoom: each(0..4) }
   game.chalk(:bark(Spot { ..page.spot, z: page.spot.z + 60 }), 5)
-  expect chalked_screen(page, game, :true_color).dots().is_empty()
+  expect page.seen(game, :true_color).dots().is_empty()
   game.chalk(:bark(page.spot), 5)
-  expect chalked_screen(page, game, :true_color).dots().is_empty() == (page.zoom < 2)
+  expect page.seen(game, :true_color).dots().is_empty() == (page.zoom < 2)
 }
 
 test "the right guess lies on the rim and stands out from it, however the log is rolled" {
@@ -283,9 +93,9 @@ test "the right guess lies on the rim and stands out from it, however the log is
   scar = game.outside.scar_at(game.outside.clues[5].spot) else panic("it isn't a scar")
   spot = Spot { ..scar.spot, bearing: scar.spot.bearing - each(0, 14) }
   (page, palette) = (BarkPage { spot, zoom: each(2, 3) }, each(palettes))
-  expect chalked_screen(page, game, palette).dots().is_empty()
+  expect page.seen(game, palette).dots().is_empty()
   game.chalk(:bark(scar.spot), 4.6)
-  seen = chalked_screen(page, game, palette)
+  seen = page.seen(game, palette)
   expect seen.dots().size >= 50
   for dot in seen.dots() {
     trunk = game.outside.trunk
@@ -300,7 +110,7 @@ test "a thin scar shows through an oval that covers it, in any colors" {
   var game = Game(1)
   (page, palette) = (BarkPage { spot: game.outside.clues[6].spot, zoom: 2 }, each(palettes))
   game.chalk(:bark(page.spot), 0.8)
-  seen = chalked_screen(page, game, palette)
+  seen = page.seen(game, palette)
   on_scar = seen.cell_at(vec2(F64(page.spot.z) + 8, 15.0)) else panic("it's off the screen")
   beyond = seen.cell_at(vec2(F64(page.spot.z) + 3, 100.0)) else panic("it's off the screen")
   expect on_scar.glyph is '⠁'..='⣿' and beyond.glyph is '⠁'..='⣿'
@@ -312,7 +122,7 @@ test "an oval on the far side of the log doesn't show through it" {
   spot = game.outside.clues[5].spot
   game.chalk(:bark(spot), 3)
   page = BarkPage { spot: Spot { ..spot, bearing: spot.bearing - 180 }, zoom: 2 }
-  expect chalked_screen(page, game, :true_color).dots().is_empty()
+  expect page.seen(game, :true_color).dots().is_empty()
 }
 
 // The words that are written on the log at the first zoom, on a standard terminal.

@@ -14,6 +14,7 @@ pub data SeenCell {
   quarters: [Int; 4],
   is_text: Bool,
   has_dark_brown: Bool = false,
+  paper_green: Int = 0,
 }
 
 pub data Screen { view: Viewport, rows: List<List<SeenCell>> }
@@ -65,7 +66,8 @@ fn cell_for(glyph: Char, style: tui.Style) -> SeenCell {
   }
 
   has_dark_brown = is_dark_brown(style.background) or (mask > 0 and is_dark_brown(style.color))
-  SeenCell { glyph, ink, quarters, is_text, has_dark_brown }
+  (_, paper_green, _) = channels(style.background)
+  SeenCell { glyph, ink, quarters, is_text, has_dark_brown, paper_green }
 }
 
 fn lightness(color: Color) -> Int {
