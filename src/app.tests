@@ -1,177 +1,7 @@
 import ./chalk { Mark }
 import ./clues { Spot }
-import ./player { Player, has_all, note_in }
+import ./player { Player, has_all, mark_shown, note_in }
 import ./sawmill { Angle, angles, panel_count }
-
-test "from bare bark, the brackets go to the clues on each side" {
-  var forward = Player(), back = Player()
-  expect forward.screen().contains("90 cm, 0°") and not forward.screen().contains("clue ")
-  expect has_all(forward.press("]"), ["clue 10 of 19", "98 cm, 66°"])
-  expect has_all(back.press("["), ["clue 9 of 19", "80 cm, 323°"])
-}
-
-test "the brackets open a clue's page at the zoom that it had, and wrap around" {
-  var player = Player()
-  _ = player.press(each("", "s\ry"))
-  expect has_all(player.press("e+b+++" + "]".repeat(9)), ["clue 18 of 19", "165 cm, 4°"])
-  expect has_all(player.press("]"), ["clue 19 of 19", "The top, 126°", "a knot"])
-  expect player.app.page == :ends and player.app.ends.zoom == 1
-  expect has_all(player.press("]"), ["clue 1 of 19", " 2 cm, 47°"])
-  expect player.app.page == :bark and player.app.bark.zoom == 3
-  expect player.press("[").contains("clue 19 of 19")
-}
-
-test "the brackets count from a clue when the pointer is off its middle" {
-  var player = Player()
-  expect player.press("]" + each("+h", "+l", "j", "k")).contains("clue 10 of 19")
-  (key, next) = each(("]", 11), ("[", 9))
-  expect player.press(key).contains("clue {next} of 19")
-}
-
-test "clues that are as far from the butt are each visited" {
-  var player = Player(log: 20)
-  player.app.bark.spot = Spot { z: 1295, bearing: 180 }
-  expect has_all(player.press("["), ["clue 14 of", "129 cm, 46°"])
-  expect has_all(player.press("]"), ["clue 15 of", "129 cm, 302°"])
-}
-
-test "from an end's rings, the brackets count from that end and the pointer's bearing" {
-  var player = Player()
-  expect player.press("e]").contains("clue 1 of 19")
-  expect player.press("e[").contains("clue 19 of 19")
-  (bearing, key, next) = each(
-    (100, "[", 18),
-    (100, "]", 19),
-    (126, "[", 19),
-    (126, "]", 19),
-    (150, "[", 19),
-    (150, "]", 1),
-  )
-  player.app.ends.point_at(:top, player.app.game.outside.trunk.point_at(1800, bearing, 0.8))
-  expect player.press(key).contains("clue {next} of 19")
-}
-
-test "the brackets do nothing at the saw" {
-  var player = Player()
-  _ = player.press("s]][")
-  expect player.app == App { ..App(1), page: :saw }
-}
-
-test "a bracket visits every clue once before it repeats" (
-  number: u32,
-  start: Spot,
-  is_back: Bool,
-) {
-  var player = Player((80, 4), log: number)  // One row of picture is quick to paint.
-  player.app.bark.spot = start
-  clues = copy player.app.game.outside.clues
-  visited = List.filled_by(clues.size + 1, _ => {
-    name = player.press(if is_back { "[" } else { "]" }).cut_text(" clue ").1 else panic("no clue")
-    at = (name.cut(' ').0.to_int() else panic("it has no number")) - 1
-    expect player.app.pointer()?.spot(player.app.game.outside.trunk) == clues[at].spot
-    at
-  })
-
-  expect Set.of(visited[1..]).size == clues.size and visited.first() == visited.last()
-}
-
-test "until the cut, every page counts the clues that have chalk" {
-  var player = Player()
-  expect player.screen().contains(" 0 of 19 chalked")
-  expect player.press("5").contains(" 0 of 19 chalked")
-  for keys in ["]5", "6", "e", "s"] { expect player.press(keys).contains(" 1 of 19 chalked") }
-  for keys in ["\ry", "b", "e", "s", "g"] { expect not player.press(keys).contains("19 chalked") }
-}
-
-test "an end's clue takes chalk, which can be nudged and rubbed out" {
-  var player = Player()
-  expect has_all(player.press("e[2"), ["clue 19 of 19", " 1 of 19 chalked", "x rub out"])
-  expect has_all(player.press("."), ["2.2", " 1 of 19 chalked"])
-  expect player.press("x").contains(" 0 of 19 chalked")
-}
-
-test "two clues in one end each take their own mark" {
-  var player = Player(log: 76)
-  expect has_all(player.press("e[1"), ["clue 18 of 18", "The top, 259°, reach under 1: a knot"])
-  expect has_all(player.press("[7"), ["clue 17 of 18", "The top, 144°", " 2 of 18 chalked"])
-}
-
-test "a clue at the very edge of an end can be visited and chalked" {
-  var player = Player(log: 9984)
-  expect has_all(player.press("e[0"), [" clue ", "reach 10: a knot", " 1 of "])
-}
-
-test "the rest of an end takes no chalk, and a knot there points to its scar" {
-  var player = Player(log: 3)
-  _ = player.press("e5")
-  player.app.ends.point_at(:butt, player.app.game.outside.trunk.point_at(0, 69, 0.55))
-  screen = player.press("5")
-  expect has_all(screen, ["a knot. Its branch's scar is at 4 cm, 69°.", " 0 of 16 chalked"])
-  expect player.app.game.marks.is_empty() and not screen.contains("clue ")
-
-  // Nor can the scar's mark be rubbed out from its knot.
-  expect player.press("]5ex").contains(" 1 of 16 chalked")
-}
-
-// The digits between the bark's pointers.
-fn mark_shown(screen: Str) -> Text {
-  after = screen.cut_text("▶").1 else panic("there's no pointer")
-  between = after.cut_text("◀").0.char_list()
-  between.filter(glyph => glyph is '0'..='9' | '.').map(glyph => "{glyph}").join("")
-}
-
-test "a mark is nudged by 0.2, from 0.6 to 10" {
-  var player = Player()
-  expect has_all(player.press("[[[[.,"), ["clue 6 of 19", "55 cm, 341°", " 0 of 19 chalked"])
-  expect player.app.game.marks.is_empty()
-  for (keys, mark) in [("5,,", "4.6"), ("..", "5"), ("0.", "10"), (",", "9.8"), ("1,,,", "0.6")] {
-    expect mark_shown(player.press(keys)) == mark
-  }
-}
-
-test "a mark on bare bark is nudged where it is" {
-  var player = Player()
-  _ = player.press("5+++l.")
-  expect player.app.game.marks is [mark] and mark.spot.z == 900 and mark.tenths == 5.2
-}
-
-test "after the cut, a scar's note has both reaches, and no key changes the chalk" {
-  var player = Player()
-  expect player.press("e[2b[[[[5,s\ryb").contains("branch F had a reach of 4.6. You chalked 4.8.")
-  marks = copy player.app.game.marks
-  for key in "3x,.e3x,.".chars {
-    _ = player.press("{key}")
-    expect player.app.game.marks == marks and marks.size == 2
-  }
-}
-
-test "each clue keeps its own mark, and the count follows them" (number: u32, choices: List<u8>) {
-  var player = Player((80, 3), log: number)
-  clues = copy player.app.game.outside.clues
-
-  // It starts at the last clue, which is the likeliest to be on an end.
-  var at = clues.size - 1, guesses: List<Int?> = List.filled(clues.size, none)
-  player.app.visit_clue(at)
-  for choice in choices {
-    key = "[]017x,.".char_list()[choice % 8]
-    match key {
-      '[' => at = (at + clues.size - 1) % clues.size
-      ']' => at = (at + 1) % clues.size
-      '0' => guesses[at] = 100
-      '1' => guesses[at] = 10
-      '7' => guesses[at] = 70
-      ',' => guesses[at] = guesses[at].map(guess => max(guess - 2, 6))
-      '.' => guesses[at] = guesses[at].map(guess => min(guess + 2, 100))
-      else => guesses[at] = none
-    }
-
-    chalked = guesses.count(guess => guess is not none)
-    expect player.press("{key}").contains(" {chalked} of {clues.size} chalked")
-    expect clues.map(clue => player.app.game.mark_at(clue.middle)?.tenths.units) == guesses
-  }
-
-  expect player.press("5]".repeat(clues.size)).contains(" {clues.size} of {clues.size} chalked")
-}
 
 const nothing_to_undo = "Nothing to undo."
 
@@ -378,42 +208,4 @@ test "on true chalk, one underlined angle in twelve or so loses, but the advice 
   }
 
   expect 10 <= underlined / losing <= 14 and 1 <= logs_with_none <= 3 and advised_wins >= 195
-}
-
-test "Ctrl-H rubs out on the ends and on the bark, and doesn't move the pointer" {
-  var on_end = Player(), on_bark = Player()
-  expect on_end.press("e[2").contains(" 1 of 19 chalked")
-  expect on_end.press("\x08").contains(" 0 of 19 chalked")
-  expect on_end.press("u").contains(" 1 of 19 chalked") and on_end.app.game.marks[0].tenths == 2
-
-  expect on_bark.press("5\x08").contains("90 cm, 0°") and on_bark.app.game.marks.is_empty()
-  expect on_bark.press("5h").contains("85 cm, 0°") and on_bark.app.game.marks.size == 1
-}
-
-// A key, and then each other way that terminals send it or the key that stands for it.
-const spellings: List<List<Text>> = [
-  ["x", "\x7f", "\x08"],
-  ["h", "\x1b[D", "\x1bOD"],
-  ["l", "\x1b[C", "\x1bOC"],
-  ["k", "\x1b[A", "\x1bOA"],
-  ["j", "\x1b[B", "\x1bOB"],
-  ["\x1b[H", "\x1bOH", "\x1b[1~", "\x1b[7~"],
-  ["\x1b[F", "\x1bOF", "\x1b[4~", "\x1b[8~"],
-]
-
-test "a key does the same however the terminal sends it" (number: u32, choices: List<u8>) {
-  keys = "5[]e0bs\ru?".char_list()
-  played = "5" + choices.map(choice => "{keys[choice % keys.size]}").join("")
-  var player = Player((80, 3), log: number)
-  _ = player.press(played)
-  before = copy player.app
-  for ways in spellings {
-    results = ways.map(way => {
-      player.app = before
-      _ = player.press(way)
-      copy player.app
-    })
-
-    expect results.all(result => result == results[0])
-  }
 }

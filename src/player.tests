@@ -85,3 +85,10 @@ pub fn knots_in_wood(board: Board) -> List<Segment> {
     }
   })
 }
+
+// The digits between the bark's arrows.
+pub fn mark_shown(screen: Str) -> Text {
+  after = screen.cut_text("▶").1 else panic("there's no pointer")
+  between = after.cut_text("◀").0.char_list()
+  between.filter(glyph => glyph is '0'..='9' | '.').map(glyph => "{glyph}").join("")
+}

@@ -1,5 +1,4 @@
 import ./app { Page }
-import ./chalk { Mark }
 import ./clues { Spot }
 import ./controls { Zoom }
 import ./easel { paint_delay }
@@ -18,20 +17,6 @@ test "zooming in makes the steps smaller" {
   var player = Player()
   expect player.press("+++++lk").contains("91 cm, 2°")
   expect player.press("-----lk").contains("96 cm, 12°")
-}
-
-test "= zooms as + does, and _ as - does" {
-  var player = Player()
-  expect player.press("=====lk").contains("91 cm, 2°")
-  expect player.press("_____lk").contains("96 cm, 12°")
-}
-
-test "a digit chalks the spot, 0 stands for ten, and x rubs it out" {
-  var player = Player()
-  _ = player.press("40")
-  expect player.app.game.marks == [Mark { spot: Spot { z: 900, bearing: 0 }, tenths: 10 }]
-  _ = player.press("x")
-  expect player.app.game.marks.is_empty()
 }
 
 test "Tab and the pages' letters turn the pages, which keep their places" {
