@@ -62,7 +62,8 @@ pub fn has_all(screen: Str, phrases: [Str]) -> Bool {
 }
 
 // The line above the keys, on a standard terminal.
-pub fn note_in(screen: Str) -> Text { screen.lines()[22].trim() }
+pub const note_line = 22
+pub fn note_in(screen: Str) -> Text { screen.lines()[note_line].trim() }
 
 pub fn sawn_log(number: u32, angle: Angle) -> Sawn {
   var game = Game(number)
@@ -92,3 +93,16 @@ pub fn mark_shown(screen: Str) -> Text {
   between = after.cut_text("◀").0.char_list()
   between.filter(glyph => glyph is '0'..='9' | '.').map(glyph => "{glyph}").join("")
 }
+
+// The numbers in a row of the saw's chart, from left to right, on a standard terminal.
+pub fn counts_in(screen: Str, name: Str) -> List<Int> {
+  lines = screen.lines()
+  at = lines.find_where(line => line.starts_with(" {name} ")) else panic("there's no such row")
+  first = lines[at].words().filter_map(word => word.to_int())
+  if first.size != 18 { return first }
+  second = lines[at + 1].words().filter_map(word => word.to_int())
+  List.filled_by(36, step => if step % 2 == 0 { first[step / 2] } else { second[step / 2] })
+}
+
+// Visits log 1's clues in order, and chalks 2.6, 3.6, 10 and so on.
+pub const survey_of_log_1 = "e]3,,]4,,]0]2..]0]5,,]1.]1..]4]0]5]7,]2]4.]3..]2..]4..]3]2"

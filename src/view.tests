@@ -2,7 +2,9 @@ import ./app { Page }
 import ./clues { Spot }
 import ./controls { Zoom }
 import ./easel { paint_delay }
-import ./player { Player, down, escape, has_all, left, note_in, page_down, right, sawn_log, up }
+import ./player {
+  Player, down, escape, has_all, left, note_in, note_line, page_down, right, sawn_log, up,
+}
 import ./sawmill { Angle }
 import ./screen { cells_of }
 
@@ -312,7 +314,7 @@ test "the picture catches up with a burst of keys in one step" {
   before = hurried.screen().lines()
   hurried.session.send_keys("kkk")
   during = hurried.screen()
-  expect during.lines()[..22] == before[..22] and note_in(during).contains("30°")
+  expect during.lines()[..note_line] == before[..note_line] and note_in(during).contains("30°")
 
   hurried.session.advance(paint_delay)
   for _ in 0..3 { _ = patient.press("k") }

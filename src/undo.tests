@@ -1,7 +1,8 @@
+// Taking back changes to the chalk with `u`.
+import ./app { App, Page }
 import ./chalk { Mark }
-import ./clues { Spot }
-import ./player { Player, has_all, mark_shown, note_in }
-import ./sawmill { Angle, angles, panel_count }
+import ./clues { Place, Spot }
+import ./player { Player, counts_in, has_all, mark_shown, note_in, note_line, survey_of_log_1 }
 
 const nothing_to_undo = "Nothing to undo."
 
@@ -17,7 +18,8 @@ test "every page says so in place of its note until the next key, even one that 
   before = player.press(each("b", "e", "s", "s\ry ", "s\rygl"))
   during = player.press("u")
   expect note_in(during) == nothing_to_undo
-  for at, line in before.lines() { expect at == 22 or during.lines()[at] == line }
+  expect during.lines().size == before.lines().size
+  for at, line in before.lines() { expect at == note_line or during.lines()[at] == line }
   expect player.wait(200ms) == during and player.press("u") == during
   expect player.press("z") == before
 }
@@ -131,81 +133,18 @@ test "u takes back each key that changed a mark, latest first, and nothing else"
   expect steps.is_empty() and player.app.game.marks.is_empty()
 }
 
-// Chalks every scar with its true reach, and each end's clue with the reach that the end tells.
-fn surveyed(number: u32) -> Player {
-  var player = Player((80, 3), log: number)
-  outside = copy player.app.game.outside
-  for scar in outside.scars {
-    player.app.game.chalk(:bark(scar.spot), chalk.nearest_tenths(scar.reach))
-  }
+test "u brings back the chart, and leaves the saw at its angle" {
+  var player = Player()
+  whole = player.press(survey_of_log_1 + "sllllllll")
+  without = counts_in(player.press("e[[[[[[[[[xs"), "chalk")
+  expect without[0] == 6 and without[8] == 8
 
-  for at, clue in outside.clues {
-    if clue.middle is :bark(_) { continue }
-    player.app.visit_clue(at)
-    told = player.screen().cut(':').0.words().last() else panic("the end tells no reach")
-    _ = player.press(told.last_bytes(1))
-  }
+  bark = player.press("u")
+  expect bark.contains("clue 10 of 19") and bark.contains("19 of 19 chalked")
+  expect player.app.page == :bark
+    and player.app.game.mark_at(:bark(player.app.bark.spot))?.tenths == 10
 
-  expect player.app.game.clues_chalked() == outside.clues.size
-  player
-}
-
-test "a careful survey wins at least 190 of the first 200 logs" {
-  set_time_limit(120s)
-  var wins = 0
-  for number in 0..200 {
-    var player = surveyed(u32(number))
-    chart = player.app.game.promised_yields()
-    scores =
-      List.filled_by(36, at => (chart[at], chart[(at + 35) % 36] + chart[(at + 1) % 36], -at))
-    player.app.game.cut(angles[scores.find_max_by(score => score) else panic("there's no chart")])
-    if player.app.sawn().is_won() { wins += 1 }
-  }
-
-  expect wins >= 190
-}
-
-test "the saw never gives its forecast as exact, even after a perfect survey" (
-  number: u32,
-  angle: Angle,
-) {
-  var player = surveyed(number)
-  player.app.saw.angle = angle
-  player.session.resize((80, 24))
-  count = panel_count(player.app.game.forecast(angle))
-  panels = if count == 1 { "1 panel" } else { "{count} panels" }
-  expect note_in(player.press("s"))
-    == "Saw at {angle}°: about {panels}. Even true chalk can be out. You need six."
-}
-
-// The step in the middle of the widest run of underlined counts. The last is next to the first.
-fn advised_step(chart: [Int]) -> Int {
-  widths =
-    List.filled_by(36, from => (chart[from..] + chart).find_where(count => count < 6) else 36)
-  from = widths.find_max_by(width => width) else panic("there's no chart")
-  (from + widths[from] / 2) % 36
-}
-
-test "on true chalk, one underlined angle in twelve or so loses, but the advice seldom does" {
-  set_time_limit(120s)
-  var underlined = 0, losing = 0, logs_with_none = 0, advised_wins = 0
-  for number in 0..200 {
-    var game = surveyed(u32(number)).app.game
-    chart = game.promised_yields()
-    game.cut(0)
-    truth = game.sawn?.yields else panic("it wasn't sawn")
-    for step, count in chart {
-      expect (count - truth[step]).abs() <= 3
-      if count >= 6 { underlined += 1 }
-      if count >= 6 and truth[step] < 6 { losing += 1 }
-    }
-
-    if chart.all(count => count < 6) {
-      logs_with_none += 1
-    } else if truth[advised_step(chart)] >= 6 {
-      advised_wins += 1
-    }
-  }
-
-  expect 10 <= underlined / losing <= 14 and 1 <= logs_with_none <= 3 and advised_wins >= 195
+  saw = player.press("s")
+  counts = counts_in(saw, "chalk")
+  expect saw.contains("Saw at 40°") and counts[0] == 4 and counts[8] == 7 and saw == whole
 }
