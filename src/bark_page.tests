@@ -1,7 +1,20 @@
 import vectors { vec2 }
-import ./player { Player, end_key, home_key, page_down, page_up }
+import ./player { Player, down, end_key, home_key, left, page_down, page_up, right, up }
 import ./screen { Screen, palettes }
 import ./trunk { direction, nearest }
+
+test "the arrows go around the log for ever, and along it as far as its ends" {
+  var player = Player()
+  expect player.screen().contains("90 cm, 0°")
+  expect player.press(right + down).contains("95 cm, 350°")
+  expect player.press(left.repeat(30) + up + up).contains(" 0 cm, 10°")
+}
+
+test "zooming in makes the steps smaller" {
+  var player = Player()
+  expect player.press("+++++lk").contains("91 cm, 2°")
+  expect player.press("-----lk").contains("96 cm, 12°")
+}
 
 test "the longest steps can land on every scar" (number: u32) {
   outside = Game(number).outside
@@ -30,6 +43,19 @@ test "the far end of a wide scar isn't called smooth bark" {
   turn = nearest((0.95 * scar.half_width() / 210).to_degrees())
   page = BarkPage { spot: Spot { ..scar.spot, bearing: (scar.spot.bearing + turn) % 360 } }
   expect scar.half_width() > 55 and page.note(game).contains("scar")
+}
+
+test "a scar tells its true reach only after the cut" {
+  var player = Player()
+  before = player.press(right.repeat(2) + up.repeat(7) + "7")
+  expect before.contains("a live branch") and not before.contains("had a reach")
+  expect player.press("s\ryb3").contains("branch J had a reach of 10. You chalked 7.")
+  expect player.press(right.repeat(3) + up.repeat(4)).contains("You didn't chalk it.")
+}
+
+test "with no colors, the bark is drawn flat, so that its scars stand out" {
+  var player = Player(palette: :no_color)
+  expect player.screen().count(".") > 400
 }
 
 fn BarkPage.seen(self, game: Game, palette: ColorSupport) -> Screen {

@@ -1,4 +1,4 @@
-import ./player { knots_in_wood, sawn_log }
+import ./player { Player, knots_in_wood, left, right, sawn_log }
 import ./sawmill { Angle }
 import ./screen { Screen, palettes }
 import ./yard
@@ -107,4 +107,17 @@ test "in any year, the letters are on the branches that are buried and those tha
       expect seen.places_of(Char('A' + u8(index))).is_empty()
     }
   }
+}
+
+test "the replay runs through the years, and an arrow stops it" {
+  var player = Player()
+  expect player.press("s\ryg").contains("Year 1 of")
+    and player.screen().contains("0 dead, 0 buried")
+  expect player.wait(400ms).contains("Year 3 of")
+  expect player.press(left).contains("Year 2 of") and player.wait(400ms).contains("Year 2 of")
+
+  age = player.app.game.outside.rings.size
+  last = player.press(right.repeat(age))
+  expect last.contains("Year {age} of {age}") and not last.contains(" 0 buried")
+  expect player.press(" ").contains("Year 1 of")
 }

@@ -1,5 +1,5 @@
 import ./clues { Spot }
-import ./player { Player, down, knots_in_wood, page_down, page_up, up }
+import ./player { Player, down, knots_in_wood, page_down, page_up, right, up }
 import ./screen { Screen, cells_of, palettes }
 import ./trunk { Bearing, direction }
 
@@ -79,4 +79,14 @@ test "↑ and ↓ turn the log by 5°, and Page Up and Page Down by 45°" {
   expect player.press(up).contains("Saw at 50°")
   expect player.press(page_down + page_down).contains("Saw at 140°")
   expect player.press(down).contains("Saw at 135°")
+}
+
+test "the saw's sketch follows the chalk as the log turns" {
+  var player = Player()
+  blank = player.press("s")
+  expect not blank.contains("●") and not blank.contains("panel")
+
+  along_cuts = player.press("b0s").lines().count(line => line.contains("●"))
+  across_cuts = player.press(right.repeat(18)).lines().count(line => line.contains("●"))
+  expect 1 <= along_cuts <= 3 and across_cuts >= 4
 }
