@@ -2,7 +2,7 @@ import colors { ColorSupport }
 import ./board { Board }
 import ./branch { Segment }
 import ./picture { has_shades }
-import ./player { knots_in_wood, sawn_log }
+import ./player { Player, knots_in_wood, sawn_log }
 import ./sawmill { Angle, faces }
 import ./screen { SeenCell, Screen, palettes }
 import ./trunk { End }
@@ -201,6 +201,12 @@ test "with no colors, a knot is drawn in characters that a clear board doesn't h
   expect page.seen(sawn, (80, 20), :no_color)
     .middle_of(1, 900, 1000)
     .any(cell => { elsewhere.places_of(cell.glyph).is_empty() })
+}
+
+test "with no colors, the boards' knots stand out from their grain" {
+  var player = Player(palette: :no_color)
+  screen = player.press("s\ry ")
+  expect screen.count("●") == 4 and screen.count("#") <= 4 and screen.contains("4 of 6 doors")
 }
 
 // One way of looking at the boards. The view is near one of a board's knots, and the terminal is
