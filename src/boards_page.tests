@@ -2,8 +2,9 @@ import colors { ColorSupport }
 import ./board { Board }
 import ./branch { Segment }
 import ./picture { has_shades }
-import ./player { Player, knots_in_wood, sawn_log }
+import ./player { Player }
 import ./sawmill { Angle, faces }
+import ./sawn_logs { knots_in_wood, sawn_log }
 import ./screen { SeenCell, Screen, palettes }
 import ./trunk { End }
 
@@ -181,7 +182,7 @@ test "a letter that falls off the edge of its board can be read against the dark
 }
 
 // The cells across the middle of the board with this number in its title, between two lengths.
-fn Screen.middle_of(self, title: Int, from: Int, to: Int) -> List<SeenCell> {
+fn Screen.center_band(self, title: Int, from: Int, to: Int) -> List<SeenCell> {
   Cell { column: left, row: top } = @view.cell_of(place_of(8 - title, from, 80))
   Cell { column: right, row: bottom } = @view.cell_of(place_of(8 - title, to, -80))
   @rows[top..bottom + 1].flat_map(row => row[left..right + 1].filter(cell => not cell.is_text))
@@ -189,7 +190,7 @@ fn Screen.middle_of(self, title: Int, from: Int, to: Int) -> List<SeenCell> {
 
 test "log 1 has no dark blotches along board 2, or inside door 2" {
   seen = BoardsPage {}.seen(sawn_log(1, 0), (80, 24), each(:true_color, :ansi256))
-  for cell in seen.middle_of(each(1, 2), 1050, 1400) {
+  for cell in seen.center_band(each(1, 2), 1050, 1400) {
     expect cell.quarters.all(lightness => lightness >= 170)
   }
 }
@@ -199,7 +200,7 @@ test "with no colors, a knot is drawn in characters that a clear board doesn't h
   page = BoardsPage { focus: place_of(7, 950, 0), zoom: 1 }
   elsewhere = BoardsPage { focus: place_of(7, 0, 0), zoom: 1 }.seen(sawn, (80, 20), :no_color)
   expect page.seen(sawn, (80, 20), :no_color)
-    .middle_of(1, 900, 1000)
+    .center_band(1, 900, 1000)
     .any(cell => { elsewhere.places_of(cell.glyph).is_empty() })
 }
 
@@ -306,7 +307,7 @@ test "clear wood still has a grain, at every zoom and in any colors" {
   for zoom in 0..=3 {
     for palette in palettes {
       seen = BoardsPage { focus: place_of(7, 300, 0), zoom }.seen(sawn, (80, 30), palette)
-      shades = seen.middle_of(1, 200, 400).map(cell => cell.quarters[0]).sorted()
+      shades = seen.center_band(1, 200, 400).map(cell => cell.quarters[0]).sorted()
       expect shades[shades.size / 10] + 8 <= shades[shades.size * 9 / 10]
     }
   }

@@ -62,7 +62,6 @@ pub fn Branch.extend(edit self, next: Segment) {
   @segments.push(next)
 }
 
-pub fn Branch.years_alive(self) -> Size { @segments.count(segment => not segment.is_dead) }
 pub fn Branch.years_dead(self) -> Size { @segments.count(segment => segment.is_dead) }
 
 // The first year in which it gained no segment.

@@ -1,5 +1,6 @@
-import ./player { Player, knots_in_wood, left, right, sawn_log }
+import ./player { Player, left, right }
 import ./sawmill { Angle }
+import ./sawn_logs { knots_in_wood, sawn_log }
 import ./screen { Screen, palettes }
 import ./yard
 

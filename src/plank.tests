@@ -1,5 +1,5 @@
-import ./player { sawn_log }
 import ./sawmill { Angle }
+import ./sawn_logs { sawn_log }
 import ./trunk { direction }
 
 test "no knot is drawn inside a panel" (number: u32, angle: Angle, is_flipped: Bool) {

@@ -1,13 +1,9 @@
-// Plays the game on a screen in memory, for the tests of other modules.
+// Plays the game on a screen in memory and reads its text, for the tests of other modules.
 import colors { ColorSupport }
 import extra/term_ui as ui
 import extra/tui { Frame }
 import ./app { App }
-import ./board { Board }
-import ./branch { Segment }
 import ./easel { Easel, paint_delay }
-import ./game { Game, Sawn }
-import ./sawmill { Angle }
 import ./view
 
 // These keys, as a terminal sends them.
@@ -64,28 +60,6 @@ pub fn has_all(screen: Str, phrases: [Str]) -> Bool {
 // The line above the keys, on a standard terminal.
 pub const note_line = 22
 pub fn note_in(screen: Str) -> Text { screen.lines()[note_line].trim() }
-
-pub fn sawn_log(number: u32, angle: Angle) -> Sawn {
-  var game = Game(number)
-  game.cut(angle)
-  game.sawn else panic("it wasn't sawn")
-}
-
-// The knots that have any wood in this board. It tries each millimeter of a slice through a knot's
-// middle, or of the log's end if the middle is beyond that.
-pub fn knots_in_wood(board: Board) -> List<Segment> {
-  board.knots.filter(knot => {
-    z = knot.z.clamp(0, 1800)
-    radius = board.butt_radius - (z + 99) / 100
-    any inward in 0..knot.radius {
-      x = knot.x.abs() - inward
-      any y in board.through.from..=board.through.to {
-        inward.pow(2) + (y - knot.y).pow(2) + (z - knot.z).pow(2) < knot.radius.pow(2)
-          and x * x + y * y <= radius * radius
-      }
-    }
-  })
-}
 
 // The digits between the bark's arrows.
 pub fn mark_shown(screen: Str) -> Text {

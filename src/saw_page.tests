@@ -1,5 +1,6 @@
 import ./clues { Spot }
-import ./player { Player, down, knots_in_wood, page_down, page_up, right, up }
+import ./player { Player, down, page_down, page_up, right, up }
+import ./sawn_logs { knots_in_wood }
 import ./screen { Screen, cells_of, palettes }
 import ./trunk { Bearing, direction }
 

@@ -31,7 +31,8 @@ test "each segment of a branch lies in the ring of its year" (seed: u32) {
 
 test "a dead branch stays dead, and gets no thicker" (seed: u32) {
   for branch in grown(seed).branches {
-    for segment in branch.segments[branch.years_alive()..] {
+    years_alive = branch.segments.count(segment => not segment.is_dead)
+    for segment in branch.segments[years_alive..] {
       expect segment.is_dead and segment.radius == branch.tip().radius
     }
   }

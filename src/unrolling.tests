@@ -1,6 +1,7 @@
 // The boards as they unroll after the cut, the count of doors and the verdict.
-import ./player { Player, page_down, right, sawn_log, up }
+import ./player { Player, page_down, right, up }
 import ./sawmill { Angle }
+import ./sawn_logs { sawn_log }
 
 test "the boards unroll to the last one, and then the verdict comes" {
   var player = Player()
