@@ -6,7 +6,6 @@ import ./ends_page { EndsPage }
 import ./game { Game, Sawn }
 import ./growth_page { GrowthPage }
 import ./saw_page { SawPage }
-import ./sawmill { Angle }
 import ./yard { LogNumber }
 
 pub table Page | key: Char | title: Str {
@@ -17,21 +16,11 @@ pub table Page | key: Char | title: Str {
   growth       | 'g'       | "growth"
 }
 
-// This takes the place of the page's note until the next key.
-pub type Notice = nothing_to_undo | saw_question(Angle)
-
-pub fn Notice.line(self) -> Text {
-  match self {
-    :nothing_to_undo => "Nothing to undo."
-    :saw_question(angle) => "Saw at {angle}°? Press y to saw it, once and for all."
-  }
-}
-
 pub data App {
   game: Game,
   page: Page = :bark,
   is_help_open: Bool = false,
-  notice: Notice? = none,
+  remark: Text? = none,  // This takes the place of the page's note until the next key.
   bark: BarkPage = BarkPage {},
   ends: EndsPage = EndsPage {},
   saw: SawPage = SawPage {},
@@ -57,7 +46,7 @@ pub fn App.pointer(self) -> Place? {
 pub fn App.visit_clue(edit self, at: Size) { @point_at(@game.outside.clues[at].middle) }
 
 pub fn App.undo(edit self) {
-  if @game.undo() is some(place) { @point_at(place) } else { @notice = :nothing_to_undo }
+  if @game.undo() is some(place) { @point_at(place) } else { @remark = "Nothing to undo." }
 }
 
 fn App.point_at(edit self, place: Place) {
@@ -73,18 +62,16 @@ fn App.point_at(edit self, place: Place) {
   }
 }
 
-pub fn App.ask_to_cut(edit self) { @notice = :saw_question(@saw.angle) }
-
-// Every key takes the notice away, so only the next one can answer the saw's question.
-pub fn App.answer_notice(edit self, is_yes: Bool) {
-  claim @notice is none
-  claim if is_yes and old @game.sawn is none and old @notice is some(:saw_question(angle)) {
+// Settles the saw's question. This is the only place where the log is sawn.
+pub fn App.cut_if_confirmed(edit self, is_yes: Bool) {
+  claim @saw.question is none
+  claim if is_yes and old @game.sawn is none and old @saw.question is some(angle) {
     @game.sawn?.angle == angle
   } else {
     identical(@game.sawn, old @game.sawn)
   }
 
-  if @notice.take() is some(:saw_question(angle)) and is_yes {
+  if @saw.question.take() is some(angle) and is_yes {
     @game.cut(angle)
     @page = :boards
   }

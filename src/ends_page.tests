@@ -1,5 +1,5 @@
 import ./branch { Branch, Bud }
-import ./player { Player, end_key, home_key, note_in }
+import ./player { Player, end_key, home_key, note_in, note_line }
 import ./screen { Screen, palettes }
 import ./tree { Tree }
 import ./trunk { Bearing }
@@ -134,7 +134,7 @@ test "each end has all four bearings, whole and apart" {
 
 test "a mark shows by its knot and not on the bark, and the pointer never hides it" {
   var player = Player(palette: each(:true_color, :no_color))
-  bare_bark = player.press("l".repeat(18) + "k".repeat(12)).lines()[1..22].join("")
+  bare_bark = player.press("l".repeat(18) + "k".repeat(12)).lines()[1..note_line].join("")
   _ = player.press("e" + "+".repeat(each(0..4)) + "[7")
   for keys in ["", "j", "kk"] {
     rows = player.press(keys).lines()[1..].map(line => line.char_list())
@@ -143,7 +143,7 @@ test "a mark shows by its knot and not on the bark, and the pointer never hides 
     expect rows[row - 1][column] == '7' or rows[row + 1][column] == '7'
   }
 
-  expect player.press("b").lines()[1..22].join("") == bare_bark
+  expect player.press("b").lines()[1..note_line].join("") == bare_bark
 }
 
 test "an end's mark is whole at the side of the picture, until it's out of view" {

@@ -2,29 +2,28 @@
 // sketched beside it. Before the cut the sketches come from the chalk, and after it from the tree.
 import shading { Rgb }
 import vectors { vec2 }
-import extra/tui { Frame, Style }
+import extra/term_ui as ui
+import extra/tui { Frame }
 import ./board { Board, Rect }
 import ./branch { Segment }
 import ./cells { Cell }
 import ./chart { Row }
 import ./controls { Footer }
 import ./easel { Easel }
-import ./game { Game, Sawn }
+import ./game { Game }
 import ./outside { Outside }
-import ./paint { backdrop, blend, caption, chalk_blue, chalk_white, ease, lit, panel_green }
+import ./paint { backdrop, blend, caption, chalk_blue, ease, lit, panel_green }
 import ./picture { Picture }
 import ./sawmill { Angle, angle_step, board_count, board_pitch, faces, panel_count, saw, to_log }
 import ./trunk { Point, distance_to_line, log_length }
 import ./viewport { Viewport }
 import ./wood
-import ./yard { doors_needed }
 
-pub data SawPage { angle: Angle = 0 }
+// `question` is the angle at which the saw is asking to cut, until a key answers it.
+pub data SawPage { angle: Angle = 0, question: Angle? = none }
 
 pub fn SawPage.show(edit self, edit game: Game, edit easel: Easel) -> Footer {
-  steps = controls.sideways() + controls.upward() + 9 * controls.pages_upward()
-  @angle = (@angle + angle_step * steps).floor_mod(180)
-
+  @handle_keys(game)
   boards = if game.sawn is some(sawn) {
     saw(sawn.tree.trunk, sawn.tree.segments(), @angle)
   } else {
@@ -33,20 +32,45 @@ pub fn SawPage.show(edit self, edit game: Game, edit easel: Easel) -> Footer {
 
   easel.show(frame => @picture(game, boards, frame))
   @show_chart(edit game)
-
-  panels = panel_count(boards).with_noun("panel", "panels")
-  if game.sawn is some(sawn) {
-    note = "At {@angle}° this log gives {panels}. You sawed it at {sawn.angle}°."
-    return Footer { note, keys: "←→ try another angle" }
+  keys = if game.sawn is none {
+    "←→ turn the log  Enter, then y, saw it once and for all"
+  } else {
+    "←→ try another angle"
   }
 
-  note = if game.marks.is_empty() {
+  Footer { note: @note(game, boards), keys }
+}
+
+fn SawPage.handle_keys(edit self, game: Game) {
+  turns = controls.sideways() + controls.upward() + 9 * controls.pages_upward()
+  @angle = (@angle + angle_step * turns).floor_mod(180)
+  if game.sawn is none and ui.is_pressed(:enter) { @question = @angle }
+}
+
+// If a key has just answered the question, this says whether it was a yes. Any key is an answer,
+// and then goes on to do its usual work, so another Enter asks again.
+pub fn SawPage.answer(self) -> Bool? {
+  if @question is none { return none }
+  var is_yes: Bool? = none
+  ui.intercept_keys(event => {
+    if event is :key(key, mods) { is_yes = key == :char('y') and mods == :plain }
+    false
+  })
+
+  is_yes
+}
+
+fn SawPage.note(self, game: Game, boards: [Board]) -> Text {
+  panels = panel_count(boards).with_noun("panel", "panels")
+  if @question is some(angle) {
+    "Saw at {angle}°? Press y to saw it, once and for all."
+  } else if game.sawn is some(sawn) {
+    "At {@angle}° this log gives {panels}. You sawed it at {sawn.angle}°."
+  } else if game.marks.is_empty() {
     "Saw at {@angle}°. Chalk the scars on the bark, and their knots will show here."
   } else {
     "Saw at {@angle}°: about {panels}. Even true chalk can be out. You need six."
   }
-
-  Footer { note, keys: "←→ turn the log  Enter, then y, saw it once and for all" }
 }
 
 fn SawPage.show_chart(self, edit game: Game) {

@@ -29,7 +29,7 @@ test "after the cut there's nothing to undo, on any page" {
   _ = player.press("e[2b[[[[5,s\ry " + each("b", "e", "s", "o", "gl"))
   before = copy player.app
   expect note_in(player.press("u")) == nothing_to_undo
-  expect player.app == App { ..before, notice: :nothing_to_undo }
+  expect player.app == App { ..before, remark: nothing_to_undo }
 }
 
 test "the boards go on unrolling behind the message" {
@@ -126,7 +126,7 @@ test "u takes back each key that changed a mark, latest first, and nothing else"
       expect after.saw == before.saw
       expect if step.page is :bark { after.ends == before.ends } else { after.bark == before.bark }
     } else {
-      expect after == App { ..before, notice: :nothing_to_undo }
+      expect after == App { ..before, remark: nothing_to_undo }
     }
   }
 

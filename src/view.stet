@@ -9,12 +9,12 @@ import ./help
 pub fn show(edit app: App, edit easel: Easel) {
   easel.watch_keys()
   ui.intercept_keys(event => {
-    if event is :key(key, mods) {
-      app.answer_notice(is_yes: key == :char('y') and mods == :plain)
-    }
-
+    if event is :key(_, _) { app.remark = none }
     false
   })
+
+  // The answer is taken before the pages take their keys, since an Enter may then ask again.
+  if app.saw.answer() is some(is_yes) { app.cut_if_confirmed(is_yes) }
 
   header(app)
   footer = match app.page {
@@ -25,10 +25,9 @@ pub fn show(edit app: App, edit easel: Easel) {
     :growth => app.growth.show(app.sawn().tree, edit easel)
   }
 
-  ui.label(" {app.notice?.line() else footer.note}")
+  ui.label(" {app.remark else footer.note}")
   ui.label(" {footer.keys}", style: ui.theme().muted)
 
-  if app.page is :saw and app.game.sawn is none and ui.is_pressed(:enter) { app.ask_to_cut() }
   for page in app.pages() {
     if ui.is_pressed(:char(page.key)) { app.page = page }
   }
