@@ -39,13 +39,10 @@ pub fn BoardsPage.show(edit self, sawn: Sawn, edit easel: Easel) -> Footer {
     @is_unrolling = @focus.y > last_line
   }
 
-  if ui.is_pressed(:char(' ')) { @is_unrolling = false }
-  if ui.is_pressed(:char('f')) { @is_flipped = not @is_flipped }
-  controls.handle_zoom(edit @zoom)
+  @handle_keys()
   palette = easel.palette
   ui.with_size((columns, rows) => {
-    step = vec2(F64(controls.sideways()), F64(controls.upward() + 4 * controls.pages_upward()))
-    if step.length() > 0 { @scroll(step, Frame((columns, rows))) }
+    @handle_scroll_keys(columns, rows)
     easel.show(frame => @picture(sawn, frame, palette))
   })
 
@@ -58,10 +55,19 @@ pub fn BoardsPage.show(edit self, sawn: Sawn, edit easel: Easel) -> Footer {
   }
 }
 
-// This starts from the middle of the view, so that a key works at once at either end of the scroll.
-fn BoardsPage.scroll(edit self, step: Point, frame: Frame) {
-  view = @viewport(frame)
-  @focus = view.center + step * (6 * view.scale)
+fn BoardsPage.handle_keys(edit self) {
+  if ui.is_pressed(:char(' ')) { @is_unrolling = false }
+  if ui.is_pressed(:char('f')) { @is_flipped = not @is_flipped }
+  controls.handle_zoom(edit @zoom)
+}
+
+// These keys need the picture's size. They start from the middle of the view, so that one works at
+// once at either end of the scroll.
+fn BoardsPage.handle_scroll_keys(edit self, columns: Size, rows: Size) {
+  heading = vec2(F64(controls.sideways()), F64(controls.upward() + 4 * controls.pages_upward()))
+  if heading.length() == 0 { return }
+  view = @viewport(Frame((columns, rows)))
+  @focus = view.center + heading * (6 * view.scale)
   @is_unrolling = false
 }
 

@@ -39,24 +39,26 @@ pub fn EndsPage.place(self) -> Place { :end(end_at(@focus), @focus - center_of(e
 pub fn EndsPage.point_at(edit self, end: End, point: Point) { @focus = center_of(end) + point }
 
 pub fn EndsPage.show(edit self, edit game: Game, edit easel: Easel) -> Footer {
-  step = vec2(F64(controls.sideways()), F64(controls.upward()))
-  @focus = pointer_area.nearest_to(@focus + step * (36 / controls.magnification(@zoom)))
-  controls.handle_zoom(edit @zoom)
-  if ui.is_pressed(:home) { @focus = center_of(:butt) }
-  if ui.is_pressed(:end) { @focus = center_of(:top) }
-  controls.handle_chalk(edit game, @place())
-
-  outside = game.outside
+  @handle_keys(edit game)
   easel.show(frame => {
-    var picture = @picture(outside, frame)
+    var picture = @picture(game.outside, frame)
     for end in End.all { add_captions(edit picture, end) }
     @lay_out_marks(picture.view, game).write(edit picture)
     picture
   })
 
-  takes_chalk = game.sawn is none and outside.clue_at(@place()) is not none
+  takes_chalk = game.sawn is none and game.outside.clue_at(@place()) is not none
   more_keys = if takes_chalk { controls.chalk_keys } else { "Home butt  End top" }
-  Footer { note: @note(outside), keys: "←→↑↓ move  +- zoom  [ ] clues  {more_keys}" }
+  Footer { note: @note(game.outside), keys: "←→↑↓ move  +- zoom  [ ] clues  {more_keys}" }
+}
+
+fn EndsPage.handle_keys(edit self, edit game: Game) {
+  heading = vec2(F64(controls.sideways()), F64(controls.upward()))
+  @focus = pointer_area.nearest_to(@focus + heading * (36 / controls.magnification(@zoom)))
+  controls.handle_zoom(edit @zoom)
+  if ui.is_pressed(:home) { @focus = center_of(:butt) }
+  if ui.is_pressed(:end) { @focus = center_of(:top) }
+  controls.handle_chalk(edit game, @place())
 }
 
 fn EndsPage.picture(self, outside: Outside, frame: Frame) -> Picture {

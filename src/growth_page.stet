@@ -7,7 +7,7 @@ import ./branch { Branch, Segment, letter }
 import ./cells { Cell, Strip }
 import ./controls { Footer }
 import ./easel { Easel }
-import ./paint { backdrop, blend, ease, lit, noise }
+import ./paint { backdrop, blend, lit, noise }
 import ./picture { Picture }
 import ./tree { Tree }
 import ./trunk { Bearing, Point, direction, distance_to_line, log_length, taper }
@@ -39,14 +39,7 @@ fn stage_in(year: Size, branch: Branch) -> Stage? {
 pub fn GrowthPage.show(edit self, tree: Tree, edit easel: Easel) -> Footer {
   last_year = tree.age() - 1
   if @is_playing and @year < last_year and ui.every("year", year_period) { @year += 1 }
-  if ui.is_pressed(:char(' ')) { (@year, @is_playing) = (0, true) }
-  step = controls.sideways()
-  if step != 0 {
-    (@year, @is_playing) = ((@year + step).clamp(0, last_year), false)
-  }
-
-  @bearing = (@bearing + 10 * controls.upward()).floor_mod(360)
-
+  @handle_keys(last_year)
   easel.show(frame => @picture(tree, frame))
   counts = Stage.all.map(stage => {
     "{tree.branches.count(branch => stage_in(@year, branch) == stage)} {stage.name}"
@@ -56,6 +49,16 @@ pub fn GrowthPage.show(edit self, tree: Tree, edit easel: Easel) -> Footer {
     note: "Year {@year + 1} of {tree.age()}. Branches: {counts.join(", ")}.",
     keys: "←→ year  ↑↓ around  Space replay  n next log",
   }
+}
+
+fn GrowthPage.handle_keys(edit self, last_year: Int) {
+  if ui.is_pressed(:char(' ')) { (@year, @is_playing) = (0, true) }
+  years = controls.sideways()
+  if years != 0 {
+    (@year, @is_playing) = ((@year + years).clamp(0, last_year), false)
+  }
+
+  @bearing = (@bearing + 10 * controls.upward()).floor_mod(360)
 }
 
 // A branch as it's seen in one year. It's in the trunk from `root` to `tip`, and in the air from

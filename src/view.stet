@@ -28,6 +28,11 @@ pub fn show(edit app: App, edit easel: Easel) {
   ui.label(" {app.remark else footer.note}")
   ui.label(" {footer.keys}", style: ui.theme().muted)
 
+  handle_keys(edit app)
+  if app.is_help_open and help.show() { app.is_help_open = false }
+}
+
+fn handle_keys(edit app: App) {
   for page in app.pages() {
     if ui.is_pressed(:char(page.key)) { app.page = page }
   }
@@ -42,7 +47,6 @@ pub fn show(edit app: App, edit easel: Easel) {
   if app.game.sawn is not none and ui.is_pressed(:char('n')) { app.next_log() }
   if ui.is_pressed(:char('q')) { ui.quit() }
   if ui.is_pressed(:char('?')) { app.is_help_open = true }
-  if app.is_help_open and help.show() { app.is_help_open = false }
 }
 
 fn header(app: App) {
