@@ -21,7 +21,7 @@ const oval_zoom = 2
 pub data BarkPage { spot: Spot = Spot { z: log_length / 2, bearing: 0 }, zoom: Zoom = 0 }
 
 // How far a key moves along the log, and by how many degrees it rolls it.
-table steps(zoom: Zoom) -> (Int, Int) {
+table strides(zoom: Zoom) -> (Int, Int) {
   0 => (50, 10)
   1 => (40, 10)
   2 => (20, 5)
@@ -44,7 +44,7 @@ pub fn BarkPage.show(edit self, edit game: Game, edit easel: Easel) -> Footer {
 }
 
 fn BarkPage.handle_keys(edit self, edit game: Game) {
-  (stride, roll) = steps(@zoom)
+  (stride, roll) = strides(@zoom)
   @spot = Spot {
     z: (@spot.z + stride * controls.sideways()).clamp(0, log_length),
     bearing: (@spot.bearing + roll * controls.upward() + 90 * controls.pages_upward()).floor_mod(

@@ -18,7 +18,7 @@ test "zooming in makes the steps smaller" {
 
 test "the longest steps can land on every scar" (number: u32) {
   outside = Game(number).outside
-  (stride, roll) = steps(0)
+  (stride, roll) = strides(0)
   for scar in outside.scars {
     spot = Spot {
       z: (scar.spot.z + stride / 2) / stride * stride,

@@ -13,11 +13,15 @@ pub data Mark { spot: Spot, tenths: Tenths, clue: Size? = none, radius: Radius? 
 pub type Tenths = OnePlace where 0.6 <= it <= 10 and it.units % 2 == 0
 pub type OnePlace = Decimal(1)
 
-const nudge: OnePlace = 0.2
+const nudge_size: OnePlace = 0.2
 
 pub fn whole(tenths: Int) -> Tenths { OnePlace.units(10 * tenths) }
-pub fn nudged(tenths: Tenths, steps: Int) -> Tenths { (tenths + nudge * steps).clamp(0.6, 10) }
-pub fn nearest_tenths(reach: F64) -> OnePlace { nudge * nearest(reach * 50) }
+
+pub fn nudged(tenths: Tenths, nudges: Int) -> Tenths {
+  (tenths + nudge_size * nudges).clamp(0.6, 10)
+}
+
+pub fn nearest_tenths(reach: F64) -> OnePlace { nudge_size * nearest(reach * 50) }
 pub fn written(tenths: OnePlace) -> Text { tenths.text().without_trailing_zeros() }
 
 // As a share of the way, like a scar's.
@@ -39,11 +43,9 @@ pub fn forecast(trunk: Trunk, marks: [Mark], angle: Angle) -> List<Board> {
 }
 
 // How many panels the forecast has at each of the saw's angles.
-pub fn yields(trunk: Trunk, marks: [Mark]) -> List<Int> {
+pub fn forecast_counts(trunk: Trunk, marks: [Mark]) -> List<Int> {
   claim result.size == 36
-  claim every step in 0..36 {
-    result[step] == panel_count(forecast(trunk, marks, 5 * step))
-  }
+  claim every at in 0..36 { result[at] == panel_count(forecast(trunk, marks, 5 * at)) }
 
   angles.map(angle => panel_count(forecast(trunk, marks, angle)))
 }
@@ -52,10 +54,10 @@ pub fn yields(trunk: Trunk, marks: [Mark]) -> List<Int> {
 // average thickness.
 fn imagined_branch(trunk: Trunk, mark: Mark, index: Size) -> List<Segment> {
   z = F64(mark.spot.z)
-  step = trunk.radius_at(z) / F64(10 * segments_per_tenth)
+  segment_length = trunk.radius_at(z) / F64(10 * segments_per_tenth)
   count = (mark.tenths * segments_per_tenth).to_int(:down)
   bud = Bud {
-    z: z - usual_rise * step * F64(count),
+    z: z - usual_rise * segment_length * F64(count),
     bearing: mark.spot.bearing,
     rise: usual_rise,
     vigor: usual_vigor,
@@ -63,12 +65,12 @@ fn imagined_branch(trunk: Trunk, mark: Mark, index: Size) -> List<Segment> {
 
   alive = if mark.tenths == 10 { count } else { max(count - dead_segments, 1) }
   vigor = match mark.radius {
-    some(thickest) => (F64(thickest) - twig_radius) / (step * F64(alive))
+    some(thickest) => (F64(thickest) - twig_radius) / (segment_length * F64(alive))
     none => usual_vigor
   }
 
   List.filled_by(count, at => {
-    radius = nearest(twig_radius + vigor * step * F64(min(at + 1, alive)))
-    Segment { ..bud.segment(trunk, index, step * F64(at + 1)), radius }
+    radius = nearest(twig_radius + vigor * segment_length * F64(min(at + 1, alive)))
+    Segment { ..bud.segment(trunk, index, segment_length * F64(at + 1)), radius }
   })
 }

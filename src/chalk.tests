@@ -16,9 +16,9 @@ test "an imagined branch ends under its mark, at the depth that was guessed" (ma
 test "an imagined branch thickens to just its scar's size, whatever reach is guessed" {
   trunk = Trunk { butt_radius: 215, pith: direction(30) * 25 }
   for radius in 5..=40 {
-    for steps in 0..=47 {
+    for nudges in 0..=47 {
       spot = Spot { z: 900, bearing: 0 }
-      mark = Mark { spot, tenths: nudged(0.6, steps), radius }
+      mark = Mark { spot, tenths: nudged(0.6, nudges), radius }
       radii = imagined_branch(trunk, mark, 0).map(segment => segment.radius)
       expect radii.is_sorted() and radii.last() == radius
     }

@@ -26,9 +26,9 @@ fn draw(edit frame: Frame, rows: [Row], current: Angle) {
 
     // Numbers that would touch take two lines by turns.
     lines = if row.has_two_digits() and spacing < 3 { 2 } else { 1 }
-    for step, count in row.counts {
-      style = count_style(count, is_current: angles[step] == current)
-      frame.put(first_column + step * spacing, line + step % lines, "{count}", style)
+    for at, count in row.counts {
+      style = count_style(count, is_current: angles[at] == current)
+      frame.put(first_column + at * spacing, line + at % lines, "{count}", style)
     }
 
     line += lines

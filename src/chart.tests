@@ -23,17 +23,17 @@ test "each number is the sketch's count at that angle, however large" {
   counts =
     counts_in(player.press(each("5", "]0]5]7]2]4[[[[[[[[[0", survey_of_log_1) + "s"), "chalk")
   expect counts.size == 36
-  for step, count in counts {
-    screen = player.press(if step == 0 { "" } else { "l" })
+  for at, count in counts {
+    screen = player.press(if at == 0 { "" } else { "l" })
     expect screen.count("━panel━") == count
-      and screen.contains("Saw at {5 * step}°: about {count} panel")
+      and screen.contains("Saw at {5 * at}°: about {count} panel")
   }
 }
 
 test "the chart follows every change to the chalk" (number: u32, changes: [u8; 5], turns: u8) {
   var player = Player((80, 7), log: number)  // This leaves little room for the slow picture.
-  step = Int(turns % 36)
-  player.app.saw.angle = 5 * step
+  at = Int(turns % 36)
+  player.app.saw.angle = 5 * at
   _ = player.press("]0]5s")
   for change in changes {
     keys = ["b]0", "b2", "b.........", "b,,,,,,,,,", "bx", "e[9", "bll8", "u"][change % 8]
@@ -45,7 +45,7 @@ test "the chart follows every change to the chalk" (number: u32, changes: [u8; 5
 
     counts = counts_in(screen, "chalk")
     expect counts == angles.map(angle => sawmill.panel_count(player.app.game.forecast(angle)))
-    expect screen.contains("Saw at {5 * step}°: about {counts[step]} panel")
+    expect screen.contains("Saw at {5 * at}°: about {counts[at]} panel")
   }
 }
 
@@ -58,11 +58,11 @@ fn styles_of(counts: [Int], current: Angle, palette: ColorSupport) -> List<Style
 }
 
 test "the current angle and the winning ones stand out in any colors" {
-  counts = List.filled_by(36, step => Int(step % 10))
+  counts = List.filled_by(36, at => Int(at % 10))
   current = each(25, 30)
   styles = styles_of(counts, current, each(palettes))
-  for step, count in counts {
-    expect styles[step].underline == (count >= 6) and styles[step].bold == (count >= 6)
-    expect styles[step].reverse == (5 * step == current)
+  for at, count in counts {
+    expect styles[at].underline == (count >= 6) and styles[at].bold == (count >= 6)
+    expect styles[at].reverse == (5 * at == current)
   }
 }

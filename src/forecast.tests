@@ -36,13 +36,13 @@ test "reading every scar usually wins, and reading only the plain stubs often do
 test "a survey of log 1 points to its best cuts, and is charted above the truth afterward" {
   var player = Player()
   before = player.press(survey_of_log_1 + "s")
-  promised = counts_in(before, "chalk")
+  charted = counts_in(before, "chalk")
   expect before.contains("19 of 19 chalked") and not before.contains("\n true ")
-  expect promised.size == 36 and promised[0] < 6
-  for step, count in promised { expect count != promised.max() or 35 <= 5 * step <= 65 }
+  expect charted.size == 36 and charted[0] < 6
+  for at, count in charted { expect count != charted.max() or 35 <= 5 * at <= 65 }
 
   after = player.press("llllllll\rys")
-  expect after.contains("At 40° this log gives 7 panels") and counts_in(after, "chalk") == promised
+  expect after.contains("At 40° this log gives 7 panels") and counts_in(after, "chalk") == charted
   expect after.contains(
     " true  4 5 4 4 5 4 5 6 7 7 6 6 6 6 5 4 3 3 3 2 2 2 3 3 3 3 3 4 4 4 4 4 4 4 4 4"
   )
@@ -116,7 +116,7 @@ data Outcome { chart: List<Int>, truth: List<Int>, highest_wins: Bool }
 
 fn outcome_of(number: u32) -> Outcome {
   var game = surveyed(number).app.game
-  chart = game.promised_yields()
+  chart = game.forecast_counts()
   game.cut(angles[highest_in(chart)])
   sawn = game.sawn else panic("it wasn't sawn")
   Outcome { chart, truth: sawn.yields, highest_wins: sawn.is_won() }

@@ -8,13 +8,13 @@ import ./sawmill { Angle, panel_count, saw }
 import ./tree { Tree, is_numbered }
 import ./yard { LogNumber }
 
-// `yields` has the panels that each angle would have given.
+// `yields` has the panels that each angle would really have given.
 pub data Sawn { tree: Tree, angle: Angle, boards: List<Board>, yields: List<Int> }
 
 pub fn Sawn.is_won(self) -> Bool { panel_count(@boards) >= yard.doors_needed }
 
-// A change to the chalk: where the player was pointing, and the marks before it. They're frozen
-// because the whole game is copied for every key.
+// A change to the chalk that can be undone: where the player was pointing, and the marks before it.
+// They're frozen because the whole game is copied for every key.
 data Step { place: Place, before: Frozen<List<Mark>> }
 
 pub type Game {
@@ -23,8 +23,8 @@ pub type Game {
   pub readonly marks: List<Mark> = [],
   pub readonly sawn: Sawn? = none,
   tree: Tree,
-  promised: List<Int>? = none,  // This is kept until the chalk changes.
-  steps: List<Step> = [],       // These can still be undone, and the latest is last.
+  cached_forecast_counts: List<Int>? = none,  // These are kept until the chalk changes.
+  steps: List<Step> = [],                     // These can still be undone, and the latest is last.
 }
   // The pages are given the outside of this tree, and it has a clue to every branch.
   claim identical(@outside, Outside.of(@tree))
@@ -38,9 +38,9 @@ pub type Game {
   claim every step in @steps { are_in_place(step.before.value, @outside.clues) }
 
   // The chart is never stale.
-  claim if @promised is some(yields) {
-    yields.size == 36 and every step in 0..36 {
-      yields[step] == panel_count(chalk.forecast(@outside.trunk, @marks, 5 * step))
+  claim if @cached_forecast_counts is some(counts) {
+    counts.size == 36 and every at in 0..36 {
+      counts[at] == panel_count(chalk.forecast(@outside.trunk, @marks, 5 * at))
     }
   }
 
@@ -117,7 +117,7 @@ pub fn Game.chalk(edit self, place: Place, tenths: Tenths) {
   if @mark_at(place) != mark { @steps.push(@step_at(place)) }
   if @find_mark(place) is some(index) { _ = @marks.remove(index) }
   @marks.push(mark)
-  @promised = none
+  @cached_forecast_counts = none
 
   // Repeating a mark only moves it to the end of the list.
   prove if is_repeat { is_permutation(old @marks, @marks) }
@@ -145,20 +145,20 @@ pub fn Game.rub_out(edit self, place: Place) {
   if @sawn is none and @find_mark(place) is some(index) {
     @steps.push(@step_at(place))
     _ = @marks.remove(index)
-    @promised = none
+    @cached_forecast_counts = none
   }
 }
 
-// Raises the reach of the mark at this place by 0.2 for each notch, as far as a reach can go.
-pub fn Game.nudge(edit self, place: Place, notches: Int) {
+// Raises the reach of the mark at this place by 0.2 for each nudge, as far as a reach can go.
+pub fn Game.nudge(edit self, place: Place, nudges: Int) {
   claim keeps_other_clues(old @marks, @marks, @outside.clue_at(place))
   claim records_step(old self, self, place)
 
   if @sawn is none and @find_mark(place) is some(index) {
-    tenths = chalk.nudged(@marks[index].tenths, notches)
+    tenths = chalk.nudged(@marks[index].tenths, nudges)
     if tenths != @marks[index].tenths { @steps.push(@step_at(place)) }
     @marks[index].tenths = tenths
-    @promised = none
+    @cached_forecast_counts = none
   }
 }
 
@@ -177,7 +177,7 @@ pub fn Game.undo(edit self) -> Place? {
 
   step = try @steps.pop()
   @marks = step.before.value
-  @promised = none
+  @cached_forecast_counts = none
   step.place
 }
 
@@ -223,13 +223,13 @@ pub fn Game.forecast(self, angle: Angle) -> List<Board> {
 
 // The forecast's panels at every angle. It takes 36 cuts, which is too slow for each turn of the
 // log.
-pub fn Game.promised_yields(edit self) -> List<Int> {
+pub fn Game.forecast_counts(edit self) -> List<Int> {
   claim @marks == old @marks and result.size == 36
-  claim every step in 0..36 { result[step] == panel_count(@forecast(5 * step)) }
+  claim every at in 0..36 { result[at] == panel_count(@forecast(5 * at)) }
 
-  yields = @promised else chalk.yields(@outside.trunk, @marks)
-  if @sawn is none { @promised = yields }
-  yields
+  counts = @cached_forecast_counts else chalk.forecast_counts(@outside.trunk, @marks)
+  if @sawn is none { @cached_forecast_counts = counts }
+  counts
 }
 
 // The sketch at the saw gives nothing away.

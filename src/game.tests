@@ -43,10 +43,10 @@ test "chalk doesn't change what the saw finds" {
 
 test "it takes six panels to win" {
   var game = Game(1)
-  step = each(0..36)
-  game.cut(step * 5)
+  at = each(0..36)
+  game.cut(at * 5)
   sawn = game.sawn else panic("it wasn't sawn")
-  expect sawn.is_won() == (sawn.yields[step] >= 6)
+  expect sawn.is_won() == (sawn.yields[at] >= 6)
 }
 
 test "until the cut, a log looks the same as one with no branches under its bark" (number: u32) {

@@ -75,7 +75,7 @@ pub fn counts_in(screen: Str, name: Str) -> List<Int> {
   first = lines[at].words().filter_map(word => word.to_int())
   if first.size != 18 { return first }
   second = lines[at + 1].words().filter_map(word => word.to_int())
-  List.filled_by(36, step => if step % 2 == 0 { first[step / 2] } else { second[step / 2] })
+  List.filled_by(36, index => if index % 2 == 0 { first[index / 2] } else { second[index / 2] })
 }
 
 // Visits log 1's clues in order, and chalks 2.6, 3.6, 10 and so on.

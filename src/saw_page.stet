@@ -75,11 +75,11 @@ fn SawPage.note(self, game: Game, boards: [Board]) -> Text {
 
 fn SawPage.show_chart(self, edit game: Game) {
   has_chalk = game.marks.size > 0
-  promised = Row { name: "chalk", counts: if has_chalk { game.promised_yields() } else { [] } }
+  forecast = Row { name: "chalk", counts: if has_chalk { game.forecast_counts() } else { [] } }
   if game.sawn is some(sawn) {
-    chart.show([promised, Row { name: "true", counts: sawn.yields }], @angle)
+    chart.show([forecast, Row { name: "true", counts: sawn.yields }], @angle)
   } else if has_chalk {
-    chart.show([promised], @angle)
+    chart.show([forecast], @angle)
   }
 }
 

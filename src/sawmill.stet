@@ -11,7 +11,7 @@ pub const board_pitch = board_thickness + kerf
 // The bearing that the cuts run along. Half a turn more would give the same boards.
 pub type Angle = Int where 0 <= it < 180
 pub const angle_step = 5
-pub const angles: List<Angle> = List.filled_by(180 / angle_step, step => step * angle_step)
+pub const angles: List<Angle> = List.filled_by(180 / angle_step, at => at * angle_step)
 
 // Where the two faces of this board are. One cut goes through the middle of the log.
 pub fn faces(index: Size) -> Span {

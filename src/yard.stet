@@ -55,8 +55,8 @@ fn is_in_log(segment: Segment) -> Bool { 0 <= segment.z <= log_length }
 // How many panels a tree gives at each of the saw's angles.
 pub fn yields(tree: Tree) -> List<Int> {
   claim result.size == 36
-  claim every step in 0..36 {
-    result[step] == panel_count(saw(tree.trunk, tree.segments(), 5 * step))
+  claim every at in 0..36 {
+    result[at] == panel_count(saw(tree.trunk, tree.segments(), 5 * at))
   }
 
   segments = tree.segments()
@@ -70,7 +70,7 @@ fn is_fair(panels: [Int]) -> Bool {
 
   // The last angle is next to the first.
   any first in 0..panels.size {
-    every step in 0..min_winning_run { panels[(first + step) % panels.size] >= doors_needed }
+    every offset in 0..min_winning_run { panels[(first + offset) % panels.size] >= doors_needed }
   }
 }
 
