@@ -60,8 +60,8 @@ pub type Game {
   claim @sawn is none or @steps.is_empty()
 
   // Nothing else changes the chalk behind the player's back, or adds or loses a step.
-  claim every method except [chalk, rub_out, nudge, undo] { @marks == old @marks }
-  claim every method except [chalk, rub_out, nudge, undo, cut] { identical(@steps, old @steps) }
+  claim every pub method except [chalk, rub_out, nudge, undo] { @marks == old @marks }
+  claim every pub method except [chalk, rub_out, nudge, undo, cut] { identical(@steps, old @steps) }
 
 pub spec fn is_in_place(mark: Mark, clues: [Clue]) -> Bool {
   at = mark.clue else return mark.radius is none
@@ -78,6 +78,10 @@ spec fn are_in_place(marks: [Mark], clues: [Clue]) -> Bool {
 // There's one more step just if the marks have changed, other than in their order.
 pub spec fn records_step(before: Game, after: Game, place: Place) -> Bool {
   if is_permutation(before.marks, after.marks) { return identical(after.steps, before.steps) }
+  has_added_step(before, after, place)
+}
+
+spec fn has_added_step(before: Game, after: Game, place: Place) -> Bool {
   last = after.steps.last() else return false
   identical(after.steps[..after.steps.size - 1], before.steps[..])
     and identical(last.place, place)
@@ -113,13 +117,13 @@ pub fn Game.chalk(edit self, place: Place, tenths: Tenths) {
 
   if @sawn is not none { return }
   mark = @new_mark(place, tenths) else return
-  spec is_repeat = @mark_at(place) == mark
-  if @mark_at(place) != mark { @steps.push(@step_at(place)) }
-  if @find_mark(place) is some(index) { _ = @marks.remove(index) }
-  @marks.push(mark)
-  @cached_forecast_counts = none
+  is_repeat = @mark_at(place) == mark
+  var marks = @marks
+  if @find_mark(place) is some(index) { _ = marks.remove(index) }
+  marks.push(mark)
 
-  // Repeating a mark only moves it to the end of the list.
+  // Repeating a mark only moves it to the end of the list, which isn't a step.
+  if is_repeat { @set_marks(marks) } else { @take_step(place, marks) }
   prove if is_repeat { is_permutation(old @marks, @marks) }
   prove if not is_repeat { @marks.count_of(mark) == (old @marks).count_of(mark) + 1 }
 }
@@ -143,9 +147,9 @@ pub fn Game.rub_out(edit self, place: Place) {
   claim records_step(old self, self, place)
 
   if @sawn is none and @find_mark(place) is some(index) {
-    @steps.push(@step_at(place))
-    _ = @marks.remove(index)
-    @cached_forecast_counts = none
+    var marks = @marks
+    _ = marks.remove(index)
+    @take_step(place, marks)
   }
 }
 
@@ -155,14 +159,29 @@ pub fn Game.nudge(edit self, place: Place, nudges: Int) {
   claim records_step(old self, self, place)
 
   if @sawn is none and @find_mark(place) is some(index) {
-    tenths = chalk.nudged(@marks[index].tenths, nudges)
-    if tenths != @marks[index].tenths { @steps.push(@step_at(place)) }
-    @marks[index].tenths = tenths
-    @cached_forecast_counts = none
+    var marks = @marks
+    marks[index].tenths = chalk.nudged(marks[index].tenths, nudges)
+    if marks[index] != @marks[index] { @take_step(place, marks) }
   }
 }
 
-fn Game.step_at(self, place: Place) -> Step { Step { place, before: Frozen.of(@marks) } }
+// Changes the marks in a way that can be undone.
+fn Game.take_step(edit self, place: Place, take marks: List<Mark>) {
+  proved require @sawn is none and are_in_place(marks, @outside.clues)
+  claim @marks == marks and has_added_step(old self, self, place)
+
+  @steps.push(Step { place, before: Frozen.of(@marks) })
+  @set_marks(marks)
+}
+
+// Every change to the marks comes through here, so that the chart is worked out again.
+fn Game.set_marks(edit self, take marks: List<Mark>) {
+  proved require @sawn is none and are_in_place(marks, @outside.clues)
+  claim @marks == marks
+
+  @marks = marks
+  @cached_forecast_counts = none
+}
 
 // Takes back the latest step, if there is one, and returns the place where it was taken.
 pub fn Game.undo(edit self) -> Place? {
@@ -176,8 +195,7 @@ pub fn Game.undo(edit self) -> Place? {
   }
 
   step = try @steps.pop()
-  @marks = step.before.value
-  @cached_forecast_counts = none
+  @set_marks(step.before.value)
   step.place
 }
 
