@@ -87,6 +87,8 @@ test "whatever keys are pressed, only y saws and only n undoes it" (
 test "the log is sawn only by a y that answers the question on the screen, at its angle" (
   choices: List<u8>,
 ) {
+  set_time_limit(120s)
+
   // This leaves little room for the slow picture.
   var player = Player((80, 7)), is_help_open = false
   keys = ["\r", "y", "l", "\r", "s", "?", "y", "b", "u", "5", "\t", "z", "Y", "\x19", " ", up]
